@@ -1,0 +1,74 @@
+// Combines programs' flexible timers into few wake-ups. The caller keeps the clock, reports what
+// happens, and follows the Plan that each call returns.
+
+// A panic would end the caller's process.
+must only panic explicitly
+
+import ./core/timers { Firing, Program, Time, Timer, max_time }
+
+// What to do now. It replaces every earlier plan.
+pub data Plan {
+  // The timers to fire, in the order that they were set.
+  fire: List<Firing>,
+  // When to be awake again, or none if no timer is waiting.
+  wake_at: Int?,
+}
+
+// Why a call was refused. A call that's refused changes nothing, so the last plan still stands.
+pub table Problem   | message: Str {
+  time_out_of_range | "a time is negative or past the end of the clock"
+  clock_went_back   | "the time is before that of an earlier call"
+  empty_window      | "the timer's latest time is before its earliest"
+  deadline_passed   | "the timer's latest time has passed"
+  id_in_use         | "the program already has a timer with this id"
+  no_such_timer     | "the program has no timer with this id"
+}
+
+// Says in words why a call was refused.
+export fn explain(problem: Problem) -> Str { problem.message }
+
+// One phone's timers.
+pub type Phone { now: Time = 0, waiting: List<Timer> = [] }
+
+// Starts at time 0, with the phone awake.
+export fn Phone.new() -> Phone { Phone {} }
+
+// Reports that the phone has woken up, normally at the last plan's `wake_at`.
+export fn Phone.wake(edit self, now: Int) -> Plan fails Problem {
+  time = Time.of(now) else fail :time_out_of_range
+  if time < @now { fail :clock_went_back }
+  @now = time
+  @plan(@fire())
+}
+
+// Accepts or refuses a timer. A program only runs while the phone is awake, so this happens at the
+// time of the last wake-up.
+export fn Phone.set_timer(edit self, timer: Timer) -> Plan fails Problem {
+  if Time.of(timer.earliest) is none or Time.of(timer.latest) is none { fail :time_out_of_range }
+  if timer.latest < timer.earliest { fail :empty_window }
+  if timer.latest < @now { fail :deadline_passed }
+  if @waiting.any(other => other.is_named(timer.program, timer.id)) { fail :id_in_use }
+
+  @waiting.push(timer)
+  @plan(@fire())
+}
+
+// Removes a timer, at the time of the last wake-up.
+export fn Phone.cancel(edit self, program: Program, id: u64) -> Plan fails Problem {
+  at = @waiting.find_where(timer => timer.is_named(program, id)) else fail :no_such_timer
+  _ = @waiting.remove(at)
+  @plan([])
+}
+
+// The phone is awake anyway, so every timer whose window is open is fired.
+fn Phone.fire(edit self) -> List<Firing> {
+  now = @now
+  fired = @waiting.filter(timer => timer.earliest <= now).map(timer => timer.firing())
+  @waiting.retain(timer => timer.earliest > now)
+  fired
+}
+
+// Sleeping until the first deadline lets as many windows open as possible.
+fn Phone.plan(self, take fire: List<Firing>) -> Plan {
+  Plan { fire, wake_at: @waiting.map(timer => timer.latest).min() }
+}

@@ -1,0 +1,62 @@
+fn once(id: u64, earliest: Int, latest: Int, program: Program = 1) -> Timer {
+  Timer { program, id, earliest, latest }
+}
+
+fn new_phone() -> Phone { Phone.new() }
+
+fn Plan.ids(self) -> List<u64> { @fire.map(firing => firing.id) }
+
+test "timers whose windows overlap share one wake-up" {
+  var phone = new_phone()
+  expect phone.set_timer(once(1, 10, 50)).wake_at == 50
+  expect phone.set_timer(once(2, 30, 40, program: 2)).wake_at == 40
+  expect phone.set_timer(once(3, 41, 90)).wake_at == 40
+
+  first = phone.wake(40)
+  expect first.ids() == [1, 2] and first.wake_at == 90
+  second = phone.wake(90)
+  expect second.ids() == [3] and second.wake_at is none
+}
+
+test "a window includes its first tick, and not the one before" {
+  var phone = new_phone()
+  _ = phone.set_timer(once(1, 10, 50))
+  expect phone.wake(9).ids() == []
+  expect phone.wake(10).fire == [Firing { program: 1, id: 1, earliest: 10, latest: 50 }]
+  expect phone.wake(10).ids() == []
+}
+
+test "a timer that's already open fires as it's set" {
+  var phone = new_phone()
+  _ = phone.wake(20)
+  expect phone.set_timer(once(1, 5, each(20, 99))).ids() == [1]
+}
+
+test "a caller that oversleeps still gets the timer" {
+  var phone = new_phone()
+  _ = phone.set_timer(once(1, 10, 50))
+  expect phone.wake(70).ids() == [1]
+}
+
+test "canceling removes just that program's timer" {
+  var phone = new_phone()
+  _ = phone.set_timer(once(7, 10, 20))
+  _ = phone.set_timer(once(7, 10, 60, program: 2))
+  expect phone.cancel(1, 7).wake_at == 60
+  expect phone.cancel(1, 7) fails :no_such_timer
+  expect phone.wake(60).fire.map(firing => firing.program) == [2]
+}
+
+test "bad times and timers are refused" {
+  var phone = new_phone()
+  _ = phone.set_timer(once(1, 200, 300))
+  _ = phone.wake(100)
+  expect phone.wake(99) fails :clock_went_back
+  expect phone.wake(each(-1, max_time + 1)) fails :time_out_of_range
+  expect phone.set_timer(once(2, -1, 200)) fails :time_out_of_range
+  expect phone.set_timer(once(2, 0, max_time + 1)) fails :time_out_of_range
+  expect phone.set_timer(once(2, 201, 200)) fails :empty_window
+  expect phone.set_timer(once(2, 0, 99)) fails :deadline_passed
+  expect phone.set_timer(once(1, 400, 500)) fails :id_in_use
+  expect phone.wake(300).ids() == [1]
+}
