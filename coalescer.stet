@@ -4,7 +4,7 @@
 // A panic would end the caller's process.
 must only panic explicitly
 
-import ./core/timers { Firing, Program, Time, Timer, max_time }
+import ./core/timers { Firing, Program, Time, Timer, Waiting, max_time }
 
 // What to do now. It replaces every earlier plan.
 pub data Plan {
@@ -19,6 +19,7 @@ pub table Problem   | message: Str {
   time_out_of_range | "a time is negative or past the end of the clock"
   clock_went_back   | "the time is before that of an earlier call"
   empty_window      | "the timer's latest time is before its earliest"
+  windows_overlap   | "the timer's window is so wide that it reaches its next repeat"
   deadline_passed   | "the timer's latest time has passed"
   id_in_use         | "the program already has a timer with this id"
   no_such_timer     | "the program has no timer with this id"
@@ -28,7 +29,7 @@ pub table Problem   | message: Str {
 export fn explain(problem: Problem) -> Str { problem.message }
 
 // One phone's timers.
-pub type Phone { now: Time = 0, waiting: List<Timer> = [] }
+pub type Phone { now: Time = 0, waiting: List<Waiting> = [] }
 
 // Starts at time 0, with the phone awake.
 export fn Phone.new() -> Phone { Phone {} }
@@ -44,16 +45,20 @@ export fn Phone.wake(edit self, now: Int) -> Plan fails Problem {
 // Accepts or refuses a timer. A program only runs while the phone is awake, so this happens at the
 // time of the last wake-up.
 export fn Phone.set_timer(edit self, timer: Timer) -> Plan fails Problem {
-  if Time.of(timer.earliest) is none or Time.of(timer.latest) is none { fail :time_out_of_range }
+  if not (is_time(timer.earliest) and is_time(timer.latest) and is_time(timer.period)) {
+    fail :time_out_of_range
+  }
+
   if timer.latest < timer.earliest { fail :empty_window }
+  if timer.has_overlapping_windows() { fail :windows_overlap }
   if timer.latest < @now { fail :deadline_passed }
   if @waiting.any(other => other.is_named(timer.program, timer.id)) { fail :id_in_use }
 
-  @waiting.push(timer)
+  @waiting.push(Waiting.new(timer))
   @plan(@fire())
 }
 
-// Removes a timer, at the time of the last wake-up.
+// Removes a timer and all of its repeats, at the time of the last wake-up.
 export fn Phone.cancel(edit self, program: Program, id: u64) -> Plan fails Problem {
   at = @waiting.find_where(timer => timer.is_named(program, id)) else fail :no_such_timer
   _ = @waiting.remove(at)
@@ -62,13 +67,23 @@ export fn Phone.cancel(edit self, program: Program, id: u64) -> Plan fails Probl
 
 // The phone is awake anyway, so every timer whose window is open is fired.
 fn Phone.fire(edit self) -> List<Firing> {
-  now = @now
-  fired = @waiting.filter(timer => timer.earliest <= now).map(timer => timer.firing())
-  @waiting.retain(timer => timer.earliest > now)
+  var fired = List<Firing>(), left = List<Waiting>()
+  for timer in @waiting {
+    if timer.earliest <= @now {
+      fired.push(timer.firing(@now))
+      if timer.after_firing(@now) is some(next) { left.push(next) }
+    } else {
+      left.push(timer)
+    }
+  }
+
+  @waiting = left
   fired
 }
 
 // Sleeping until the first deadline lets as many windows open as possible.
 fn Phone.plan(self, take fire: List<Firing>) -> Plan {
-  Plan { fire, wake_at: @waiting.map(timer => timer.latest).min() }
+  Plan { fire, wake_at: @waiting.map(timer => timer.latest()).min() }
 }
+
+fn is_time(ticks: Int) -> Bool { 0 <= ticks <= max_time }

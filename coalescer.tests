@@ -1,6 +1,8 @@
 fn once(id: u64, earliest: Int, latest: Int, program: Program = 1) -> Timer {
-  Timer { program, id, earliest, latest }
+  Timer { program, id, earliest, latest, period: 0 }
 }
+
+fn Timer.repeating(self, period: Int) -> Timer { Timer { ..self, period } }
 
 fn new_phone() -> Phone { Phone.new() }
 
@@ -22,7 +24,8 @@ test "a window includes its first tick, and not the one before" {
   var phone = new_phone()
   _ = phone.set_timer(once(1, 10, 50))
   expect phone.wake(9).ids() == []
-  expect phone.wake(10).fire == [Firing { program: 1, id: 1, earliest: 10, latest: 50 }]
+  firing = Firing { program: 1, id: 1, earliest: 10, latest: 50, merged: 0 }
+  expect phone.wake(10).fire == [firing]
   expect phone.wake(10).ids() == []
 }
 
@@ -59,4 +62,39 @@ test "bad times and timers are refused" {
   expect phone.set_timer(once(2, 0, 99)) fails :deadline_passed
   expect phone.set_timer(once(1, 400, 500)) fails :id_in_use
   expect phone.wake(300).ids() == [1]
+}
+
+test "a repeating timer keeps its rhythm wherever in its window it's fired" {
+  var phone = new_phone()
+  _ = phone.set_timer(once(1, 100, 130).repeating(100))
+  for round in 1..=5 {
+    earliest = 100 * round
+    plan = phone.wake(earliest + [30, 0, 17][round % 3])
+    expect plan.fire == [Firing { program: 1, id: 1, earliest, latest: earliest + 30, merged: 0 }]
+    expect plan.wake_at == earliest + 130
+  }
+
+  expect phone.cancel(1, 1).wake_at is none
+}
+
+test "repeats that the caller slept through are merged into one firing" {
+  var phone = new_phone()
+  _ = phone.set_timer(once(1, 100, 130).repeating(100))
+  plan = phone.wake(each(400, 499))
+  expect plan.fire == [Firing { program: 1, id: 1, earliest: 100, latest: 130, merged: 3 }]
+  expect plan.wake_at == 530
+}
+
+test "a repeating timer's windows can touch, but not overlap" {
+  var phone = new_phone()
+  expect phone.set_timer(once(1, 100, 200).repeating(100)) fails :windows_overlap
+  expect phone.set_timer(once(1, 100, 200).repeating(-1)) fails :time_out_of_range
+  expect phone.set_timer(once(1, 100, 199).repeating(100)).wake_at == 199
+  expect phone.wake(199).wake_at == 299
+}
+
+test "a timer can repeat past the end of the clock" {
+  var phone = new_phone()
+  _ = phone.set_timer(once(1, 1, max_time).repeating(max_time))
+  expect phone.wake(max_time).wake_at == 2 * max_time
 }

@@ -16,13 +16,65 @@ pub data Timer {
   id: u64,
   earliest: Int,
   latest: Int,
+  // The window repeats every `period` ticks until the timer is canceled. 0 means that it doesn't.
+  period: Int,
 }
 
-// A timer that has to be fired now, and the window that it's fired for.
-pub data Firing { program: Program, id: u64, earliest: Int, latest: Int }
+// A timer that has to be fired now.
+pub data Firing {
+  program: Program,
+  id: u64,
+  // The window that it's fired for.
+  earliest: Int,
+  latest: Int,
+  // How many more of a repeating timer's windows have opened, which this firing stands for too.
+  // It's 0 unless the caller woke up later than planned.
+  merged: Int,
+}
 
-pub fn Timer.is_named(self, program: Program, id: u64) -> Bool { @program == program and @id == id }
+// An accepted timer, with the next window that it hasn't been fired for.
+pub type Waiting {
+  pub readonly program: Program,
+  pub readonly id: u64,
+  pub readonly earliest: Int,
+  pub readonly width: Time,
+  pub readonly period: Time,
+} where 0 <= earliest <= 2 * max_time, period == 0 or width < period
 
-pub fn Timer.firing(self) -> Firing {
-  Firing { program: @program, id: @id, earliest: @earliest, latest: @latest }
+// A repeating timer's windows can't overlap, or one wake-up would use up two of them.
+pub fn Timer.has_overlapping_windows(self) -> Bool {
+  require 0 <= @earliest <= @latest
+
+  0 < @period <= @latest - @earliest
+}
+
+pub fn Waiting.new(timer: Timer) -> Waiting {
+  require 0 <= timer.earliest <= timer.latest <= max_time, 0 <= timer.period <= max_time
+  require not timer.has_overlapping_windows()
+
+  Timer { program, id, earliest, latest, period } = timer
+  Waiting { program, id, earliest, width: latest - earliest, period }
+}
+
+pub fn Waiting.latest(self) -> Int { @earliest + @width }
+
+pub fn Waiting.is_named(self, program: Program, id: u64) -> Bool {
+  @program == program and @id == id
+}
+
+// Returns what to tell the caller when the timer is fired at `now`.
+pub fn Waiting.firing(self, now: Time) -> Firing {
+  require @earliest <= now
+
+  merged = if @period == 0 { 0 } else { (now - @earliest) / @period }
+  Firing { program: @program, id: @id, earliest: @earliest, latest: @latest(), merged }
+}
+
+// Returns what's left of the timer once it's fired at `now`, which is the first of its windows that
+// hasn't opened. That's a whole number of periods from the last one, and not from `now`.
+pub fn Waiting.after_firing(self, now: Time) -> Waiting? {
+  require @earliest <= now
+
+  if @period == 0 { return none }
+  Waiting { ..self, earliest: now - (now - @earliest) % @period + @period }
 }
