@@ -4,18 +4,22 @@
 // A panic would end the caller's process.
 must only panic explicitly
 
+import ./core/device { Device }
 import ./core/timers { Firing, Program, Time, Timer, Waiting, max_time }
 
 // What to do now. It replaces every earlier plan.
 pub data Plan {
   // The timers to fire, in the order that they were set.
   fire: List<Firing>,
+  // How deeply to sleep, as a position in the device's `depths`.
+  depth: Size,
   // When to be awake again, or none if no timer is waiting.
   wake_at: Int?,
 }
 
 // Why a call was refused. A call that's refused changes nothing, so the last plan still stands.
 pub table Problem   | message: Str {
+  no_shallow_depth  | "the device needs a first depth whose min_sleep is 0"
   time_out_of_range | "a time is negative or past the end of the clock"
   clock_went_back   | "the time is before that of an earlier call"
   empty_window      | "the timer's latest time is before its earliest"
@@ -29,17 +33,23 @@ pub table Problem   | message: Str {
 export fn explain(problem: Problem) -> Str { problem.message }
 
 // One phone's timers.
-pub type Phone { now: Time = 0, waiting: List<Waiting> = [] }
+pub type Phone { device: Device, now: Time = 0, waiting: List<Waiting> = [] }
+  where device.suits_every_sleep()
+  // Every deadline is still ahead, so there's always some time to sleep.
+  claim every timer in @waiting { timer.latest() > @now }
 
 // Starts at time 0, with the phone awake.
-export fn Phone.new() -> Phone { Phone {} }
+export fn Phone.new(device: Device) -> Phone fails Problem {
+  if not device.suits_every_sleep() { fail :no_shallow_depth }
+  Phone { device }
+}
 
 // Reports that the phone has woken up, normally at the last plan's `wake_at`.
 export fn Phone.wake(edit self, now: Int) -> Plan fails Problem {
   time = Time.of(now) else fail :time_out_of_range
   if time < @now { fail :clock_went_back }
   @now = time
-  @plan(@fire())
+  @plan(timers.fire_open(edit @waiting, @now))
 }
 
 // Accepts or refuses a timer. A program only runs while the phone is awake, so this happens at the
@@ -55,7 +65,7 @@ export fn Phone.set_timer(edit self, timer: Timer) -> Plan fails Problem {
   if @waiting.any(other => other.is_named(timer.program, timer.id)) { fail :id_in_use }
 
   @waiting.push(Waiting.new(timer))
-  @plan(@fire())
+  @plan(timers.fire_open(edit @waiting, @now))
 }
 
 // Removes a timer and all of its repeats, at the time of the last wake-up.
@@ -65,25 +75,11 @@ export fn Phone.cancel(edit self, program: Program, id: u64) -> Plan fails Probl
   @plan([])
 }
 
-// The phone is awake anyway, so every timer whose window is open is fired.
-fn Phone.fire(edit self) -> List<Firing> {
-  var fired = List<Firing>(), left = List<Waiting>()
-  for timer in @waiting {
-    if timer.earliest <= @now {
-      fired.push(timer.firing(@now))
-      if timer.after_firing(@now) is some(next) { left.push(next) }
-    } else {
-      left.push(timer)
-    }
-  }
-
-  @waiting = left
-  fired
-}
-
 // Sleeping until the first deadline lets as many windows open as possible.
 fn Phone.plan(self, take fire: List<Firing>) -> Plan {
-  Plan { fire, wake_at: @waiting.map(timer => timer.latest()).min() }
+  wake_at = @waiting.map(timer => timer.latest()).min()
+  depth = if wake_at is some(time) { @device.depth_for(time - @now) } else { @device.deepest() }
+  Plan { fire, depth, wake_at }
 }
 
 fn is_time(ticks: Int) -> Bool { 0 <= ticks <= max_time }

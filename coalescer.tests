@@ -1,10 +1,23 @@
+import ./core/device { Depth }
+
 fn once(id: u64, earliest: Int, latest: Int, program: Program = 1) -> Timer {
   Timer { program, id, earliest, latest, period: 0 }
 }
 
 fn Timer.repeating(self, period: Int) -> Timer { Timer { ..self, period } }
 
-fn new_phone() -> Phone { Phone.new() }
+// The second depth pays for itself after 10 ticks, and the third after 100, but needs 200.
+fn test_device() -> Device {
+  Device {
+    depths: [
+      Depth { power: 5, wake_energy: 10, min_sleep: 0 },
+      Depth { power: 2, wake_energy: 40, min_sleep: 5 },
+      Depth { power: 1, wake_energy: 140, min_sleep: 200 },
+    ],
+  }
+}
+
+fn new_phone() -> Phone { Phone.new(test_device()) }
 
 fn Plan.ids(self) -> List<u64> { @fire.map(firing => firing.id) }
 
@@ -97,4 +110,22 @@ test "a timer can repeat past the end of the clock" {
   var phone = new_phone()
   _ = phone.set_timer(once(1, 1, max_time).repeating(max_time))
   expect phone.wake(max_time).wake_at == 2 * max_time
+}
+
+test "the phone sleeps at the cheapest depth that it can be back from in time" {
+  (ticks, depth) = each((1, 0), (10, 0), (11, 1), (199, 1), (200, 2), (max_time - 1000, 2))
+  var phone = new_phone()
+  _ = phone.wake(1000)
+  expect phone.set_timer(once(1, 1000 + ticks, 1000 + ticks)).depth == depth
+}
+
+test "with no timers, the phone sleeps at the depth that draws the least" {
+  var phone = new_phone()
+  expect phone.wake(1) == Plan { fire: [], depth: 2, wake_at: none }
+}
+
+test "a device needs a depth for the shortest sleep" {
+  slow = Depth { power: 1, wake_energy: 1, min_sleep: 1 }
+  expect Phone.new(Device { ..test_device(), depths: [] }) fails :no_shallow_depth
+  expect Phone.new(Device { ..test_device(), depths: [slow] }) fails :no_shallow_depth
 }

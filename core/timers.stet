@@ -78,3 +78,21 @@ pub fn Waiting.after_firing(self, now: Time) -> Waiting? {
   if @period == 0 { return none }
   Waiting { ..self, earliest: now - (now - @earliest) % @period + @period }
 }
+
+// Fires every timer whose window is open, since the phone is awake anyway.
+pub fn fire_open(edit waiting: List<Waiting>, now: Time) -> List<Firing> {
+  claim every timer in waiting { timer.latest() > now }
+
+  var fired = List<Firing>(), left = List<Waiting>()
+  for timer in waiting {
+    if timer.earliest <= now {
+      fired.push(timer.firing(now))
+      if timer.after_firing(now) is some(next) { left.push(next) }
+    } else {
+      left.push(timer)
+    }
+  }
+
+  waiting = left
+  fired
+}

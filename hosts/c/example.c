@@ -4,13 +4,15 @@
 #include <stdlib.h>
 #include "coalescer.h"
 
+static void give_up(coalescer_Problem problem) {
+  coalescer_Str why = coalescer_explain(problem);
+  fprintf(stderr, "refused: %.*s\n", (int)why.size, why.data);
+  exit(1);
+}
+
 // Fires what a plan says to, frees it, and returns when to wake up next.
 static coalescer_IntOrNone follow(coalescer_PlanOrProblem answer) {
-  if (answer.kind == coalescer_PlanOrProblem_failed) {
-    coalescer_Str why = coalescer_explain(answer.failed);
-    fprintf(stderr, "refused: %.*s\n", (int)why.size, why.data);
-    exit(1);
-  }
+  if (answer.kind == coalescer_PlanOrProblem_failed) give_up(answer.failed);
 
   for (size_t i = 0; i < answer.ok.fire.size; i++) {
     printf("fire a timer of program %" PRIu32 "\n", answer.ok.fire.data[i].program);
@@ -22,8 +24,14 @@ static coalescer_IntOrNone follow(coalescer_PlanOrProblem answer) {
 }
 
 int main(void) {
-  coalescer_Phone phone;
-  coalescer_Phone_new(&phone);
+  coalescer_Depth depths[] = {
+    {.power = 5, .wake_energy = 10, .min_sleep = 0},
+    {.power = 1, .wake_energy = 140, .min_sleep = 200},
+  };
+  coalescer_Device device = {.depths = {.data = depths, .size = 2}};
+  coalescer_PhoneOrProblem made = coalescer_Phone_new(&device);
+  if (made.kind == coalescer_PhoneOrProblem_failed) give_up(made.failed);
+  coalescer_Phone phone = made.ok;
 
   coalescer_Timer mail = {.program = 1, .id = 1, .earliest = 100, .latest = 500};
   coalescer_Timer steps = {.program = 2, .id = 1, .earliest = 300, .latest = 400};

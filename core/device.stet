@@ -1,0 +1,42 @@
+// What a phone's hardware costs to run. Energy is in the caller's units, and a power is units for
+// each tick.
+
+// One of the depths that the phone can sleep at.
+pub data Depth {
+  power: u32,
+  // What one wake-up from this depth costs, including the work that's done while awake.
+  wake_energy: u32,
+  // The shortest sleep that leaves time to go down to this depth and come back.
+  min_sleep: u64,
+}
+
+pub data Device {
+  // The first must have a `min_sleep` of 0, so that there's a depth for every sleep.
+  depths: List<Depth>,
+}
+
+pub fn Device.suits_every_sleep(self) -> Bool { @depths.size > 0 and @depths[0].min_sleep == 0 }
+
+// Returns what it costs to sleep for `ticks` and then wake up.
+pub fn Depth.energy_for(self, ticks: Int) -> i128 { i128(@power) * ticks + @wake_energy }
+
+// Returns the position of the cheapest depth that the phone can be back from in `ticks`. A tie goes
+// to the one that's listed first.
+pub fn Device.depth_for(self, ticks: Int) -> Size {
+  require @suits_every_sleep(), ticks >= 0
+
+  var best: Size = 0
+  for at, depth in @depths {
+    is_cheaper = depth.energy_for(ticks) < @depths[best].energy_for(ticks)
+    if depth.min_sleep <= ticks and is_cheaper { best = at }
+  }
+
+  best
+}
+
+// Returns the position of the depth for a sleep with no end in sight, where only power matters.
+pub fn Device.deepest(self) -> Size {
+  require @suits_every_sleep()
+
+  @depths.find_min_by(depth => depth.power) else panic("a device has a depth")
+}
