@@ -5,6 +5,7 @@
 must only panic explicitly
 
 import ./core/device { Device }
+import ./core/meter { Meter, Report }
 import ./core/timers { Firing, Program, Time, Timer, Waiting, max_time }
 
 // What to do now. It replaces every earlier plan.
@@ -22,6 +23,7 @@ pub table Problem   | message: Str {
   no_shallow_depth  | "the device needs a first depth whose min_sleep is 0"
   time_out_of_range | "a time is negative or past the end of the clock"
   clock_went_back   | "the time is before that of an earlier call"
+  meter_full        | "the total energy might no longer fit in 64 bits"
   empty_window      | "the timer's latest time is before its earliest"
   windows_overlap   | "the timer's window is so wide that it reaches its next repeat"
   deadline_passed   | "the timer's latest time has passed"
@@ -32,24 +34,24 @@ pub table Problem   | message: Str {
 // Says in words why a call was refused.
 export fn explain(problem: Problem) -> Str { problem.message }
 
-// One phone's timers.
-pub type Phone { device: Device, now: Time = 0, waiting: List<Waiting> = [] }
-  where device.suits_every_sleep()
+// One phone's timers and energy.
+pub type Phone { meter: Meter, waiting: List<Waiting> = [] }
   // Every deadline is still ahead, so there's always some time to sleep.
-  claim every timer in @waiting { timer.latest() > @now }
+  claim every timer in @waiting { timer.latest() > @meter.now }
 
-// Starts at time 0, with the phone awake.
+// Starts at time 0, with the phone awake. Until there's a plan, it sleeps at the first depth.
 export fn Phone.new(device: Device) -> Phone fails Problem {
   if not device.suits_every_sleep() { fail :no_shallow_depth }
-  Phone { device }
+  Phone { meter: Meter.new(device) }
 }
 
 // Reports that the phone has woken up, normally at the last plan's `wake_at`.
-export fn Phone.wake(edit self, now: Int) -> Plan fails Problem {
-  time = Time.of(now) else fail :time_out_of_range
-  if time < @now { fail :clock_went_back }
-  @now = time
-  @plan(timers.fire_open(edit @waiting, @now))
+export fn Phone.wake(edit self, now: Int) -> Plan fails Problem { @step(@checked_time(now), none) }
+
+// Reports a wake-up that wasn't planned, such as a key press or a message, and the program that
+// it's for.
+export fn Phone.interrupt(edit self, now: Int, program: Program) -> Plan fails Problem {
+  @step(@checked_time(now), program)
 }
 
 // Accepts or refuses a timer. A program only runs while the phone is awake, so this happens at the
@@ -61,11 +63,11 @@ export fn Phone.set_timer(edit self, timer: Timer) -> Plan fails Problem {
 
   if timer.latest < timer.earliest { fail :empty_window }
   if timer.has_overlapping_windows() { fail :windows_overlap }
-  if timer.latest < @now { fail :deadline_passed }
+  if timer.latest < @meter.now { fail :deadline_passed }
   if @waiting.any(other => other.is_named(timer.program, timer.id)) { fail :id_in_use }
 
   @waiting.push(Waiting.new(timer))
-  @plan(timers.fire_open(edit @waiting, @now))
+  @plan(timers.fire_open(edit @waiting, @meter.now))
 }
 
 // Removes a timer and all of its repeats, at the time of the last wake-up.
@@ -75,11 +77,33 @@ export fn Phone.cancel(edit self, program: Program, id: u64) -> Plan fails Probl
   @plan([])
 }
 
+// Returns the energy that has been spent up to `now`, and each program's share. This isn't a
+// wake-up, so it costs nothing.
+export fn Phone.report(self, now: Int) -> Report fails Problem { @meter.report(@checked_time(now)) }
+
+fn Phone.checked_time(self, now: Int) -> Time fails Problem {
+  time = Time.of(now) else fail :time_out_of_range
+  if time < @meter.now { fail :clock_went_back }
+  if not @meter.can_count_to(time) { fail :meter_full }
+  time
+}
+
+// Wakes up, fires what's open, and divides the cost among the programs that were served.
+fn Phone.step(edit self, now: Time, cause: Program?) -> Plan {
+  require @meter.now <= now, @meter.can_count_to(now)
+
+  fired = timers.fire_open(edit @waiting, now)
+  var users = Set.of(fired.map(firing => firing.program))
+  if cause is some(program) { users.add(program) }
+  @meter.wake(now, users)
+  @plan(fired)
+}
+
 // Sleeping until the first deadline lets as many windows open as possible.
-fn Phone.plan(self, take fire: List<Firing>) -> Plan {
+fn Phone.plan(edit self, take fire: List<Firing>) -> Plan {
   wake_at = @waiting.map(timer => timer.latest()).min()
-  depth = if wake_at is some(time) { @device.depth_for(time - @now) } else { @device.deepest() }
-  Plan { fire, depth, wake_at }
+  @meter.sleep(wake_at)
+  Plan { fire, depth: @meter.depth, wake_at }
 }
 
 fn is_time(ticks: Int) -> Bool { 0 <= ticks <= max_time }

@@ -19,6 +19,10 @@ fn test_device() -> Device {
 
 fn new_phone() -> Phone { Phone.new(test_device()) }
 
+fn Phone.charges(self, now: Int) -> List<(Program, Int)> {
+  @report(now).charges.map(charge => (charge.program, charge.energy))
+}
+
 fn Plan.ids(self) -> List<u64> { @fire.map(firing => firing.id) }
 
 test "timers whose windows overlap share one wake-up" {
@@ -128,4 +132,46 @@ test "a device needs a depth for the shortest sleep" {
   slow = Depth { power: 1, wake_energy: 1, min_sleep: 1 }
   expect Phone.new(Device { ..test_device(), depths: [] }) fails :no_shallow_depth
   expect Phone.new(Device { ..test_device(), depths: [slow] }) fails :no_shallow_depth
+}
+
+test "the system pays for sleep, and the programs that are served share the wake-up" {
+  var phone = new_phone()
+  _ = phone.set_timer(once(1, 10, 50))
+  _ = phone.set_timer(once(2, 10, 50))
+  _ = phone.set_timer(once(1, 10, 60, program: 2))
+  _ = phone.set_timer(once(1, 70, 80, program: 3))
+  _ = phone.wake(50)
+  expect phone.charges(50) == [(0, 100), (1, 20), (2, 20)]
+  expect phone.report(50).total == 140
+}
+
+test "an unplanned wake-up fires what's open, and costs what the planned depth does" {
+  var phone = new_phone()
+  expect phone.set_timer(once(1, 10, 500)).depth == 2
+  expect phone.interrupt(20, 9).ids() == [1]
+  expect phone.charges(20) == [(0, 20), (1, 70), (9, 70)]
+}
+
+test "calls at one time are one wake-up" {
+  var phone = new_phone()
+  _ = phone.interrupt(4, 1)
+  _ = phone.interrupt(4, 2)
+  _ = phone.set_timer(once(1, 0, 4, program: 3))
+  expect phone.charges(4) == [(0, 20), (1, 10)]
+}
+
+test "a report includes the sleep so far, and doesn't end it" {
+  var phone = new_phone()
+  _ = phone.set_timer(once(1, 50, 50))
+  expect phone.charges(30) == [(0, 60)]
+  _ = phone.wake(40)
+  expect phone.charges(40) == [(0, 120)]
+  expect phone.report(39) fails :clock_went_back
+}
+
+test "energy that can't be counted is refused" {
+  var phone = new_phone()
+  expect phone.wake(max_time) fails :meter_full
+  expect phone.report(max_time) fails :meter_full
+  expect phone.report(0) == Report { total: 0, charges: [] }
 }

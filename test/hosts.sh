@@ -14,4 +14,7 @@ diff - dist/example.txt <<'END'
 wake at 400
 fire a timer of program 1
 fire a timer of program 2
+program 0 pays 1000 of 1140
+program 1 pays 70 of 1140
+program 2 pays 70 of 1140
 END

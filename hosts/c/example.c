@@ -43,5 +43,14 @@ int main(void) {
     wake_at = follow(coalescer_Phone_wake(&phone, wake_at.value));
   }
 
+  coalescer_ReportOrProblem report = coalescer_Phone_report(&phone, 1000);
+  if (report.kind == coalescer_ReportOrProblem_failed) give_up(report.failed);
+  for (size_t i = 0; i < report.ok.charges.size; i++) {
+    coalescer_Charge charge = report.ok.charges.data[i];
+    printf("program %" PRIu32 " pays %" PRId64 " of %" PRId64 "\n", charge.program, charge.energy,
+           report.ok.total);
+  }
+
+  coalescer_drop_Report(&report.ok);
   coalescer_drop_Phone(&phone);
 }

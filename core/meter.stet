@@ -1,0 +1,71 @@
+// Follows the state of the hardware, and charges programs for the energy that it uses.
+
+import ./device { Device }
+import ./ledger { Charge, Ledger }
+import ./timers { Program, Time }
+
+// The energy that has been taken from the battery, and who it's charged to.
+pub data Report {
+  total: Int,
+  // One for each program that has paid anything, by rising program number.
+  charges: List<Charge>,
+}
+
+pub type Meter {
+  pub readonly device: Device,
+  // The time of the last wake-up. The ledger is complete up to here.
+  pub readonly now: Time = 0,
+  // The depth that the phone sleeps at from `now` on.
+  pub readonly depth: Size = 0,
+  pub readonly ledger: Ledger = Ledger.new(),
+} where device.suits_every_sleep(), depth < device.depths.size
+
+pub fn Meter.new(device: Device) -> Meter {
+  require device.suits_every_sleep()
+
+  Meter { device }
+}
+
+// Returns whether the total would still fit in an Int after the dearest wake-up at `time`.
+pub fn Meter.can_count_to(self, time: Time) -> Bool {
+  require @now <= time
+
+  @ledger.has_room_for(@sleep_energy(time) + @device.depths[@depth].wake_energy)
+}
+
+fn Meter.sleep_energy(self, until: Time) -> i128 {
+  i128(@device.depths[@depth].power) * (until - @now)
+}
+
+// Charges for the time that has passed since the last wake-up.
+fn Meter.pass_time(edit self, until: Time) {
+  require @now <= until, @can_count_to(until)
+
+  @ledger.share(Int(@sleep_energy(until)), Set())
+  @now = until
+}
+
+// Charges for a sleep, and for the wake-up that ends it. Calls at one time are one wake-up.
+pub fn Meter.wake(edit self, time: Time, users: Set<Program>) {
+  require @now <= time, @can_count_to(time)
+
+  if time == @now { return }
+  @pass_time(time)
+  @ledger.share(@device.depths[@depth].wake_energy, users)
+}
+
+// Chooses the depth for a sleep that's planned to end at `wake_at`.
+pub fn Meter.sleep(edit self, wake_at: Int?) {
+  require (wake_at else @now) >= @now
+
+  @depth = if wake_at is some(time) { @device.depth_for(time - @now) } else { @device.deepest() }
+}
+
+// Returns the charges as they'll be at `time`, if nothing wakes the phone before then.
+pub fn Meter.report(self, time: Time) -> Report {
+  require @now <= time, @can_count_to(time)
+
+  var later = copy self
+  later.pass_time(time)
+  Report { total: later.ledger.total, charges: later.ledger.charges() }
+}
