@@ -34,6 +34,12 @@ pub table Problem   | message: Str {
 // Says in words why a call was refused.
 export fn explain(problem: Problem) -> Str { problem.message }
 
+// The program that an unplanned wake-up is for.
+data Cause { program: Program, uses_radio: Bool }
+
+// What a call reports.
+type Event = alarm | interrupt(Cause) | new_timer(Waiting)
+
 // One phone's timers and energy.
 pub type Phone { meter: Meter, waiting: List<Waiting> = [] }
   // Every deadline is still ahead, so there's always some time to sleep.
@@ -46,12 +52,15 @@ export fn Phone.new(device: Device) -> Phone fails Problem {
 }
 
 // Reports that the phone has woken up, normally at the last plan's `wake_at`.
-export fn Phone.wake(edit self, now: Int) -> Plan fails Problem { @step(@checked_time(now), none) }
+export fn Phone.wake(edit self, now: Int) -> Plan fails Problem {
+  @step(@checked_time(now), :alarm)
+}
 
-// Reports a wake-up that wasn't planned, such as a key press or a message, and the program that
-// it's for.
-export fn Phone.interrupt(edit self, now: Int, program: Program) -> Plan fails Problem {
-  @step(@checked_time(now), program)
+// Reports a wake-up that wasn't planned, and the program that it's for. One that uses the radio,
+// such as an incoming message, lets network chores ride along.
+export fn Phone.interrupt(edit self, now: Int, program: Program, uses_radio: Bool) -> Plan
+    fails Problem {
+  @step(@checked_time(now), :interrupt(Cause { program, uses_radio }))
 }
 
 // Accepts or refuses a timer. A program only runs while the phone is awake, so this happens at the
@@ -66,8 +75,7 @@ export fn Phone.set_timer(edit self, timer: Timer) -> Plan fails Problem {
   if timer.latest < @meter.now { fail :deadline_passed }
   if @waiting.any(other => other.is_named(timer.program, timer.id)) { fail :id_in_use }
 
-  @waiting.push(Waiting.new(timer))
-  @plan(timers.fire_open(edit @waiting, @meter.now))
+  @step(@checked_time(@meter.now), :new_timer(Waiting.new(timer)))
 }
 
 // Removes a timer and all of its repeats, at the time of the last wake-up.
@@ -89,13 +97,28 @@ fn Phone.checked_time(self, now: Int) -> Time fails Problem {
 }
 
 // Wakes up, fires what's open, and divides the cost among the programs that were served.
-fn Phone.step(edit self, now: Time, cause: Program?) -> Plan {
+fn Phone.step(edit self, now: Time, event: Event) -> Plan {
   require @meter.now <= now, @meter.can_count_to(now)
 
-  fired = timers.fire_open(edit @waiting, now)
-  var users = Set.of(fired.map(firing => firing.program))
-  if cause is some(program) { users.add(program) }
+  var users = Set<Program>(), radio_users = Set<Program>()
+  match event {
+    :alarm => {}
+    :interrupt(cause) => {
+      users.add(cause.program)
+      if cause.uses_radio { radio_users.add(cause.program) }
+    }
+    :new_timer(timer) => @waiting.push(timer)
+  }
+
+  is_radio_ready = @meter.is_radio_on(now) or not radio_users.is_empty()
+  fired = timers.fire_open(edit @waiting, now, is_radio_ready)
+  for firing in fired {
+    users.add(firing.program)
+    if firing.uses_radio { radio_users.add(firing.program) }
+  }
+
   @meter.wake(now, users)
+  if not radio_users.is_empty() { @meter.use_radio(radio_users) }
   @plan(fired)
 }
 

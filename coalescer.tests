@@ -1,7 +1,11 @@
-import ./core/device { Depth }
+import ./core/device { Depth, Radio }
 
 fn once(id: u64, earliest: Int, latest: Int, program: Program = 1) -> Timer {
-  Timer { program, id, earliest, latest, period: 0 }
+  Timer { program, id, earliest, latest, period: 0, uses_radio: false }
+}
+
+fn chore(id: u64, earliest: Int, latest: Int, program: Program = 1) -> Timer {
+  Timer { ..once(id, earliest, latest, program), uses_radio: true }
 }
 
 fn Timer.repeating(self, period: Int) -> Timer { Timer { ..self, period } }
@@ -14,6 +18,7 @@ fn test_device() -> Device {
       Depth { power: 2, wake_energy: 40, min_sleep: 5 },
       Depth { power: 1, wake_energy: 140, min_sleep: 200 },
     ],
+    radio: Radio { start_energy: 600, power: 10, tail: 100 },
   }
 }
 
@@ -41,7 +46,7 @@ test "a window includes its first tick, and not the one before" {
   var phone = new_phone()
   _ = phone.set_timer(once(1, 10, 50))
   expect phone.wake(9).ids() == []
-  firing = Firing { program: 1, id: 1, earliest: 10, latest: 50, merged: 0 }
+  firing = Firing { program: 1, id: 1, earliest: 10, latest: 50, merged: 0, uses_radio: false }
   expect phone.wake(10).fire == [firing]
   expect phone.wake(10).ids() == []
 }
@@ -87,7 +92,9 @@ test "a repeating timer keeps its rhythm wherever in its window it's fired" {
   for round in 1..=5 {
     earliest = 100 * round
     plan = phone.wake(earliest + [30, 0, 17][round % 3])
-    expect plan.fire == [Firing { program: 1, id: 1, earliest, latest: earliest + 30, merged: 0 }]
+    expect plan.fire == [
+      Firing { program: 1, id: 1, earliest, latest: earliest + 30, merged: 0, uses_radio: false },
+    ]
     expect plan.wake_at == earliest + 130
   }
 
@@ -98,7 +105,8 @@ test "repeats that the caller slept through are merged into one firing" {
   var phone = new_phone()
   _ = phone.set_timer(once(1, 100, 130).repeating(100))
   plan = phone.wake(each(400, 499))
-  expect plan.fire == [Firing { program: 1, id: 1, earliest: 100, latest: 130, merged: 3 }]
+  expect plan.fire
+    == [Firing { program: 1, id: 1, earliest: 100, latest: 130, merged: 3, uses_radio: false }]
   expect plan.wake_at == 530
 }
 
@@ -148,14 +156,14 @@ test "the system pays for sleep, and the programs that are served share the wake
 test "an unplanned wake-up fires what's open, and costs what the planned depth does" {
   var phone = new_phone()
   expect phone.set_timer(once(1, 10, 500)).depth == 2
-  expect phone.interrupt(20, 9).ids() == [1]
+  expect phone.interrupt(20, 9, false).ids() == [1]
   expect phone.charges(20) == [(0, 20), (1, 70), (9, 70)]
 }
 
 test "calls at one time are one wake-up" {
   var phone = new_phone()
-  _ = phone.interrupt(4, 1)
-  _ = phone.interrupt(4, 2)
+  _ = phone.interrupt(4, 1, false)
+  _ = phone.interrupt(4, 2, false)
   _ = phone.set_timer(once(1, 0, 4, program: 3))
   expect phone.charges(4) == [(0, 20), (1, 10)]
 }
@@ -174,4 +182,53 @@ test "energy that can't be counted is refused" {
   expect phone.wake(max_time) fails :meter_full
   expect phone.report(max_time) fails :meter_full
   expect phone.report(0) == Report { total: 0, charges: [] }
+}
+
+test "a network chore doesn't turn the radio on before its deadline" {
+  var phone = new_phone()
+  expect phone.set_timer(chore(1, 0, 500)).ids() == []
+  _ = phone.set_timer(once(2, 50, 50))
+  expect phone.wake(50).ids() == [2]
+  expect phone.interrupt(499, 9, false).wake_at == 500
+  expect phone.wake(500).ids() == [1]
+}
+
+test "one chore's deadline takes every open chore along" {
+  var phone = new_phone()
+  _ = phone.set_timer(chore(1, 10, 900))
+  _ = phone.set_timer(chore(2, 10, 50, program: 2))
+  _ = phone.set_timer(chore(3, 400, 900))
+  expect phone.wake(50).ids() == [1, 2]
+
+  // They share the wake-up, the radio's start and its tail: (40 + 600 + 1000) / 2.
+  expect phone.charges(350) == [(0, 400), (1, 820), (2, 820)]
+}
+
+test "chores ride along with an incoming message" {
+  var phone = new_phone()
+  _ = phone.set_timer(chore(1, 10, 900))
+  expect phone.interrupt(20, 9, true).ids() == [1]
+}
+
+test "chores ride along until the radio's last tick" {
+  time = each(10, 110, 111)
+  var phone = new_phone()
+  _ = phone.interrupt(10, 9, true)
+  _ = phone.interrupt(time, 8, false)
+  expect phone.set_timer(chore(1, 0, 900)).fire.size == Int(time <= 110)
+}
+
+test "a rider doesn't pay to start the radio, and takes over the tail" {
+  var phone = new_phone()
+  _ = phone.interrupt(0, 9, true)
+  _ = phone.set_timer(chore(1, 30, 30))
+  _ = phone.wake(30)
+  expect phone.charges(1000) == [(0, 60 + 970), (1, 40 + 1000), (9, 600 + 300)]
+}
+
+test "programs that use the radio at one time share its tail" {
+  var phone = new_phone()
+  _ = phone.interrupt(0, 9, true)
+  _ = phone.set_timer(chore(1, 0, 30))
+  expect phone.charges(100) == [(0, 100), (1, 500), (9, 600 + 500)]
 }

@@ -10,9 +10,19 @@ pub data Depth {
   min_sleep: u64,
 }
 
+pub data Radio {
+  // What it costs to use the radio when it's off.
+  start_energy: u32,
+  // What it draws while it's on, on top of the sleep.
+  power: u32,
+  // How long it stays on after each use. It's still on at the last of those ticks.
+  tail: u64,
+}
+
 pub data Device {
   // The first must have a `min_sleep` of 0, so that there's a depth for every sleep.
   depths: List<Depth>,
+  radio: Radio,
 }
 
 pub fn Device.suits_every_sleep(self) -> Bool { @depths.size > 0 and @depths[0].min_sleep == 0 }

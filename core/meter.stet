@@ -11,12 +11,16 @@ pub data Report {
   charges: List<Charge>,
 }
 
+// The radio's latest use. Its users pay for the tail, until another use takes over.
+type RadioUse { time: Time, users: Set<Program> }
+
 pub type Meter {
   pub readonly device: Device,
   // The time of the last wake-up. The ledger is complete up to here.
   pub readonly now: Time = 0,
   // The depth that the phone sleeps at from `now` on.
   pub readonly depth: Size = 0,
+  radio_use: RadioUse? = none,
   pub readonly ledger: Ledger = Ledger.new(),
 } where device.suits_every_sleep(), depth < device.depths.size
 
@@ -30,11 +34,22 @@ pub fn Meter.new(device: Device) -> Meter {
 pub fn Meter.can_count_to(self, time: Time) -> Bool {
   require @now <= time
 
-  @ledger.has_room_for(@sleep_energy(time) + @device.depths[@depth].wake_energy)
+  wake_energy = i128(@device.depths[@depth].wake_energy) + @device.radio.start_energy
+  @ledger.has_room_for(@sleep_energy(time) + @tail_energy(time) + wake_energy)
+}
+
+pub fn Meter.is_radio_on(self, time: Int) -> Bool {
+  @radio_use is some(last) and i128(time) - last.time <= @device.radio.tail
 }
 
 fn Meter.sleep_energy(self, until: Time) -> i128 {
   i128(@device.depths[@depth].power) * (until - @now)
+}
+
+fn Meter.tail_energy(self, until: Time) -> i128 {
+  last = @radio_use else return 0
+  ticks_on = min(i128(until), i128(last.time) + @device.radio.tail) - @now
+  @device.radio.power * max(ticks_on, 0)
 }
 
 // Charges for the time that has passed since the last wake-up.
@@ -42,6 +57,7 @@ fn Meter.pass_time(edit self, until: Time) {
   require @now <= until, @can_count_to(until)
 
   @ledger.share(Int(@sleep_energy(until)), Set())
+  if @radio_use is some(last) { @ledger.share(Int(@tail_energy(until)), last.users) }
   @now = until
 }
 
@@ -52,6 +68,18 @@ pub fn Meter.wake(edit self, time: Time, users: Set<Program>) {
   if time == @now { return }
   @pass_time(time)
   @ledger.share(@device.depths[@depth].wake_energy, users)
+}
+
+// Charges for turning the radio on if it's off, and starts its tail again.
+pub fn Meter.use_radio(edit self, users: Set<Program>) {
+  require @ledger.has_room_for(@device.radio.start_energy)
+
+  if not @is_radio_on(@now) { @ledger.share(@device.radio.start_energy, users) }
+  if edit @radio_use is some(last) and last.time == @now {
+    last.users.add_all(users)
+  } else {
+    @radio_use = RadioUse { time: @now, users }
+  }
 }
 
 // Chooses the depth for a sleep that's planned to end at `wake_at`.

@@ -28,7 +28,10 @@ int main(void) {
     {.power = 5, .wake_energy = 10, .min_sleep = 0},
     {.power = 1, .wake_energy = 140, .min_sleep = 200},
   };
-  coalescer_Device device = {.depths = {.data = depths, .size = 2}};
+  coalescer_Device device = {
+    .depths = {.data = depths, .size = 2},
+    .radio = {.start_energy = 600, .power = 10, .tail = 100},
+  };
   coalescer_PhoneOrProblem made = coalescer_Phone_new(&device);
   if (made.kind == coalescer_PhoneOrProblem_failed) give_up(made.failed);
   coalescer_Phone phone = made.ok;
