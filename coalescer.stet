@@ -38,12 +38,15 @@ export fn explain(problem: Problem) -> Str { problem.message }
 data Cause { program: Program, uses_radio: Bool }
 
 // What a call reports.
-type Event = alarm | interrupt(Cause) | new_timer(Waiting)
+type Event = alarm | interrupt(Cause) | charging(Bool) | new_timer(Waiting)
 
 // One phone's timers and energy.
 pub type Phone { meter: Meter, waiting: List<Waiting> = [] }
   // Every deadline is still ahead, so there's always some time to sleep.
   claim every timer in @waiting { timer.latest() > @meter.now }
+  claim if @meter.is_charging {
+    every timer in @waiting { timer.earliest > @meter.now }
+  }
 
 // Starts at time 0, with the phone awake. Until there's a plan, it sleeps at the first depth.
 export fn Phone.new(device: Device) -> Phone fails Problem {
@@ -61,6 +64,12 @@ export fn Phone.wake(edit self, now: Int) -> Plan fails Problem {
 export fn Phone.interrupt(edit self, now: Int, program: Program, uses_radio: Bool) -> Plan
     fails Problem {
   @step(@checked_time(now), :interrupt(Cause { program, uses_radio }))
+}
+
+// Reports that the charger was plugged in or pulled out, which wakes the phone. On the charger
+// there's nothing to save, so each timer fires as soon as its window opens.
+export fn Phone.set_charging(edit self, now: Int, is_charging: Bool) -> Plan fails Problem {
+  @step(@checked_time(now), :charging(is_charging))
 }
 
 // Accepts or refuses a timer. A program only runs while the phone is awake, so this happens at the
@@ -100,33 +109,39 @@ fn Phone.checked_time(self, now: Int) -> Time fails Problem {
 fn Phone.step(edit self, now: Time, event: Event) -> Plan {
   require @meter.now <= now, @meter.can_count_to(now)
 
-  var users = Set<Program>(), radio_users = Set<Program>()
+  var users = Set<Program>(), radio_users = Set<Program>(), is_charging = @meter.is_charging
   match event {
     :alarm => {}
     :interrupt(cause) => {
       users.add(cause.program)
       if cause.uses_radio { radio_users.add(cause.program) }
     }
+    :charging(is_plugged_in) => is_charging = is_plugged_in
     :new_timer(timer) => @waiting.push(timer)
   }
 
-  is_radio_ready = @meter.is_radio_on(now) or not radio_users.is_empty()
+  is_radio_ready = is_charging or @meter.is_radio_on(now) or not radio_users.is_empty()
   fired = timers.fire_open(edit @waiting, now, is_radio_ready)
   for firing in fired {
     users.add(firing.program)
     if firing.uses_radio { radio_users.add(firing.program) }
   }
 
-  @meter.wake(now, users)
+  @meter.wake(now, is_charging, users)
   if not radio_users.is_empty() { @meter.use_radio(radio_users) }
   @plan(fired)
 }
 
-// Sleeping until the first deadline lets as many windows open as possible.
 fn Phone.plan(edit self, take fire: List<Firing>) -> Plan {
-  wake_at = @waiting.map(timer => timer.latest()).min()
+  wake_at = @next_wake_up()
   @meter.sleep(wake_at)
   Plan { fire, depth: @meter.depth, wake_at }
+}
+
+// On battery, sleeping until the first deadline lets as many windows open as possible.
+fn Phone.next_wake_up(self) -> Int? {
+  if @meter.is_charging { return @waiting.map(timer => timer.earliest).min() }
+  @waiting.map(timer => timer.latest()).min()
 }
 
 fn is_time(ticks: Int) -> Bool { 0 <= ticks <= max_time }

@@ -232,3 +232,31 @@ test "programs that use the radio at one time share its tail" {
   _ = phone.set_timer(chore(1, 0, 30))
   expect phone.charges(100) == [(0, 100), (1, 500), (9, 600 + 500)]
 }
+
+test "plugging in fires every open chore, and later timers fire as they open" {
+  var phone = new_phone()
+  _ = phone.set_timer(chore(1, 10, 900))
+  _ = phone.set_timer(chore(2, 300, 900))
+  plan = phone.set_charging(20, true)
+  expect plan.ids() == [1] and plan.wake_at == 300
+  expect phone.wake(300).ids() == [2]
+}
+
+test "unplugging goes back to waiting for deadlines" {
+  var phone = new_phone()
+  _ = phone.set_charging(0, true)
+  expect phone.set_timer(once(1, 300, 900)).wake_at == 300
+  expect phone.set_charging(20, false).wake_at == 900
+}
+
+test "only energy from the battery is counted" {
+  var phone = new_phone()
+  _ = phone.interrupt(0, 9, true)
+  _ = phone.set_charging(30, true)
+  _ = phone.interrupt(500, 8, true)
+  expect phone.charges(550) == [(0, 30), (9, 600 + 300)]
+
+  // Unplugging is a wake-up on battery, and 40 ticks of the radio's tail are left.
+  _ = phone.set_charging(560, false)
+  expect phone.charges(660) == [(0, 30 + 140 + 100), (8, 400), (9, 600 + 300)]
+}

@@ -20,6 +20,8 @@ pub type Meter {
   pub readonly now: Time = 0,
   // The depth that the phone sleeps at from `now` on.
   pub readonly depth: Size = 0,
+  // While it's true, the battery gives nothing, so nothing is counted.
+  pub readonly is_charging: Bool = false,
   radio_use: RadioUse? = none,
   pub readonly ledger: Ledger = Ledger.new(),
 } where device.suits_every_sleep(), depth < device.depths.size
@@ -43,10 +45,12 @@ pub fn Meter.is_radio_on(self, time: Int) -> Bool {
 }
 
 fn Meter.sleep_energy(self, until: Time) -> i128 {
+  if @is_charging { return 0 }
   i128(@device.depths[@depth].power) * (until - @now)
 }
 
 fn Meter.tail_energy(self, until: Time) -> i128 {
+  if @is_charging { return 0 }
   last = @radio_use else return 0
   ticks_on = min(i128(until), i128(last.time) + @device.radio.tail) - @now
   @device.radio.power * max(ticks_on, 0)
@@ -62,19 +66,24 @@ fn Meter.pass_time(edit self, until: Time) {
 }
 
 // Charges for a sleep, and for the wake-up that ends it. Calls at one time are one wake-up.
-pub fn Meter.wake(edit self, time: Time, users: Set<Program>) {
+// `is_charging` holds from this wake-up on.
+pub fn Meter.wake(edit self, time: Time, is_charging: Bool, users: Set<Program>) {
   require @now <= time, @can_count_to(time)
 
-  if time == @now { return }
+  was_asleep = time > @now
   @pass_time(time)
-  @ledger.share(@device.depths[@depth].wake_energy, users)
+  @is_charging = is_charging
+  if was_asleep and not is_charging { @ledger.share(@device.depths[@depth].wake_energy, users) }
 }
 
 // Charges for turning the radio on if it's off, and starts its tail again.
 pub fn Meter.use_radio(edit self, users: Set<Program>) {
   require @ledger.has_room_for(@device.radio.start_energy)
 
-  if not @is_radio_on(@now) { @ledger.share(@device.radio.start_energy, users) }
+  if not @is_charging and not @is_radio_on(@now) {
+    @ledger.share(@device.radio.start_energy, users)
+  }
+
   if edit @radio_use is some(last) and last.time == @now {
     last.users.add_all(users)
   } else {

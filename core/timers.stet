@@ -98,6 +98,9 @@ pub fn Waiting.after_firing(self, now: Time) -> Waiting? {
 // behind, unless the radio is there to be used or one of them has reached its deadline.
 pub fn fire_open(edit waiting: List<Waiting>, now: Time, is_radio_ready: Bool) -> List<Firing> {
   claim every timer in waiting { timer.latest() > now }
+  claim if is_radio_ready {
+    every timer in waiting { timer.earliest > now }
+  }
 
   has_radio = is_radio_ready or waiting.any(timer => timer.uses_radio and timer.latest() <= now)
   var fired = List<Firing>(), left = List<Waiting>()
