@@ -6,6 +6,7 @@ must only panic explicitly
 
 import ./core/device { Device }
 import ./core/meter { Meter, Report }
+import ./core/ration { Ration, Rationer }
 import ./core/timers { Firing, Program, Time, Timer, Waiting, max_time }
 
 // What to do now. It replaces every earlier plan.
@@ -21,6 +22,7 @@ pub data Plan {
 // Why a call was refused. A call that's refused changes nothing, so the last plan still stands.
 pub table Problem   | message: Str {
   no_shallow_depth  | "the device needs a first depth whose min_sleep is 0"
+  bad_span          | "the ration's span has to be from 1 to the end of the clock"
   time_out_of_range | "a time is negative or past the end of the clock"
   clock_went_back   | "the time is before that of an earlier call"
   meter_full        | "the total energy might no longer fit in 64 bits"
@@ -28,6 +30,7 @@ pub table Problem   | message: Str {
   windows_overlap   | "the timer's window is so wide that it reaches its next repeat"
   deadline_passed   | "the timer's latest time has passed"
   id_in_use         | "the program already has a timer with this id"
+  over_ration       | "the timer could wake the phone more often than its program may"
   no_such_timer     | "the program has no timer with this id"
 }
 
@@ -41,7 +44,7 @@ data Cause { program: Program, uses_radio: Bool }
 type Event = alarm | interrupt(Cause) | charging(Bool) | new_timer(Waiting)
 
 // One phone's timers and energy.
-pub type Phone { meter: Meter, waiting: List<Waiting> = [] }
+pub type Phone { meter: Meter, rationer: Rationer, waiting: List<Waiting> = [] }
   // Every deadline is still ahead, so there's always some time to sleep.
   claim every timer in @waiting { timer.latest() > @meter.now }
   claim if @meter.is_charging {
@@ -49,9 +52,10 @@ pub type Phone { meter: Meter, waiting: List<Waiting> = [] }
   }
 
 // Starts at time 0, with the phone awake. Until there's a plan, it sleeps at the first depth.
-export fn Phone.new(device: Device) -> Phone fails Problem {
+export fn Phone.new(device: Device, ration: Ration) -> Phone fails Problem {
   if not device.suits_every_sleep() { fail :no_shallow_depth }
-  Phone { meter: Meter.new(device) }
+  if not ration.is_valid() { fail :bad_span }
+  Phone { meter: Meter.new(device), rationer: Rationer.new(ration) }
 }
 
 // Reports that the phone has woken up, normally at the last plan's `wake_at`.
@@ -84,7 +88,9 @@ export fn Phone.set_timer(edit self, timer: Timer) -> Plan fails Problem {
   if timer.latest < @meter.now { fail :deadline_passed }
   if @waiting.any(other => other.is_named(timer.program, timer.id)) { fail :id_in_use }
 
-  @step(@checked_time(@meter.now), :new_timer(Waiting.new(timer)))
+  accepted = Waiting.new(timer)
+  if not @is_within_ration(accepted) { fail :over_ration }
+  @step(@checked_time(@meter.now), :new_timer(accepted))
 }
 
 // Removes a timer and all of its repeats, at the time of the last wake-up.
@@ -103,6 +109,14 @@ fn Phone.checked_time(self, now: Int) -> Time fails Problem {
   if time < @meter.now { fail :clock_went_back }
   if not @meter.can_count_to(time) { fail :meter_full }
   time
+}
+
+// A window that fires as it's set needs no wake-up, so only what's left after that is rationed.
+fn Phone.is_within_ration(self, timer: Waiting) -> Bool {
+  now = @meter.now
+  has_radio = @meter.is_charging or @meter.is_radio_on(now) or timer.latest() <= now
+  left = if timer.can_fire(now, has_radio) { timer.after_firing(now) } else { timer }
+  if left is some(rest) { @rationer.allows(rest, @waiting) } else { true }
 }
 
 // Wakes up, fires what's open, and divides the cost among the programs that were served.
@@ -127,9 +141,21 @@ fn Phone.step(edit self, now: Time, event: Event) -> Plan {
     if firing.uses_radio { radio_users.add(firing.program) }
   }
 
+  if now > @meter.now and not is_charging { @rationer.count(now, culprits(now, event, fired)) }
   @meter.wake(now, is_charging, users)
   if not radio_users.is_empty() { @meter.use_radio(radio_users) }
   @plan(fired)
+}
+
+// Returns the programs that made the phone wake up, and not those that only rode along.
+fn culprits(now: Time, event: Event, fired: [Firing]) -> Set<Program> {
+  var programs = Set<Program>()
+  for firing in fired {
+    if firing.latest <= now { programs.add(firing.program) }
+  }
+
+  if event is :interrupt(cause) { programs.add(cause.program) }
+  programs
 }
 
 fn Phone.plan(edit self, take fire: List<Firing>) -> Plan {

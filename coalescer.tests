@@ -22,7 +22,12 @@ fn test_device() -> Device {
   }
 }
 
-fn new_phone() -> Phone { Phone.new(test_device()) }
+const ample = Ration { wake_ups: 1000, span: 1000 }
+
+fn new_phone() -> Phone { Phone.new(test_device(), ample) }
+
+// Each program may cause two wake-ups in 1,000 ticks.
+fn rationed_phone() -> Phone { Phone.new(test_device(), Ration { wake_ups: 2, span: 1000 }) }
 
 fn Phone.charges(self, now: Int) -> List<(Program, Int)> {
   @report(now).charges.map(charge => (charge.program, charge.energy))
@@ -138,8 +143,8 @@ test "with no timers, the phone sleeps at the depth that draws the least" {
 
 test "a device needs a depth for the shortest sleep" {
   slow = Depth { power: 1, wake_energy: 1, min_sleep: 1 }
-  expect Phone.new(Device { ..test_device(), depths: [] }) fails :no_shallow_depth
-  expect Phone.new(Device { ..test_device(), depths: [slow] }) fails :no_shallow_depth
+  expect Phone.new(Device { ..test_device(), depths: [] }, ample) fails :no_shallow_depth
+  expect Phone.new(Device { ..test_device(), depths: [slow] }, ample) fails :no_shallow_depth
 }
 
 test "the system pays for sleep, and the programs that are served share the wake-up" {
@@ -259,4 +264,71 @@ test "only energy from the battery is counted" {
   // Unplugging is a wake-up on battery, and 40 ticks of the radio's tail are left.
   _ = phone.set_charging(560, false)
   expect phone.charges(660) == [(0, 30 + 140 + 100), (8, 400), (9, 600 + 300)]
+}
+
+test "a program that has used its ration waits for the next span" {
+  var phone = rationed_phone()
+  for time in [10, 20] {
+    _ = phone.set_timer(once(1, time, time))
+    _ = phone.wake(time)
+  }
+
+  expect phone.set_timer(once(1, 30, 999)) fails :over_ration
+  expect phone.set_timer(once(1, 30, 999, program: 2)).wake_at == 999
+
+  // With a later deadline it's accepted, and can still ride along before then.
+  _ = phone.set_timer(once(1, 30, 1000))
+  expect phone.wake(999).fire.size == 2
+}
+
+test "wake-ups can't be booked ahead beyond the ration" {
+  var phone = rationed_phone()
+  _ = phone.set_timer(once(1, 5000, 5010))
+  _ = phone.set_timer(once(2, 5990, 5999))
+  expect phone.set_timer(once(3, 5011, 5989)) fails :over_ration
+  expect phone.set_timer(chore(3, 5000, 5010)) fails :over_ration
+
+  // These can share a wake-up that's already booked.
+  for id in 3..50 { _ = phone.set_timer(once(u64(id), 5010, 5500)) }
+  _ = phone.cancel(1, 2)
+  _ = phone.set_timer(chore(2, 5000, 5010))
+}
+
+test "riding along, firing at once and waking on the charger use no ration" {
+  var phone = rationed_phone()
+  for time in 1..10 {
+    _ = phone.set_timer(once(1, time, 900))
+    expect phone.interrupt(time, 9, false).ids() == [1]
+    expect phone.set_timer(chore(1, 0, time, program: 9)).ids() == [1]
+  }
+
+  _ = phone.set_charging(10, true)
+  for time in 11..20 {
+    _ = phone.set_timer(once(1, time, time))
+    expect phone.wake(time).ids() == [1]
+  }
+}
+
+test "unplanned wake-ups use up their program's ration" {
+  var phone = rationed_phone()
+  _ = phone.set_timer(once(1, 500, 500))
+  for time in 1..=5 { _ = phone.interrupt(time, 1, false) }
+  expect phone.set_timer(once(2, 600, 600)) fails :over_ration
+  _ = phone.set_timer(once(2, 1000, 1000).repeating(500))
+  expect phone.wake(500).ids() == [1]
+}
+
+test "a repeating timer has to fit in every span to come" {
+  var phone = rationed_phone()
+  expect phone.set_timer(once(1, 999, 999).repeating(499)) fails :over_ration
+  _ = phone.set_timer(once(1, 9000, 9000))
+  expect phone.set_timer(once(2, 100, 100).repeating(500)) fails :over_ration
+  _ = phone.set_timer(once(2, 100, 100).repeating(1000))
+  expect phone.set_timer(once(3, 9500, 9500)) fails :over_ration
+  _ = phone.set_timer(once(3, 8500, 8500))
+}
+
+test "a ration needs a span" {
+  ration = Ration { wake_ups: 1, span: each(-1, 0, max_time + 1) }
+  expect Phone.new(test_device(), ration) fails :bad_span
 }

@@ -32,7 +32,8 @@ int main(void) {
     .depths = {.data = depths, .size = 2},
     .radio = {.start_energy = 600, .power = 10, .tail = 100},
   };
-  coalescer_PhoneOrProblem made = coalescer_Phone_new(&device);
+  coalescer_Ration ration = {.wake_ups = 4, .span = 1000};
+  coalescer_PhoneOrProblem made = coalescer_Phone_new(&device, &ration);
   if (made.kind == coalescer_PhoneOrProblem_failed) give_up(made.failed);
   coalescer_Phone phone = made.ok;
 
