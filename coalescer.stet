@@ -6,6 +6,7 @@ must only panic explicitly
 
 import ./core/device { Device }
 import ./core/meter { Meter, Report }
+import ./core/planner { WakeUp }
 import ./core/ration { Ration, Rationer }
 import ./core/timers { Firing, Program, Time, Timer, Waiting, max_time }
 
@@ -44,7 +45,12 @@ data Cause { program: Program, uses_radio: Bool }
 type Event = alarm | interrupt(Cause) | charging(Bool) | new_timer(Waiting)
 
 // One phone's timers and energy.
-pub type Phone { meter: Meter, rationer: Rationer, waiting: List<Waiting> = [] }
+pub type Phone {
+  meter: Meter,
+  rationer: Rationer,
+  waiting: List<Waiting> = [],
+  planned: WakeUp? = none,
+}
   // Every deadline is still ahead, so there's always some time to sleep.
   claim every timer in @waiting { timer.latest() > @meter.now }
   claim if @meter.is_charging {
@@ -141,33 +147,35 @@ fn Phone.step(edit self, now: Time, event: Event) -> Plan {
     if firing.uses_radio { radio_users.add(firing.program) }
   }
 
-  if now > @meter.now and not is_charging { @rationer.count(now, culprits(now, event, fired)) }
+  if now > @meter.now and not is_charging {
+    @rationer.count(now, culprits(now, event, fired, @planned))
+  }
+
   @meter.wake(now, is_charging, users)
   if not radio_users.is_empty() { @meter.use_radio(radio_users) }
   @plan(fired)
 }
 
 // Returns the programs that made the phone wake up, and not those that only rode along.
-fn culprits(now: Time, event: Event, fired: [Firing]) -> Set<Program> {
+fn culprits(now: Time, event: Event, fired: [Firing], planned: WakeUp?) -> Set<Program> {
   var programs = Set<Program>()
   for firing in fired {
     if firing.latest <= now { programs.add(firing.program) }
   }
 
   if event is :interrupt(cause) { programs.add(cause.program) }
+  if planned is some(WakeUp { time, rider: some(program) }) and time <= now {
+    programs.add(program)
+  }
+
   programs
 }
 
 fn Phone.plan(edit self, take fire: List<Firing>) -> Plan {
-  wake_at = @next_wake_up()
+  @planned = planner.next_wake_up(@waiting, @meter, @rationer)
+  wake_at = @planned?.time
   @meter.sleep(wake_at)
   Plan { fire, depth: @meter.depth, wake_at }
-}
-
-// On battery, sleeping until the first deadline lets as many windows open as possible.
-fn Phone.next_wake_up(self) -> Int? {
-  if @meter.is_charging { return @waiting.map(timer => timer.earliest).min() }
-  @waiting.map(timer => timer.latest()).min()
 }
 
 fn is_time(ticks: Int) -> Bool { 0 <= ticks <= max_time }

@@ -332,3 +332,47 @@ test "a ration needs a span" {
   ration = Ration { wake_ups: 1, span: each(-1, 0, max_time + 1) }
   expect Phone.new(test_device(), ration) fails :bad_span
 }
+
+test "the phone wakes early if the next chores can all catch the radio" {
+  var phone = new_phone()
+  _ = phone.interrupt(0, 9, true)
+  expect phone.set_timer(chore(1, 40, 500)).wake_at == 40
+  expect phone.set_timer(chore(2, 100, 900, program: 2)).wake_at == 100
+  expect phone.set_timer(chore(3, 501, 900)).wake_at == 100
+  expect phone.wake(100).ids() == [1, 2]
+}
+
+test "it doesn't if the radio would have to be started anyway" {
+  var phone = new_phone()
+  _ = phone.interrupt(0, 9, true)
+  _ = phone.set_timer(chore(1, 40, 500))
+  expect phone.set_timer(chore(2, each(101, 500), 900)).wake_at == 500
+}
+
+test "it doesn't if it's due to wake up while the radio is on" {
+  var phone = new_phone()
+  _ = phone.interrupt(0, 9, true)
+  _ = phone.set_timer(chore(1, 40, 500))
+  expect phone.set_timer(once(2, 90, 90)).wake_at == 90
+  expect phone.wake(90).ids() == [1, 2]
+}
+
+test "it doesn't if the wake-up would cost as much as it saves" {
+  // Sleeping for 40 ticks and waking up costs 120, and the tails overlap by 60 ticks.
+  (start_energy, wake_at) = each((60, 500), (61, 40))
+  radio = Radio { start_energy: u32(start_energy), power: 1, tail: 100 }
+  var phone = Phone.new(Device { ..test_device(), radio }, ample)
+  _ = phone.interrupt(0, 9, true)
+  expect phone.set_timer(chore(1, 40, 500)).wake_at == wake_at
+}
+
+test "a chain of early wake-ups ends with the program's ration" {
+  var phone = rationed_phone()
+  _ = phone.interrupt(0, 9, true)
+  for time in [10, 20] {
+    expect phone.set_timer(chore(1, time, 5000)).wake_at == time
+    expect phone.wake(time).ids() == [1]
+  }
+
+  expect phone.set_timer(chore(1, 30, 5000)).wake_at == 5000
+}

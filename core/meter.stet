@@ -44,6 +44,19 @@ pub fn Meter.is_radio_on(self, time: Int) -> Bool {
   @radio_use is some(last) and i128(time) - last.time <= @device.radio.tail
 }
 
+// Returns whether it's cheaper to wake up just to use the radio at `time` than to start it later.
+// Using it then saves its start, and the part of the new tail that overlaps the old one.
+pub fn Meter.is_ride_worthwhile(self, time: Int) -> Bool {
+  require @now <= time
+  claim if result { @is_radio_on(time) }
+
+  last = @radio_use else return false
+  overlap = i128(last.time) + @device.radio.tail - time
+  ticks = time - @now
+  wake_up = @device.depths[@device.depth_for(ticks)].energy_for(ticks)
+  overlap >= 0 and @device.radio.start_energy + @device.radio.power * overlap > wake_up
+}
+
 fn Meter.sleep_energy(self, until: Time) -> i128 {
   if @is_charging { return 0 }
   i128(@device.depths[@depth].power) * (until - @now)

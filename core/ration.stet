@@ -45,6 +45,13 @@ pub fn Rationer.allows(self, timer: Waiting, waiting: [Waiting]) -> Bool {
     and spans.all(start => start < first_span or @spare(timer.program, own, start) >= 0)
 }
 
+// Returns whether a program can cause a wake-up at `time`, and still afford its waiting timers.
+pub fn Rationer.has_spare(self, program: Program, waiting: [Waiting], time: Int) -> Bool {
+  require time >= 0
+
+  @spare(program, waiting.filter(timer => timer.program == program), @span_of(time)) > 0
+}
+
 // Returns the start of the span that `time` is in.
 fn Rationer.span_of(self, time: Int) -> Int {
   require time >= 0
