@@ -1,0 +1,254 @@
+// Plays generated workloads through the library's exports, and checks each answer against a plain
+// model that goes one tick at a time. The model calls nothing of the library's.
+
+import random
+import /coalescer { Phone, Plan }
+import /core/device { Depth, Device, Radio }
+import /core/ration { Ration }
+import /core/timers { Timer }
+
+// Every cost is a multiple of 12, so up to four programs can share it exactly.
+const hardware = Device {
+  depths: [
+    Depth { power: 60, wake_energy: 120, min_sleep: 0 },
+    Depth { power: 24, wake_energy: 240, min_sleep: 2 },
+    Depth { power: 12, wake_energy: 360, min_sleep: 15 },
+  ],
+  radio: Radio { start_energy: 600, power: 36, tail: 12 },
+}
+
+const limit = Ration { wake_ups: 3, span: 50 }
+
+type Who = u32 where it <= 3
+type Id = u64 where it <= 5
+type Ticks = Int where 0 <= it <= 60
+
+data Request { who: Who, id: Id, delay: Ticks, width: Ticks, period: Ticks?, uses_radio: Bool }
+
+type Step =
+  | set(Request)
+  | cancel(Who, Id)
+  | wait(Ticks)
+  | interrupt(Who, Bool)
+  | charging(Bool)
+  | oversleep(Ticks)
+
+// A timer as it was set, and how many of its windows have been fired.
+data Promise { timer: Timer, rounds: Int }
+
+fn Promise.earliest(self) -> Int { @timer.earliest + @rounds * @timer.period }
+fn Promise.latest(self) -> Int { @timer.latest + @rounds * @timer.period }
+
+type Referee {
+  phone: Phone,
+  plan: Plan = Plan { fire: [], depth: 0, wake_at: none },
+  clock: Int = 0,
+  woke_at: Int = 0,
+  is_charging: Bool = false,
+  has_overslept: Bool = false,
+  promises: List<Promise> = [],
+  radio_used_at: Int = -100,
+  radio_users: Set<u32> = Set(),
+  owed: [Int; 4] = [0; 4],
+  // The planned wake-ups on battery, by the program that they were for and the ration's span.
+  alarms: Map<(u32, Int), Int> = Map(),
+}
+
+fn Referee.bill(edit self, energy: u32, payers: Set<u32>) {
+  if @is_charging { return }
+  if payers.is_empty() { @owed[0] += energy }
+  for payer in payers { @owed[payer] += Int(energy) / payers.size }
+}
+
+fn Referee.is_radio_on(self) -> Bool { @clock <= @radio_used_at + Int(hardware.radio.tail) }
+
+fn Referee.tick(edit self) {
+  @clock += 1
+  @bill(hardware.depths[@plan.depth].power, Set())
+  if @is_radio_on() { @bill(hardware.radio.power, copy @radio_users) }
+}
+
+// Checks the plan that a call returned, and bills the programs that it served.
+fn Referee.follow(edit self, plan: Plan, cause: u32? = none, cause_uses_radio: Bool = false) {
+  var users = Set<u32>(), radio_users = Set<u32>()
+  if cause is some(program) {
+    users.add(program)
+    if cause_uses_radio { radio_users.add(program) }
+  }
+
+  @check_firings(plan, cause_uses_radio)
+  for firing in plan.fire {
+    users.add(firing.program)
+    if firing.uses_radio { radio_users.add(firing.program) }
+  }
+
+  if @clock > @woke_at { @bill(hardware.depths[@plan.depth].wake_energy, users) }
+  if not radio_users.is_empty() {
+    if not @is_radio_on() { @bill(hardware.radio.start_energy, radio_users) }
+    if @radio_used_at < @clock { @radio_users = Set() }
+    @radio_users.add_all(radio_users)
+    @radio_used_at = @clock
+  }
+
+  (@woke_at, @plan) = (@clock, plan)
+  @check_sleep()
+}
+
+fn Referee.check_firings(edit self, plan: Plan, cause_uses_radio: Bool) {
+  is_chore_due = @promises.any(promise => promise.timer.uses_radio and promise.latest() <= @clock)
+  has_radio = @is_charging or cause_uses_radio or @is_radio_on() or is_chore_due
+
+  var kept = List<Promise>(), fired = 0
+  for promise in @promises {
+    timer = promise.timer
+    var next = promise
+    if promise.earliest() <= @clock and (has_radio or not timer.uses_radio) {
+      firing = plan.fire[fired]
+      fired += 1
+      expect (firing.program, firing.id) == (timer.program, timer.id)
+      expect firing.uses_radio == timer.uses_radio
+      expect (firing.earliest, firing.latest) == (promise.earliest(), promise.latest())
+      expect @clock <= firing.latest or @has_overslept
+
+      next.rounds += 1
+      while timer.period > 0 and next.earliest() <= @clock { next.rounds += 1 }
+      expect firing.merged == next.rounds - promise.rounds - 1
+    }
+
+    if timer.period > 0 or next.rounds == 0 { kept.push(next) }
+  }
+
+  expect plan.fire.size == fired
+  @promises = kept
+}
+
+fn Referee.check_sleep(self) {
+  expect (@plan.wake_at is none) == @promises.is_empty()
+  wake_at = @plan.wake_at else return
+  expect wake_at > @clock and @promises.all(promise => wake_at <= promise.latest())
+  if @is_charging {
+    expect wake_at == @promises.map(promise => promise.earliest()).min()
+  }
+
+  ticks = wake_at - @clock
+  chosen = hardware.depths[@plan.depth]
+  expect chosen.min_sleep <= ticks
+  for other in hardware.depths.filter(depth => depth.min_sleep <= ticks) {
+    expect chosen.power * ticks + chosen.wake_energy <= other.power * ticks + other.wake_energy
+  }
+}
+
+// Counts a planned wake-up against the programs whose deadline it is. If it's nobody's, it has to
+// be one that catches the radio, for the chore that's due first.
+fn Referee.count_alarm(edit self) {
+  var due = @promises.filter(promise => promise.latest() <= @clock)
+  if due.is_empty() {
+    expect @is_radio_on()
+    chores = @promises.filter(promise => promise.timer.uses_radio)
+    due.push(chores.min_by(chore => chore.latest()) else panic("a wake-up for nothing"))
+    expect chores.all(chore => chore.earliest() <= @clock or chore.earliest() > due[0].latest())
+  }
+
+  for program in Set.of(due.map(promise => promise.timer.program)) {
+    @alarms.increment((program, @clock / limit.span))
+  }
+
+  expect @has_overslept or @alarms.all((_, count) => count <= limit.wake_ups)
+}
+
+fn Referee.wait(edit self, ticks: Int) {
+  for _ in 0..ticks {
+    @tick()
+    if @plan.wake_at == @clock {
+      if not @is_charging { @count_alarm() }
+      @follow(@phone.wake(@clock))
+      expect not @plan.fire.is_empty()
+    }
+  }
+}
+
+fn Referee.set(edit self, request: Request) {
+  earliest = max(@clock + request.delay - 5, 0)
+  timer = Timer {
+    program: request.who,
+    id: request.id,
+    earliest,
+    latest: earliest + request.width,
+    period: request.period else 0,
+    uses_radio: request.uses_radio,
+  }
+
+  before = copy @phone
+  plan = @phone.set_timer(timer) catch _ {
+    expect @phone == before
+    return
+  }
+
+  @promises.push(Promise { timer, rounds: 0 })
+  @follow(plan)
+}
+
+fn Referee.cancel(edit self, who: Who, id: Id) {
+  if @promises.find_where(each => (each.timer.program, each.timer.id) == (who, id)) is some(at) {
+    _ = @promises.remove(at)
+    @follow(@phone.cancel(who, id))
+  } else {
+    expect @phone.cancel(who, id) fails :no_such_timer
+  }
+}
+
+fn Referee.play(edit self, step: Step) {
+  // A program can only run once the phone is awake.
+  if step is :set(_) | :cancel(_, _) and @woke_at < @clock { @follow(@phone.wake(@clock)) }
+
+  match step {
+    :set(request) => @set(request)
+    :cancel(who, id) => @cancel(who, id)
+    :wait(ticks) => @wait(ticks)
+    :interrupt(who, uses_radio) =>
+      @follow(@phone.interrupt(@clock, who, uses_radio), who, uses_radio)
+    :charging(is_charging) => {
+      @is_charging = is_charging
+      @follow(@phone.set_charging(@clock, is_charging))
+    }
+    :oversleep(ticks) => {
+      for _ in 0..ticks { @tick() }
+      @has_overslept = true
+      @follow(@phone.wake(@clock))
+    }
+  }
+
+  report = @phone.report(@clock)
+  var charged = [0; 4]
+  for charge in report.charges { charged[charge.program] = charge.energy }
+  expect charged == @owed and report.total == @owed.sum()
+}
+
+fn play_all(steps: [Step]) {
+  var referee = Referee { phone: Phone.new(hardware, limit) }
+  for step in steps { referee.play(step) }
+  referee.play(:wait(60))
+}
+
+test "any workload keeps every rule" (steps: List<Step>) { play_all(steps) }
+
+// Generated lists are too short to use up a ration, and oversleeping excuses the library from it.
+test "a long, busy workload keeps every rule" (seed: u64) {
+  var rng = random.new(seed), steps = List<Step>()
+  for _ in 0..200 {
+    who = Who(rng.below(4))
+    id = Id(rng.below(6))
+    uses_radio = rng.below(2) == 0
+    period: Ticks? = if rng.below(6) == 0 { Ticks(15 + rng.below(46)) } else { none }
+    (delay, width) = (Ticks(rng.below(61)), Ticks(rng.below(1 + rng.below(61))))
+    steps.push(match rng.below(40) {
+      0..=21 => :set(Request { who, id, delay, width, period, uses_radio })
+      22..=25 => :cancel(who, id)
+      26..=36 => :wait(width)
+      37..=38 => :interrupt(who, uses_radio)
+      else => :charging(rng.below(3) == 0)
+    })
+  }
+
+  play_all(steps)
+}
