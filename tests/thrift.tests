@@ -1,0 +1,80 @@
+// Compares the number of wake-ups with the best that any schedule could do, found by trying them
+// all.
+
+import /coalescer { Phone }
+import /core/device { Depth, Device, Radio }
+import /core/ration { Ration }
+import /core/timers { Timer }
+
+const last_tick = 10
+
+type Tick = Int where 1 <= it <= last_tick
+data Window { one_end: Tick, other_end: Tick }
+
+fn Window.earliest(self) -> Int { min(@one_end, @other_end) }
+fn Window.latest(self) -> Int { max(@one_end, @other_end) }
+
+// Returns the size of the smallest set of ticks that has one in every window.
+fn fewest_ticks(windows: [Window]) -> Int {
+  var best = last_tick
+  for choice in 0..(1 << last_tick) {
+    var ticks = List<Int>()
+    for bit in 0..last_tick {
+      if ((choice >> bit) & 1) == 1 { ticks.push(bit + 1) }
+    }
+
+    if windows.all(window => ticks.any(tick => window.earliest() <= tick <= window.latest())) {
+      best = min(best, ticks.size)
+    }
+  }
+
+  best
+}
+
+data Outcome { refused: Int = 0, wake_ups: Int = 0, radio_starts: Int = 0 }
+
+// Sets one program's timers, and follows the plans until they've all fired.
+fn run(windows: [Window], uses_radio: Bool, allowed: Int) -> Outcome {
+  // Only starting the radio costs anything, so the total counts its starts.
+  depth = Depth { power: 0, wake_energy: 0, min_sleep: 0 }
+  hardware = Device { depths: [depth], radio: Radio { start_energy: 1, power: 0, tail: 2 } }
+  var phone = Phone.new(hardware, Ration { wake_ups: u32(allowed), span: 100 })
+
+  var outcome = Outcome {}, wake_at: Int? = none
+  for id, window in windows {
+    (earliest, latest) = (window.earliest(), window.latest())
+    timer = Timer { program: 1, id: u64(id), earliest, latest, period: 0, uses_radio }
+    plan = phone.set_timer(timer) catch :over_ration {
+      outcome.refused += 1
+      continue
+    }
+
+    wake_at = plan.wake_at
+  }
+
+  while wake_at is some(time) {
+    outcome.wake_ups += 1
+    wake_at = phone.wake(time).wake_at
+  }
+
+  Outcome { ..outcome, radio_starts: phone.report(last_tick).total }
+}
+
+test "local timers take the fewest wake-ups that they can" (windows: List<Window>) {
+  expect run(windows, false, 99) == Outcome { wake_ups: fewest_ticks(windows) }
+}
+
+test "chores start the radio no more often than they need to use it" (windows: List<Window>) {
+  outcome = run(windows, true, 99)
+  expect outcome.refused == 0 and outcome.radio_starts <= fewest_ticks(windows)
+}
+
+test "one-shot timers are refused only if they can't fit the ration" (
+  windows: List<Window>,
+  uses_radio: Bool,
+) {
+  needed = fewest_ticks(windows)
+  outcome = run(windows, uses_radio, needed)
+  expect outcome.refused == 0 and outcome.wake_ups <= needed
+  if needed > 0 { expect run(windows, uses_radio, needed - 1).refused > 0 }
+}
