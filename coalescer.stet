@@ -8,7 +8,7 @@ import ./core/device { Device }
 import ./core/meter { Meter, Report }
 import ./core/planner { WakeUp }
 import ./core/ration { Ration, Rationer }
-import ./core/timers { Firing, Program, Time, Timer, Waiting, max_time }
+import ./core/timers { Firing, Program, Time, Timer, Waiting, is_served, max_time }
 
 // What to do now. It replaces every earlier plan.
 pub data Plan {
@@ -57,6 +57,18 @@ pub type Phone {
     every timer in @waiting { timer.earliest > @meter.now }
   }
 
+// Says that a plan fires nothing before its window opens, and plans no sleep past a deadline.
+spec fn Phone.is_safe(self, plan: Plan) -> Bool {
+  (every firing in plan.fire { firing.earliest <= @meter.now })
+    and (every timer in @waiting {
+      plan.wake_at is some(time) and @meter.now < time <= timer.earliest + timer.width
+    })
+}
+
+spec fn Phone.accepts_time(self, now: Int) -> Bool {
+  @meter.now <= now <= max_time and @meter.can_count_to(now)
+}
+
 // Starts at time 0, with the phone awake. Until there's a plan, it sleeps at the first depth.
 export fn Phone.new(device: Device, ration: Ration) -> Phone fails Problem {
   if not device.suits_every_sleep() { fail :no_shallow_depth }
@@ -66,6 +78,11 @@ export fn Phone.new(device: Device, ration: Ration) -> Phone fails Problem {
 
 // Reports that the phone has woken up, normally at the last plan's `wake_at`.
 export fn Phone.wake(edit self, now: Int) -> Plan fails Problem {
+  claim if succeeds { @meter.now == now and @is_safe(result) }
+  claim if succeeds { is_served(old @waiting, @waiting, result.fire, @meter.now) }
+  claim if fails { identical(self, old self) }
+  claim fails == not (old self).accepts_time(now)
+
   @step(@checked_time(now), :alarm)
 }
 
@@ -73,18 +90,35 @@ export fn Phone.wake(edit self, now: Int) -> Plan fails Problem {
 // such as an incoming message, lets network chores ride along.
 export fn Phone.interrupt(edit self, now: Int, program: Program, uses_radio: Bool) -> Plan
     fails Problem {
+  claim if succeeds { @meter.now == now and @is_safe(result) }
+  claim if succeeds { is_served(old @waiting, @waiting, result.fire, @meter.now) }
+  claim if fails { identical(self, old self) }
+  claim fails == not (old self).accepts_time(now)
+
   @step(@checked_time(now), :interrupt(Cause { program, uses_radio }))
 }
 
 // Reports that the charger was plugged in or pulled out, which wakes the phone. On the charger
 // there's nothing to save, so each timer fires as soon as its window opens.
 export fn Phone.set_charging(edit self, now: Int, is_charging: Bool) -> Plan fails Problem {
+  claim if succeeds { @meter.now == now and @is_safe(result) }
+  claim if succeeds { is_served(old @waiting, @waiting, result.fire, @meter.now) }
+  claim if fails { identical(self, old self) }
+  claim fails == not (old self).accepts_time(now)
+
   @step(@checked_time(now), :charging(is_charging))
 }
 
 // Accepts or refuses a timer. A program only runs while the phone is awake, so this happens at the
 // time of the last wake-up.
 export fn Phone.set_timer(edit self, timer: Timer) -> Plan fails Problem {
+  claim if succeeds { @meter.now == old @meter.now and @is_safe(result) }
+  claim if succeeds {
+    is_served(old @waiting + [Waiting.new(timer)], @waiting, result.fire, @meter.now)
+  }
+
+  claim if fails { identical(self, old self) }
+
   if not (is_time(timer.earliest) and is_time(timer.latest) and is_time(timer.period)) {
     fail :time_out_of_range
   }
@@ -101,14 +135,32 @@ export fn Phone.set_timer(edit self, timer: Timer) -> Plan fails Problem {
 
 // Removes a timer and all of its repeats, at the time of the last wake-up.
 export fn Phone.cancel(edit self, program: Program, id: u64) -> Plan fails Problem {
-  at = @waiting.find_where(timer => timer.is_named(program, id)) else fail :no_such_timer
-  _ = @waiting.remove(at)
+  claim if succeeds {
+    @meter.now == old @meter.now and @is_safe(result) and result.fire.is_empty()
+  }
+
+  claim @waiting == (old @waiting).filter(timer => timer.program != program or timer.id != id)
+  claim if fails { identical(self, old self) }
+  claim fails == (old @waiting).all(timer => timer.program != program or timer.id != id)
+
+  if not @waiting.any(timer => timer.is_named(program, id)) { fail :no_such_timer }
+  @waiting.retain(timer => not timer.is_named(program, id))
   @plan([])
 }
 
 // Returns the energy that has been spent up to `now`, and each program's share. This isn't a
 // wake-up, so it costs nothing.
-export fn Phone.report(self, now: Int) -> Report fails Problem { @meter.report(@checked_time(now)) }
+export fn Phone.report(self, now: Int) -> Report fails Problem {
+  claim if succeeds { result.charges.sum(charge => charge.energy) == result.total }
+  claim if succeeds {
+    every charge in result.charges { charge.energy >= 0 }
+  }
+
+  claim if succeeds { result.total >= @meter.ledger.total }
+  claim fails == not @accepts_time(now)
+
+  @meter.report(@checked_time(now))
+}
 
 fn Phone.checked_time(self, now: Int) -> Time fails Problem {
   time = Time.of(now) else fail :time_out_of_range
@@ -121,8 +173,11 @@ fn Phone.checked_time(self, now: Int) -> Time fails Problem {
 fn Phone.is_within_ration(self, timer: Waiting) -> Bool {
   now = @meter.now
   has_radio = @meter.is_charging or @meter.is_radio_on(now) or timer.latest() <= now
-  left = if timer.can_fire(now, has_radio) { timer.after_firing(now) } else { timer }
-  if left is some(rest) { @rationer.allows(rest, @waiting) } else { true }
+  if timer.remainder(now, has_radio) is some(rest) {
+    @rationer.allows(rest, @waiting)
+  } else {
+    true
+  }
 }
 
 // Wakes up, fires what's open, and divides the cost among the programs that were served.

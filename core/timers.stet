@@ -52,9 +52,19 @@ pub fn Timer.has_overlapping_windows(self) -> Bool {
   0 < @period <= @latest - @earliest
 }
 
+pub spec fn Waiting.is_first_window_of(self, timer: Timer) -> Bool {
+  @program == timer.program
+    and @id == timer.id
+    and @uses_radio == timer.uses_radio
+    and @earliest == timer.earliest
+    and @earliest + @width == timer.latest
+    and @period == timer.period
+}
+
 pub fn Waiting.new(timer: Timer) -> Waiting {
   require 0 <= timer.earliest <= timer.latest <= max_time, 0 <= timer.period <= max_time
   require not timer.has_overlapping_windows()
+  claim result.is_first_window_of(timer)
 
   Timer { program, id, earliest, latest, period, uses_radio } = timer
   Waiting { program, id, earliest, width: latest - earliest, period, uses_radio }
@@ -66,14 +76,26 @@ pub fn Waiting.is_named(self, program: Program, id: u64) -> Bool {
   @program == program and @id == id
 }
 
-pub fn Waiting.can_fire(self, now: Time, has_radio: Bool) -> Bool {
+fn Waiting.can_fire(self, now: Time, has_radio: Bool) -> Bool {
   @earliest <= now and (has_radio or not @uses_radio)
 }
 
-// Returns what to tell the caller when the timer is fired at `now`.
-pub fn Waiting.firing(self, now: Time) -> Firing {
-  require @earliest <= now
+// Returns what to tell the caller at a wake-up, or none if the timer has to go on waiting.
+fn Waiting.firing(self, now: Time, has_radio: Bool) -> Firing? {
+  claim if result is some(firing) {
+    firing.program == @program
+      and firing.id == @id
+      and firing.uses_radio == @uses_radio
+      and firing.earliest == @earliest
+      and firing.latest == @earliest + @width
+  }
 
+  // It only stands for windows that have opened.
+  claim if result is some(firing) {
+    firing.merged >= 0 and @earliest + firing.merged * @period <= now
+  }
+
+  if not @can_fire(now, has_radio) { return none }
   merged = if @period == 0 { 0 } else { (now - @earliest) / @period }
   Firing {
     program: @program,
@@ -85,34 +107,60 @@ pub fn Waiting.firing(self, now: Time) -> Firing {
   }
 }
 
-// Returns what's left of the timer once it's fired at `now`, which is the first of its windows that
-// hasn't opened. That's a whole number of periods from the last one, and not from `now`.
-pub fn Waiting.after_firing(self, now: Time) -> Waiting? {
-  require @earliest <= now
+// Returns what's left of the timer after a wake-up.
+pub fn Waiting.remainder(self, now: Time, has_radio: Bool) -> Waiting? {
+  // A timer that isn't fired stays as it is, and one that doesn't repeat is fired once.
+  claim if @firing(now, has_radio) is none { result == self }
+  claim if @firing(now, has_radio) is not none { (result is none) == (@period == 0) }
 
+  // A repeat moves on by exactly the windows that were fired, whenever that happened.
+  claim if @firing(now, has_radio) is some(firing) and result is some(next) {
+    next.earliest == @earliest + (firing.merged + 1) * @period and next.earliest > now
+  }
+
+  claim if result is some(next) {
+    next.program == @program
+      and next.id == @id
+      and next.uses_radio == @uses_radio
+      and next.width == @width
+      and next.period == @period
+  }
+
+  if not @can_fire(now, has_radio) { return self }
   if @period == 0 { return none }
   Waiting { ..self, earliest: now - (now - @earliest) % @period + @period }
+}
+
+// Says that a wake-up dealt with each timer once, as `firing` and `remainder` claim, and that it
+// made nothing up.
+pub spec fn is_served(before: [Waiting], after: [Waiting], fired: [Firing], now: Time) -> Bool {
+  is_served_with(before, after, fired, now, true)
+    or is_served_with(before, after, fired, now, false)
+}
+
+spec fn is_served_with(
+  before: [Waiting],
+  after: [Waiting],
+  fired: [Firing],
+  now: Time,
+  has_radio: Bool,
+) -> Bool {
+  fired == before.filter_map(timer => timer.firing(now, has_radio))
+    and after == before.filter_map(timer => timer.remainder(now, has_radio))
 }
 
 // Fires every timer whose window is open, since the phone is awake anyway. Network chores stay
 // behind, unless the radio is there to be used or one of them has reached its deadline.
 pub fn fire_open(edit waiting: List<Waiting>, now: Time, is_radio_ready: Bool) -> List<Firing> {
+  claim is_served(old waiting, waiting, result, now)
+  claim every firing in result { firing.earliest <= now }
   claim every timer in waiting { timer.latest() > now }
   claim if is_radio_ready {
     every timer in waiting { timer.earliest > now }
   }
 
   has_radio = is_radio_ready or waiting.any(timer => timer.uses_radio and timer.latest() <= now)
-  var fired = List<Firing>(), left = List<Waiting>()
-  for timer in waiting {
-    if timer.can_fire(now, has_radio) {
-      fired.push(timer.firing(now))
-      if timer.after_firing(now) is some(next) { left.push(next) }
-    } else {
-      left.push(timer)
-    }
-  }
-
-  waiting = left
+  fired = waiting.filter_map(timer => timer.firing(now, has_radio))
+  waiting = waiting.filter_map(timer => timer.remainder(now, has_radio))
   fired
 }
