@@ -18,3 +18,49 @@ program 0 pays 1000 of 1140
 program 1 pays 70 of 1140
 program 2 pays 70 of 1140
 END
+
+compile replay
+dist/replay < hosts/c/morning.txt > dist/morning.txt
+diff hosts/c/morning.expected dist/morning.txt
+
+phone='depth 30 50 0
+depth 2 1500 30000
+radio 2000 400 12000
+ration 100 3600000'
+
+# Expects the replay of the lines in $1 to stop, with the message in $2.
+rejects() {
+  status=0
+  printf '%s\n%b\n' "$phone" "$1" | dist/replay -q 2> dist/error.txt || status=$?
+  test "$status" = 1
+  echo "replay: $2" | diff - dist/error.txt
+}
+
+rejects '5 plug' 'line 5: the workload has no end line'
+rejects '5 plug\n4 end' 'line 6: the time is before that of an earlier call'
+rejects '5 plug now' 'line 5: too many words'
+rejects '5 cancel 1 -1' 'line 5: expected a number'
+rejects '5 interrupt 4294967296 local' 'line 5: a number is too large'
+rejects '2305843009213693953 end' 'line 5: a time is negative or past the end of the clock'
+rejects '2305843009213693952 end' 'line 5: the total energy might no longer fit in 64 bits'
+
+# A week in milliseconds, with 2,000 repeating timers. Every period divides a week and the last
+# windows close within it, so awk knows how many firings there have to be.
+week=604800000
+{
+  echo "$phone"
+  awk -v week=$week 'BEGIN {
+    for (n = 0; n < 2000; n++) {
+      period = 900000 * 2 ^ (n % 5)
+      earliest = 1 + (n * 7919 * 13) % (period / 2)
+      latest = earliest + (n * 104729) % (period / 2)
+      print 0, "set", 1 + int(n / 4), n, earliest, latest, period, n % 3 ? "local" : "network"
+      firings += week / period
+    }
+    print week, "end #", firings
+  }'
+} > dist/week.txt
+dist/replay -q < dist/week.txt > dist/week.out
+grep -q "firings $(sed -n 's/.*end # //p' dist/week.txt), refusals 0\$" dist/week.out
+awk '$1 == "program" { sum += $4; programs++ } $1 == "total" { total = $2 }
+     END { exit !(programs == 501 && sum == total) }' dist/week.out
