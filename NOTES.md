@@ -17,3 +17,36 @@ The spec is a brief, so each of these was decided here. The owner may want anoth
 5. The programs' charges add up exactly to the total energy spent.
 6. On battery, no program's timers wake the phone more often than its ration allows.
 7. A call that's refused changes nothing.
+
+## Other rules
+Timers
+- A window includes both of its ends. A timer that's already open is fired by the call that sets it,
+  unless it's a chore that has to wait for the radio.
+- A timer whose deadline has passed is refused, even a repeating one. So is an id that the program
+  already has waiting, and a repeating window that's as wide as its period.
+- A caller that wakes late gets every overdue timer. A repeating one fires once, and `merged` counts
+  its other windows that have opened.
+- `wake_at` is when to be running again. A depth's `min_sleep` has to allow for the time to resume.
+- A repeating timer's next deadline may be past 2^61. It's planned, but the clock can't reach it.
+
+Rations
+- Spans are fixed, and count from time 0. Every program has the same ration, including program 0.
+- A wake-up on battery counts against each program whose deadline has come, and the program that an
+  interrupt is for. Riding along is free.
+- Interrupts are never refused for the ration. They can take a program over it, and its accepted
+  timers still fire, but it can set no more that are due in that span.
+- An early wake-up to catch the radio counts against the program whose chore is due first, and is
+  only planned if that program has one to spare.
+- Waiting timers hold part of the ration, until they're fired or canceled. One-shot timers hold the
+  fewest wake-ups that would serve them, in the span of their deadlines, with local and network
+  ones counted apart. A repeating timer holds the most deadlines that it could have in each span,
+  which is at least one, even if it would share them with another timer.
+- The ration applies to timers that are set on the charger too, since it may be pulled out before
+  they're due.
+
+Energy
+- Calls at one time are one wake-up, which is paid for by those that the first call served.
+- A wake-up costs what the last plan's depth does, however early it comes.
+- Plugging in is a free wake-up, and unplugging is one on battery.
+- Units that can't be divided go to the payers that have paid the fewest of them, and then to the
+  lowest program numbers.

@@ -1,4 +1,69 @@
 # Wake-Up Coalescer
-A library for C that combines programs' flexible timers into few wake-ups. SPEC.md has the brief.
+A library for C that combines programs' flexible timers into few wake-ups. It lets network chores
+ride along while the radio is on, rations programs that wake too often, and charges each program its
+share of the energy. The caller keeps the clock, in ticks of any length.
 
+## Try it
     stet build --lib c coalescer.stet -o dist/c
+    cc -O2 -iquote dist/c hosts/c/replay.c dist/c/libcoalescer.a -pthread -o dist/replay
+    dist/replay < hosts/c/morning.txt
+
+That replays an invented hour, and prints each wake-up and what each program pays.
+hosts/c/morning.txt explains the format of a workload, and `-q` prints only the summary.
+
+## Call it
+Start from hosts/c/example.c, which compiles in the same way. dist/c/coalescer.h describes each field.
+
+| `coalescer_Phone_…` | Call it |
+|-|-|
+| `new(device, ration)` | once, with the costs of the sleep depths and the radio |
+| `wake(phone, now)` | when the planned time comes |
+| `interrupt(phone, now, program, uses_radio)` | for a wake-up that wasn't planned |
+| `set_charging(phone, now, is_charging)` | when the charger is plugged in or pulled out |
+| `set_timer(phone, timer)`, `cancel(phone, program, id)` | while the phone is awake. These act at the time of the last wake-up, so if the clock has moved on, call `interrupt` first |
+| `report(phone, now)` | to read the total and the charges, which wakes nothing |
+
+All but `new` and `report` return a plan: the timers to `fire` now, the `depth` to sleep at, and the
+time to `wake_at`. Each plan replaces the last. A call can be refused instead, and
+`coalescer_explain` says why. Free what you get with `coalescer_drop_Plan`, `coalescer_drop_Report`
+and `coalescer_drop_Phone`, and don't change a phone while another thread uses it.
+
+Times go from 0 to 2^61, and the total energy has to fit in an `int64_t`. A call's work grows with
+the number of timers that are waiting: about 1 µs for 200, and 10 µs for 2,000.
+
+## How it decides
+- **Timers.** It sleeps until the first deadline, and then fires every timer whose window is open.
+  On the charger, each fires as soon as it opens.
+- **The radio.** A network chore waits until the radio is on, or until some chore's deadline turns it
+  on. If the next batch of chores all open before the radio goes off, the phone wakes early for them,
+  when that costs less than it saves.
+- **Depth.** It takes the cheapest depth whose `min_sleep` fits the sleep.
+- **Rations.** A program may cause so many wake-ups in each span of time. A timer that could take it
+  over is refused as `over_ration`, and may be accepted with a later deadline or a longer period.
+- **Charges.** The programs that a wake-up serves share its cost equally. Those that use the radio
+  share its start, and its tail until the next use. Program 0 is the phone itself, and pays for sleep.
+
+NOTES.md has the finer rules.
+
+## What's proved
+For every call that the library can be given:
+- No timer fires before its window opens.
+- Every plan wakes the phone by the deadline of each timer that's waiting.
+- An accepted timer waits unchanged until it's fired or canceled, and no window is fired twice.
+- A repeating timer's next window is a whole number of periods after its last, with the same width,
+  however its firing was shifted.
+- A report's charges add up exactly to its total, and none is negative.
+- A refused call changes nothing.
+- No index is out of range and no arithmetic overflows, apart from counters that go up by one.
+
+## What's only tested
+- That the total is what the device's costs come to, who pays which share, and the choice of depth.
+  Generated workloads are compared with a model that goes one tick at a time.
+- That planned wake-ups on battery stay within each program's ration, if the caller wakes on time.
+- Which timers are accepted, and that they fire as early as "How it decides" says.
+- That one-shot local timers which are set in advance take the fewest wake-ups possible. A mix of
+  local timers and network chores may take more than the fewest.
+- The C programs, including on a week of 2,000 repeating timers.
+
+The total is checked on every call that can add to it. A call that might take it past 64 bits is
+refused as `meter_full`, and fires nothing. Running out of memory ends the process.
