@@ -34,7 +34,7 @@ Rations
 - A wake-up on battery counts against each program whose deadline has come, and the program that an
   interrupt is for. Riding along is free.
 - Interrupts are never refused for the ration. They can take a program over it, and its accepted
-  timers still fire, but it can set no more that are due in that span.
+  timers still fire, but it can set no more that are due in that span, unless they fire at once.
 - An early wake-up to catch the radio counts against the program whose chore is due first, and is
   only planned if that program has one to spare.
 - Waiting timers hold part of the ration, until they're fired or canceled. One-shot timers hold the
