@@ -376,3 +376,73 @@ test "a chain of early wake-ups ends with the program's ration" {
 
   expect phone.set_timer(chore(1, 30, 5000)).wake_at == 5000
 }
+
+// Returns how many more wake-ups program 1 may book, one tick apart, from `time` on.
+fn Phone.room_from(self, time: Int) -> Int {
+  var trial = copy self, room = 0
+  loop {
+    _ = trial.set_timer(once(u64(100 + room), time + room, time + room)) catch :over_ration {
+      return room
+    }
+
+    room += 1
+  }
+}
+
+test "each span starts with a whole ration" {
+  var phone = rationed_phone()
+  for time in [998, 999] { _ = phone.interrupt(time, 1, false) }
+  _ = phone.interrupt(1000, 9, false)
+  expect phone.room_from(1500) == 2
+  _ = phone.interrupt(1001, 1, false)
+  expect phone.room_from(1500) == 1
+}
+
+test "a deadline uses the ration as the charger is pulled out, but not as it's plugged in" {
+  (is_charging, room) = each((false, 1), (true, 2))
+  var phone = rationed_phone()
+  _ = phone.set_charging(0, not is_charging)
+  _ = phone.set_timer(once(1, 500, 500))
+  expect phone.set_charging(500, is_charging).ids() == [1]
+  expect phone.room_from(600) == room
+}
+
+test "an interrupt uses no ration if the phone is already awake" {
+  (first, room) = each((1, 1), (9, 2))
+  var phone = rationed_phone()
+  _ = phone.interrupt(10, Program(first), false)
+  _ = phone.interrupt(10, 1, false)
+  expect phone.room_from(600) == room
+}
+
+test "an early wake-up only uses the ration once its time has come" {
+  (time, room) = each((39, 2), (40, 1), (41, 1))
+  var phone = rationed_phone()
+  _ = phone.interrupt(0, 9, true)
+  expect phone.set_timer(chore(1, 40, 5000)).wake_at == 40
+  _ = phone.interrupt(time, 9, false)
+  expect phone.room_from(600) == room
+}
+
+test "an early wake-up in the next span doesn't need one to spare in this span" {
+  (earliest, wake_at) = each((999, 5000), (1000, 1000))
+  var phone = rationed_phone()
+  for time in [980, 990] { _ = phone.interrupt(time, 1, true) }
+  expect phone.set_timer(chore(1, earliest, 5000)).wake_at == wake_at
+}
+
+test "an early wake-up in the next span needs one to spare in that span" {
+  (earliest, wake_at) = each((999, 999), (1000, 1500))
+  var phone = rationed_phone()
+  _ = phone.set_timer(once(2, 1500, 1500))
+  _ = phone.set_timer(once(3, 1600, 1600))
+  _ = phone.interrupt(990, 9, true)
+  expect phone.set_timer(chore(1, earliest, 5000)).wake_at == wake_at
+}
+
+test "a late wake-up uses the ration of the span that it comes in" {
+  var phone = rationed_phone()
+  _ = phone.set_timer(once(1, 999, 999))
+  expect phone.wake(1000).ids() == [1]
+  expect phone.room_from(1500) == 1
+}
