@@ -2,7 +2,7 @@
 // model that goes one tick at a time. The model calls nothing of the library's.
 
 import random
-import /coalescer { Phone, Plan }
+import /coalescer { Phone, Plan, Problem }
 import /core/device { Depth, Device, Radio }
 import /core/ration { Ration }
 import /core/timers { Timer }
@@ -25,12 +25,16 @@ type Ticks = Int where 0 <= it <= 60
 
 data Request { who: Who, id: Id, delay: Ticks, width: Ticks, period: Ticks?, uses_radio: Bool }
 
+// A wake-up that wasn't planned.
+type Surprise = interrupt(Who, Bool) | charging(Bool)
+
 type Step =
   | set(Request)
   | cancel(Who, Id)
   | wait(Ticks)
-  | interrupt(Who, Bool)
-  | charging(Bool)
+  | surprise(Surprise)
+  // It comes just when the phone was due to wake, and is reported in place of that wake-up.
+  | coincidence(Surprise)
   | oversleep(Ticks)
 
 // A timer as it was set, and how many of its windows have been fired.
@@ -38,6 +42,29 @@ data Promise { timer: Timer, rounds: Int }
 
 fn Promise.earliest(self) -> Int { @timer.earliest + @rounds * @timer.period }
 fn Promise.latest(self) -> Int { @timer.latest + @rounds * @timer.period }
+
+// Returns the most wake-ups that a program's timers could cause from `start` until `end`.
+fn wake_ups_held(promises: [Promise], start: Int, end: Int) -> Int {
+  var held = 0
+  for promise in promises.filter(each => each.timer.period > 0) {
+    var deadline = max(promise.latest(), start)
+    while deadline < end {
+      (held, deadline) = (held + 1, deadline + promise.timer.period)
+    }
+  }
+
+  var left = promises.filter(each => each.timer.period == 0 and each.latest() >= start)
+  for tick in start..end {
+    for uses_radio in [false, true] {
+      if left.any(each => each.timer.uses_radio == uses_radio and each.latest() == tick) {
+        held += 1
+        left.retain(each => each.timer.uses_radio != uses_radio or each.earliest() > tick)
+      }
+    }
+  }
+
+  held
+}
 
 type Referee {
   phone: Phone,
@@ -50,6 +77,10 @@ type Referee {
   radio_used_at: Int = -100,
   radio_users: Set<u32> = Set(),
   owed: [Int; 4] = [0; 4],
+  // The program that the planned wake-up is for, if it's an early one to catch the radio.
+  rider: u32? = none,
+  // The wake-ups that count against a ration, by program and span.
+  caused: Map<(u32, Int), Int> = Map(),
   // The planned wake-ups on battery, by the program that they were for and the ration's span.
   alarms: Map<(u32, Int), Int> = Map(),
 }
@@ -60,7 +91,8 @@ fn Referee.bill(edit self, energy: u32, payers: Set<u32>) {
   for payer in payers { @owed[payer] += Int(energy) / payers.size }
 }
 
-fn Referee.is_radio_on(self) -> Bool { @clock <= @radio_used_at + Int(hardware.radio.tail) }
+fn Referee.radio_off_after(self) -> Int { @radio_used_at + Int(hardware.radio.tail) }
+fn Referee.is_radio_on(self) -> Bool { @clock <= @radio_off_after() }
 
 fn Referee.tick(edit self) {
   @clock += 1
@@ -76,6 +108,7 @@ fn Referee.follow(edit self, plan: Plan, cause: u32? = none, cause_uses_radio: B
     if cause_uses_radio { radio_users.add(program) }
   }
 
+  if @clock > @woke_at and not @is_charging { @count_wake_up(cause) }
   @check_firings(plan, cause_uses_radio)
   for firing in plan.fire {
     users.add(firing.program)
@@ -92,6 +125,51 @@ fn Referee.follow(edit self, plan: Plan, cause: u32? = none, cause_uses_radio: B
 
   (@woke_at, @plan) = (@clock, plan)
   @check_sleep()
+}
+
+fn Referee.count_wake_up(edit self, cause: u32?) {
+  for who in [u32(0), 1, 2, 3] {
+    is_due = @promises.any(promise => promise.timer.program == who and promise.latest() <= @clock)
+    is_riding = @rider == who and @plan.wake_at is some(time) and time <= @clock
+    if is_due or is_riding or cause == who { @caused.increment((who, @clock / limit.span)) }
+  }
+}
+
+// Returns how many wake-ups a program would have left in a span, if these timers were waiting.
+fn Referee.spare(self, who: u32, promises: [Promise], span: Int) -> Int {
+  own = promises.filter(promise => promise.timer.program == who)
+  held = wake_ups_held(own, span * limit.span, (span + 1) * limit.span)
+  limit.wake_ups - (@caused.get((who, span)) else 0) - held
+}
+
+fn Referee.fits_ration(self, timer: Timer) -> Bool {
+  var promise = Promise { timer, rounds: 0 }
+  has_radio = @is_charging or @is_radio_on() or timer.latest == @clock
+  if timer.earliest <= @clock and (has_radio or not timer.uses_radio) {
+    if timer.period == 0 { return true }
+    promise.rounds = 1
+  }
+
+  // Once every timer's first deadline has passed, all spans are alike.
+  promises = @promises + [promise]
+  horizon = promises.map(each => each.latest()).max() else panic("there's a promise")
+  first = promise.latest() / limit.span
+  last = if timer.period == 0 { first } else { horizon / limit.span + 1 }
+  for span in first..=last {
+    if @spare(timer.program, promises, span) < 0 { return false }
+  }
+
+  true
+}
+
+fn Referee.refusal(self, timer: Timer) -> Problem? {
+  if 0 < timer.period <= timer.latest - timer.earliest { return :windows_overlap }
+  if timer.latest < @clock { return :deadline_passed }
+  if @promises.any(each => (each.timer.program, each.timer.id) == (timer.program, timer.id)) {
+    return :id_in_use
+  }
+
+  if @fits_ration(timer) { none } else { :over_ration }
 }
 
 fn Referee.check_firings(edit self, plan: Plan, cause_uses_radio: Bool) {
@@ -122,20 +200,47 @@ fn Referee.check_firings(edit self, plan: Plan, cause_uses_radio: Bool) {
   @promises = kept
 }
 
-fn Referee.check_sleep(self) {
-  expect (@plan.wake_at is none) == @promises.is_empty()
+fn cheapest_sleep(ticks: Int) -> Int {
+  usable = hardware.depths.filter(depth => depth.min_sleep <= ticks)
+  usable.map(depth => depth.power * ticks + depth.wake_energy).min() else panic("no depth")
+}
+
+// Returns when to wake up early to catch the radio, and for which program, if it should.
+fn Referee.ride(self) -> (Int, u32)? {
+  if @is_charging or @promises.any(promise => promise.latest() <= @radio_off_after()) {
+    return none
+  }
+
+  chores = @promises.filter(promise => promise.timer.uses_radio)
+  first_due = try chores.min_by(chore => chore.latest())
+  batch = chores.filter(chore => chore.earliest() <= first_due.latest())
+  time = try batch.map(chore => chore.earliest()).max()
+  if not (@clock < time <= @radio_off_after()) { return none }
+
+  saving = hardware.radio.start_energy + hardware.radio.power * (@radio_off_after() - time)
+  who = first_due.timer.program
+  can_afford = @spare(who, @promises, time / limit.span) > 0
+  if saving > cheapest_sleep(time - @clock) and can_afford { (time, who) } else { none }
+}
+
+fn Referee.check_sleep(edit self) {
+  @rider = none
+  if @ride() is some((time, who)) {
+    expect @plan.wake_at == time
+    @rider = who
+  } else if @is_charging {
+    expect @plan.wake_at == @promises.map(promise => promise.earliest()).min()
+  } else {
+    expect @plan.wake_at == @promises.map(promise => promise.latest()).min()
+  }
+
   wake_at = @plan.wake_at else return
   expect wake_at > @clock and @promises.all(promise => wake_at <= promise.latest())
-  if @is_charging {
-    expect wake_at == @promises.map(promise => promise.earliest()).min()
-  }
 
   ticks = wake_at - @clock
   chosen = hardware.depths[@plan.depth]
   expect chosen.min_sleep <= ticks
-  for other in hardware.depths.filter(depth => depth.min_sleep <= ticks) {
-    expect chosen.power * ticks + chosen.wake_energy <= other.power * ticks + other.wake_energy
-  }
+  expect chosen.power * ticks + chosen.wake_energy == cheapest_sleep(ticks)
 }
 
 // Counts a planned wake-up against the programs whose deadline it is. If it's nobody's, it has to
@@ -153,7 +258,7 @@ fn Referee.count_alarm(edit self) {
     @alarms.increment((program, @clock / limit.span))
   }
 
-  expect @has_overslept or @alarms.all((_, count) => count <= limit.wake_ups)
+  expect @alarms.all((_, count) => count <= limit.wake_ups)
 }
 
 fn Referee.wait(edit self, ticks: Int) {
@@ -179,11 +284,12 @@ fn Referee.set(edit self, request: Request) {
   }
 
   before = copy @phone
-  plan = @phone.set_timer(timer) catch _ {
-    expect @phone == before
+  plan = @phone.set_timer(timer) catch problem {
+    expect @refusal(timer) == problem and @phone == before
     return
   }
 
+  expect @refusal(timer) is none
   @promises.push(Promise { timer, rounds: 0 })
   @follow(plan)
 }
@@ -197,6 +303,17 @@ fn Referee.cancel(edit self, who: Who, id: Id) {
   }
 }
 
+fn Referee.surprise(edit self, surprise: Surprise) {
+  match surprise {
+    :interrupt(who, uses_radio) =>
+      @follow(@phone.interrupt(@clock, who, uses_radio), who, uses_radio)
+    :charging(is_charging) => {
+      @is_charging = is_charging
+      @follow(@phone.set_charging(@clock, is_charging))
+    }
+  }
+}
+
 fn Referee.play(edit self, step: Step) {
   // A program can only run once the phone is awake.
   if step is :set(_) | :cancel(_, _) and @woke_at < @clock { @follow(@phone.wake(@clock)) }
@@ -205,11 +322,10 @@ fn Referee.play(edit self, step: Step) {
     :set(request) => @set(request)
     :cancel(who, id) => @cancel(who, id)
     :wait(ticks) => @wait(ticks)
-    :interrupt(who, uses_radio) =>
-      @follow(@phone.interrupt(@clock, who, uses_radio), who, uses_radio)
-    :charging(is_charging) => {
-      @is_charging = is_charging
-      @follow(@phone.set_charging(@clock, is_charging))
+    :surprise(surprise) => @surprise(surprise)
+    :coincidence(surprise) => {
+      while @plan.wake_at is some(time) and @clock < time { @tick() }
+      @surprise(surprise)
     }
     :oversleep(ticks) => {
       for _ in 0..ticks { @tick() }
@@ -232,7 +348,7 @@ fn play_all(steps: [Step]) {
 
 test "any workload keeps every rule" (steps: List<Step>) { play_all(steps) }
 
-// Generated lists are too short to use up a ration, and oversleeping excuses the library from it.
+// Generated lists are too short to use up a ration, and oversleeping excuses a late firing.
 test "a long, busy workload keeps every rule" (seed: u64) {
   var rng = random.new(seed), steps = List<Step>()
   for _ in 0..200 {
@@ -241,12 +357,18 @@ test "a long, busy workload keeps every rule" (seed: u64) {
     uses_radio = rng.below(2) == 0
     period: Ticks? = if rng.below(6) == 0 { Ticks(15 + rng.below(46)) } else { none }
     (delay, width) = (Ticks(rng.below(61)), Ticks(rng.below(1 + rng.below(61))))
-    steps.push(match rng.below(40) {
+    surprise: Surprise = if rng.below(3) > 0 {
+      :interrupt(who, uses_radio)
+    } else {
+      :charging(rng.below(3) == 0)
+    }
+
+    steps.push(match rng.below(43) {
       0..=21 => :set(Request { who, id, delay, width, period, uses_radio })
       22..=25 => :cancel(who, id)
       26..=36 => :wait(width)
-      37..=38 => :interrupt(who, uses_radio)
-      else => :charging(rng.below(3) == 0)
+      37..=39 => :surprise(surprise)
+      else => :coincidence(surprise)
     })
   }
 
