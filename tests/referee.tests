@@ -6,9 +6,10 @@ import /coalescer { Phone, Plan, Problem }
 import /core/device { Depth, Device, Radio }
 import /core/ration { Ration }
 import /core/timers { Timer }
+import ./bill { Bill }
 
 // Every cost is a multiple of 12, so up to four programs can share it exactly.
-const hardware = Device {
+const even_device = Device {
   depths: [
     Depth { power: 60, wake_energy: 120, min_sleep: 0 },
     Depth { power: 24, wake_energy: 240, min_sleep: 2 },
@@ -17,8 +18,9 @@ const hardware = Device {
   radio: Radio { start_energy: 600, power: 36, tail: 12 },
 }
 
-const limit = Ration { wake_ups: 3, span: 50 }
+const tight_ration = Ration { wake_ups: 3, span: 50 }
 
+type Span = Int where 1 <= it <= 70
 type Who = u32 where it <= 3
 type Id = u64 where it <= 5
 type Ticks = Int where 0 <= it <= 60
@@ -67,6 +69,8 @@ fn wake_ups_held(promises: [Promise], start: Int, end: Int) -> Int {
 }
 
 type Referee {
+  hardware: Device,
+  limit: Ration,
   phone: Phone,
   plan: Plan = Plan { fire: [], depth: 0, wake_at: none },
   clock: Int = 0,
@@ -74,9 +78,13 @@ type Referee {
   is_charging: Bool = false,
   has_overslept: Bool = false,
   promises: List<Promise> = [],
-  radio_used_at: Int = -100,
+  radio_used_at: Int? = none,
   radio_users: Set<u32> = Set(),
-  owed: [Int; 4] = [0; 4],
+  // All that the battery has given, whoever pays for it.
+  spent: Int = 0,
+  bill: Bill = Bill {},
+  // What the radio has drawn since the last wake-up, which is split in one piece.
+  unbilled_tail: Int = 0,
   // The program that the planned wake-up is for, if it's an early one to catch the radio.
   rider: u32? = none,
   // The wake-ups that count against a ration, by program and span.
@@ -85,19 +93,25 @@ type Referee {
   alarms: Map<(u32, Int), Int> = Map(),
 }
 
-fn Referee.bill(edit self, energy: u32, payers: Set<u32>) {
+fn Referee.spend(edit self, energy: u32, payers: Set<u32>) {
   if @is_charging { return }
-  if payers.is_empty() { @owed[0] += energy }
-  for payer in payers { @owed[payer] += Int(energy) / payers.size }
+  @spent += energy
+  @bill.split(energy, payers)
 }
 
-fn Referee.radio_off_after(self) -> Int { @radio_used_at + Int(hardware.radio.tail) }
+fn Referee.radio_off_after(self) -> i128 {
+  if @radio_used_at is some(time) { i128(time) + @hardware.radio.tail } else { -1 }
+}
+
 fn Referee.is_radio_on(self) -> Bool { @clock <= @radio_off_after() }
 
 fn Referee.tick(edit self) {
   @clock += 1
-  @bill(hardware.depths[@plan.depth].power, Set())
-  if @is_radio_on() { @bill(hardware.radio.power, copy @radio_users) }
+  @spend(@hardware.depths[@plan.depth].power, Set())
+  if @is_radio_on() and not @is_charging {
+    @spent += @hardware.radio.power
+    @unbilled_tail += @hardware.radio.power
+  }
 }
 
 // Checks the plan that a call returned, and bills the programs that it served.
@@ -115,10 +129,11 @@ fn Referee.follow(edit self, plan: Plan, cause: u32? = none, cause_uses_radio: B
     if firing.uses_radio { radio_users.add(firing.program) }
   }
 
-  if @clock > @woke_at { @bill(hardware.depths[@plan.depth].wake_energy, users) }
+  @bill.split(replace(edit @unbilled_tail, 0), @radio_users)
+  if @clock > @woke_at { @spend(@hardware.depths[@plan.depth].wake_energy, users) }
   if not radio_users.is_empty() {
-    if not @is_radio_on() { @bill(hardware.radio.start_energy, radio_users) }
-    if @radio_used_at < @clock { @radio_users = Set() }
+    if not @is_radio_on() { @spend(@hardware.radio.start_energy, radio_users) }
+    if @radio_used_at != @clock { @radio_users = Set() }
     @radio_users.add_all(radio_users)
     @radio_used_at = @clock
   }
@@ -131,15 +146,15 @@ fn Referee.count_wake_up(edit self, cause: u32?) {
   for who in [u32(0), 1, 2, 3] {
     is_due = @promises.any(promise => promise.timer.program == who and promise.latest() <= @clock)
     is_riding = @rider == who and @plan.wake_at is some(time) and time <= @clock
-    if is_due or is_riding or cause == who { @caused.increment((who, @clock / limit.span)) }
+    if is_due or is_riding or cause == who { @caused.increment((who, @clock / @limit.span)) }
   }
 }
 
 // Returns how many wake-ups a program would have left in a span, if these timers were waiting.
 fn Referee.spare(self, who: u32, promises: [Promise], span: Int) -> Int {
   own = promises.filter(promise => promise.timer.program == who)
-  held = wake_ups_held(own, span * limit.span, (span + 1) * limit.span)
-  limit.wake_ups - (@caused.get((who, span)) else 0) - held
+  held = wake_ups_held(own, span * @limit.span, (span + 1) * @limit.span)
+  @limit.wake_ups - (@caused.get((who, span)) else 0) - held
 }
 
 fn Referee.fits_ration(self, timer: Timer) -> Bool {
@@ -153,8 +168,8 @@ fn Referee.fits_ration(self, timer: Timer) -> Bool {
   // Once every timer's first deadline has passed, all spans are alike.
   promises = @promises + [promise]
   horizon = promises.map(each => each.latest()).max() else panic("there's a promise")
-  first = promise.latest() / limit.span
-  last = if timer.period == 0 { first } else { horizon / limit.span + 1 }
+  first = promise.latest() / @limit.span
+  last = if timer.period == 0 { first } else { horizon / @limit.span + 1 }
   for span in first..=last {
     if @spare(timer.program, promises, span) < 0 { return false }
   }
@@ -200,8 +215,8 @@ fn Referee.check_firings(edit self, plan: Plan, cause_uses_radio: Bool) {
   @promises = kept
 }
 
-fn cheapest_sleep(ticks: Int) -> Int {
-  usable = hardware.depths.filter(depth => depth.min_sleep <= ticks)
+fn Referee.cheapest_sleep(self, ticks: Int) -> Int {
+  usable = @hardware.depths.filter(depth => depth.min_sleep <= ticks)
   usable.map(depth => depth.power * ticks + depth.wake_energy).min() else panic("no depth")
 }
 
@@ -217,10 +232,10 @@ fn Referee.ride(self) -> (Int, u32)? {
   time = try batch.map(chore => chore.earliest()).max()
   if not (@clock < time <= @radio_off_after()) { return none }
 
-  saving = hardware.radio.start_energy + hardware.radio.power * (@radio_off_after() - time)
+  saving = @hardware.radio.start_energy + @hardware.radio.power * (@radio_off_after() - time)
   who = first_due.timer.program
-  can_afford = @spare(who, @promises, time / limit.span) > 0
-  if saving > cheapest_sleep(time - @clock) and can_afford { (time, who) } else { none }
+  can_afford = @spare(who, @promises, time / @limit.span) > 0
+  if saving > @cheapest_sleep(time - @clock) and can_afford { (time, who) } else { none }
 }
 
 fn Referee.check_sleep(edit self) {
@@ -234,13 +249,17 @@ fn Referee.check_sleep(edit self) {
     expect @plan.wake_at == @promises.map(promise => promise.latest()).min()
   }
 
-  wake_at = @plan.wake_at else return
+  chosen = @hardware.depths[@plan.depth]
+  wake_at = @plan.wake_at else {
+    expect @hardware.depths.all(depth => chosen.power <= depth.power)
+    return
+  }
+
   expect wake_at > @clock and @promises.all(promise => wake_at <= promise.latest())
 
   ticks = wake_at - @clock
-  chosen = hardware.depths[@plan.depth]
   expect chosen.min_sleep <= ticks
-  expect chosen.power * ticks + chosen.wake_energy == cheapest_sleep(ticks)
+  expect chosen.power * ticks + chosen.wake_energy == @cheapest_sleep(ticks)
 }
 
 // Counts a planned wake-up against the programs whose deadline it is. If it's nobody's, it has to
@@ -255,10 +274,10 @@ fn Referee.count_alarm(edit self) {
   }
 
   for program in Set.of(due.map(promise => promise.timer.program)) {
-    @alarms.increment((program, @clock / limit.span))
+    @alarms.increment((program, @clock / @limit.span))
   }
 
-  expect @alarms.all((_, count) => count <= limit.wake_ups)
+  expect @alarms.all((_, count) => count <= @limit.wake_ups)
 }
 
 fn Referee.wait(edit self, ticks: Int) {
@@ -334,23 +353,28 @@ fn Referee.play(edit self, step: Step) {
     }
   }
 
+  @check_report()
+}
+
+fn Referee.check_report(self) {
+  var bill = copy @bill
+  bill.split(@unbilled_tail, @radio_users)
+
   report = @phone.report(@clock)
   var charged = [0; 4]
   for charge in report.charges { charged[charge.program] = charge.energy }
-  expect charged == @owed and report.total == @owed.sum()
+  expect charged == bill.owed and report.total == @spent and charged.sum() == @spent
 }
 
-fn play_all(steps: [Step]) {
-  var referee = Referee { phone: Phone.new(hardware, limit) }
+fn play_all(hardware: Device, limit: Ration, steps: [Step]) {
+  var referee = Referee { hardware, limit, phone: Phone.new(hardware, limit) }
   for step in steps { referee.play(step) }
   referee.play(:wait(60))
 }
 
-test "any workload keeps every rule" (steps: List<Step>) { play_all(steps) }
-
 // Generated lists are too short to use up a ration, and oversleeping excuses a late firing.
-test "a long, busy workload keeps every rule" (seed: u64) {
-  var rng = random.new(seed), steps = List<Step>()
+fn busy_workload(edit rng: random.Rng) -> List<Step> {
+  var steps = List<Step>()
   for _ in 0..200 {
     who = Who(rng.below(4))
     id = Id(rng.below(6))
@@ -372,5 +396,45 @@ test "a long, busy workload keeps every rule" (seed: u64) {
     })
   }
 
-  play_all(steps)
+  steps
+}
+
+// Its costs are close enough to each other that depths and rides are real choices.
+fn small_device(edit rng: random.Rng) -> Device {
+  var depths = List<Depth>()
+  for at in 0..1 + rng.below(4) {
+    (power, wake_energy) = (u32(rng.below(8)), u32(rng.below(50)))
+    depths.push(Depth { power, wake_energy, min_sleep: u64(rng.below(1 + 10 * at)) })
+  }
+
+  (start_energy, power) = (u32(rng.below(100)), u32(rng.below(8)))
+  Device { depths, radio: Radio { start_energy, power, tail: u64(rng.below(40)) } }
+}
+
+test "any workload keeps every rule" (steps: List<Step>) {
+  play_all(even_device, tight_ration, steps)
+}
+
+test "a long, busy workload keeps every rule" (seed: u64) {
+  var rng = random.new(seed)
+  play_all(even_device, tight_ration, busy_workload(edit rng))
+}
+
+test "any device and ration keep every rule" (
+  first: Depth,
+  others: List<Depth>,
+  radio: Radio,
+  wake_ups: u32,
+  span: Span,
+  steps: List<Step>,
+) {
+  depths = [Depth { ..first, min_sleep: 0 }] + others
+  play_all(Device { depths, radio }, Ration { wake_ups, span }, steps)
+}
+
+test "a long, busy workload keeps every rule on other devices and rations" (seed: u64) {
+  var rng = random.new(seed)
+  hardware = small_device(edit rng)
+  limit = Ration { wake_ups: u32(rng.below(7)), span: 1 + rng.below(100) }
+  play_all(hardware, limit, busy_workload(edit rng))
 }
