@@ -65,12 +65,29 @@ spec fn Phone.is_safe(self, plan: Plan) -> Bool {
     })
 }
 
+// Says that the total has gone up by what the device spent since the last call, and that the next
+// sleep will be counted at the depth that the caller is given.
+spec fn Phone.has_counted_energy(self, before: Phone, plan: Plan, caller_used_radio: Bool) -> Bool {
+  uses_radio = caller_used_radio or plan.fire.any(firing => firing.uses_radio)
+  @meter.has_counted(before.meter, uses_radio) and @meter.depth == plan.depth
+}
+
 spec fn Phone.accepts_time(self, now: Int) -> Bool {
   @meter.now <= now <= max_time and @meter.can_count_to(now)
 }
 
 // Starts at time 0, with the phone awake. Until there's a plan, it sleeps at the first depth.
 export fn Phone.new(device: Device, ration: Ration) -> Phone fails Problem {
+  claim if succeeds {
+    meter = result.meter
+    meter.device == device
+      and meter.now == 0
+      and meter.depth == 0
+      and not meter.is_charging
+      and meter.ledger.total == 0
+      and meter.radio_used_at() is none
+  }
+
   if not device.suits_every_sleep() { fail :no_shallow_depth }
   if not ration.is_valid() { fail :bad_span }
   Phone { meter: Meter.new(device), rationer: Rationer.new(ration) }
@@ -80,6 +97,8 @@ export fn Phone.new(device: Device, ration: Ration) -> Phone fails Problem {
 export fn Phone.wake(edit self, now: Int) -> Plan fails Problem {
   claim if succeeds { @meter.now == now and @is_safe(result) }
   claim if succeeds { is_served(old @waiting, @waiting, result.fire, @meter.now) }
+  claim if succeeds { @has_counted_energy(old self, result, false) }
+  claim if succeeds { @meter.is_charging == old @meter.is_charging }
   claim if fails { identical(self, old self) }
   claim fails == not (old self).accepts_time(now)
 
@@ -92,6 +111,8 @@ export fn Phone.interrupt(edit self, now: Int, program: Program, uses_radio: Boo
     fails Problem {
   claim if succeeds { @meter.now == now and @is_safe(result) }
   claim if succeeds { is_served(old @waiting, @waiting, result.fire, @meter.now) }
+  claim if succeeds { @has_counted_energy(old self, result, uses_radio) }
+  claim if succeeds { @meter.is_charging == old @meter.is_charging }
   claim if fails { identical(self, old self) }
   claim fails == not (old self).accepts_time(now)
 
@@ -103,6 +124,8 @@ export fn Phone.interrupt(edit self, now: Int, program: Program, uses_radio: Boo
 export fn Phone.set_charging(edit self, now: Int, is_charging: Bool) -> Plan fails Problem {
   claim if succeeds { @meter.now == now and @is_safe(result) }
   claim if succeeds { is_served(old @waiting, @waiting, result.fire, @meter.now) }
+  claim if succeeds { @has_counted_energy(old self, result, false) }
+  claim if succeeds { @meter.is_charging == is_charging }
   claim if fails { identical(self, old self) }
   claim fails == not (old self).accepts_time(now)
 
@@ -117,6 +140,8 @@ export fn Phone.set_timer(edit self, timer: Timer) -> Plan fails Problem {
     is_served(old @waiting + [Waiting.new(timer)], @waiting, result.fire, @meter.now)
   }
 
+  claim if succeeds { @has_counted_energy(old self, result, false) }
+  claim if succeeds { @meter.is_charging == old @meter.is_charging }
   claim if fails { identical(self, old self) }
 
   if not (is_time(timer.earliest) and is_time(timer.latest) and is_time(timer.period)) {
@@ -140,6 +165,8 @@ export fn Phone.cancel(edit self, program: Program, id: u64) -> Plan fails Probl
   }
 
   claim @waiting == (old @waiting).filter(timer => timer.program != program or timer.id != id)
+  claim if succeeds { @has_counted_energy(old self, result, false) }
+  claim if succeeds { @meter.is_charging == old @meter.is_charging }
   claim if fails { identical(self, old self) }
   claim fails == (old @waiting).all(timer => timer.program != program or timer.id != id)
 
@@ -157,6 +184,7 @@ export fn Phone.report(self, now: Int) -> Report fails Problem {
   }
 
   claim if succeeds { result.total >= @meter.ledger.total }
+  claim if succeeds { result.total == @meter.spent_by(now) }
   claim fails == not @accepts_time(now)
 
   @meter.report(@checked_time(now))
@@ -183,6 +211,8 @@ fn Phone.is_within_ration(self, timer: Waiting) -> Bool {
 // Wakes up, fires what's open, and divides the cost among the programs that were served.
 fn Phone.step(edit self, now: Time, event: Event) -> Plan {
   require @meter.now <= now, @meter.can_count_to(now)
+  claim @meter.now == now and @is_safe(result)
+  claim @has_counted_energy(old self, result, event is :interrupt(Cause { uses_radio: true, .. }))
 
   var users = Set<Program>(), radio_users = Set<Program>(), is_charging = @meter.is_charging
   match event {
@@ -197,7 +227,11 @@ fn Phone.step(edit self, now: Time, event: Event) -> Plan {
 
   is_radio_ready = is_charging or @meter.is_radio_on(now) or not radio_users.is_empty()
   fired = timers.fire_open(edit @waiting, now, is_radio_ready)
-  for firing in fired {
+  for at, firing in fired {
+    invariant radio_users.is_empty()
+      == not (event is :interrupt(Cause { uses_radio: true, .. })
+        or fired[..at].any(each => each.uses_radio))
+
     users.add(firing.program)
     if firing.uses_radio { radio_users.add(firing.program) }
   }
@@ -227,6 +261,11 @@ fn culprits(now: Time, event: Event, fired: [Firing], planned: WakeUp?) -> Set<P
 }
 
 fn Phone.plan(edit self, take fire: List<Firing>) -> Plan {
+  claim result.fire == old fire and result.depth == @meter.depth
+  claim every timer in @waiting {
+    result.wake_at is some(time) and @meter.now < time <= timer.latest()
+  }
+
   @planned = planner.next_wake_up(@waiting, @meter, @rationer)
   wake_at = @planned?.time
   @meter.sleep(wake_at)

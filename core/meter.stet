@@ -26,6 +26,50 @@ pub type Meter {
   pub readonly ledger: Ledger = Ledger.new(),
 } where device.suits_every_sleep(), depth < device.depths.size
 
+pub spec fn Meter.radio_used_at(self) -> Int? { @radio_use?.time }
+
+pub spec fn Meter.has_radio_at(self, tick: Int) -> Bool {
+  @radio_used_at() is some(time) and tick <= time + @device.radio.tail
+}
+
+// What the battery gives during the tick that ends at `tick`, if the phone is still asleep then.
+spec fn Meter.power_at(self, tick: Int) -> Int {
+  if @is_charging { return 0 }
+  Int(@device.depths[@depth].power) + if @has_radio_at(tick) { @device.radio.power } else { 0 }
+}
+
+// All that the battery will have given by `time`, if nothing wakes the phone before then.
+pub spec fn Meter.spent_by(self, time: Int) -> Int {
+  @ledger.total + range_list(@now + 1, time + 1).sum(tick => @power_at(tick))
+}
+
+// Says that the total has gone up by just what the device spent on one sleep and on the call that
+// ended it, and that the radio's tail runs from its latest use.
+pub spec fn Meter.has_counted(self, before: Meter, uses_radio: Bool) -> Bool {
+  device = before.device
+  waking: Int = if @now > before.now { device.depths[before.depth].wake_energy } else { 0 }
+  starts_radio = uses_radio and not before.has_radio_at(@now)
+  starting: Int = if starts_radio { device.radio.start_energy } else { 0 }
+
+  @ledger.total == before.spent_by(@now) + (if @is_charging { 0 } else { waking + starting })
+    and (if uses_radio {
+      @radio_used_at() == @now
+    } else {
+      @radio_used_at() == before.radio_used_at()
+    })
+    and @device == device
+}
+
+// The code's products are the same as adding up the ticks one by one.
+proof fn ticks_add_up(meter: Meter, until: Time) {
+  require meter.now <= until
+  claim meter.spent_by(until)
+    == meter.ledger.total + meter.sleep_energy(until) + meter.tail_energy(until)
+  decreases until
+
+  if until > meter.now { ticks_add_up(meter, until - 1) }
+}
+
 pub fn Meter.new(device: Device) -> Meter {
   require device.suits_every_sleep()
 
@@ -35,7 +79,11 @@ pub fn Meter.new(device: Device) -> Meter {
 // Returns whether the total would still fit in an Int after the dearest wake-up at `time`.
 pub fn Meter.can_count_to(self, time: Time) -> Bool {
   require @now <= time
+  claim result
+    == (@spent_by(time) + @device.depths[@depth].wake_energy + @device.radio.start_energy
+      <= Int.max_value())
 
+  proof ticks_add_up(self, time)
   wake_energy = i128(@device.depths[@depth].wake_energy) + @device.radio.start_energy
   @ledger.has_room_for(@sleep_energy(time) + @tail_energy(time) + wake_energy)
 }
@@ -72,7 +120,9 @@ fn Meter.tail_energy(self, until: Time) -> i128 {
 // Charges for the time that has passed since the last wake-up.
 fn Meter.pass_time(edit self, until: Time) {
   require @now <= until, @can_count_to(until)
+  claim @ledger.total == (old self).spent_by(until)
 
+  proof ticks_add_up(self, until)
   @ledger.share(Int(@sleep_energy(until)), Set())
   if @radio_use is some(last) { @ledger.share(Int(@tail_energy(until)), last.users) }
   @now = until
@@ -82,6 +132,7 @@ fn Meter.pass_time(edit self, until: Time) {
 // `is_charging` holds from this wake-up on.
 pub fn Meter.wake(edit self, time: Time, is_charging: Bool, users: Set<Program>) {
   require @now <= time, @can_count_to(time)
+  claim @now == time and @is_charging == is_charging and @has_counted(old self, false)
 
   was_asleep = time > @now
   @pass_time(time)
@@ -92,6 +143,7 @@ pub fn Meter.wake(edit self, time: Time, is_charging: Bool, users: Set<Program>)
 // Charges for turning the radio on if it's off, and starts its tail again.
 pub fn Meter.use_radio(edit self, users: Set<Program>) {
   require @ledger.has_room_for(@device.radio.start_energy)
+  claim @has_counted(old self, true)
 
   if not @is_charging and not @is_radio_on(@now) {
     @ledger.share(@device.radio.start_energy, users)

@@ -12,6 +12,9 @@ pub data WakeUp {
 
 // On battery, sleeping until the first deadline lets as many windows open as possible.
 pub fn next_wake_up(waiting: [Waiting], meter: Meter, rationer: Rationer) -> WakeUp? {
+  claim (result is none) == waiting.is_empty()
+  claim every timer in waiting { result is some(next) and next.time <= timer.latest() }
+
   if meter.is_charging {
     return WakeUp { time: (try waiting.min_by(timer => timer.earliest)).earliest }
   }
