@@ -7,7 +7,7 @@ must only panic explicitly
 import ./core/device { Device }
 import ./core/meter { Meter, Report }
 import ./core/planner { WakeUp }
-import ./core/ration { Ration, Rationer }
+import ./core/ration { Ration, Rationer, Span }
 import ./core/timers { Firing, Program, Time, Timer, Waiting, is_served, max_time }
 
 // What to do now. It replaces every earlier plan.
@@ -44,6 +44,10 @@ data Cause { program: Program, uses_radio: Bool }
 // What a call reports.
 type Event = alarm | interrupt(Cause) | charging(Bool) | new_timer(Waiting)
 
+spec fn Event.program(self) -> Program? {
+  if self is :interrupt(cause) { cause.program } else { none }
+}
+
 // One phone's timers and energy.
 pub type Phone {
   meter: Meter,
@@ -56,6 +60,7 @@ pub type Phone {
   claim if @meter.is_charging {
     every timer in @waiting { timer.earliest > @meter.now }
   }
+  claim @rationer.counted_span <= @meter.now
 
 // Says that a plan fires nothing before its window opens, and plans no sleep past a deadline.
 spec fn Phone.is_safe(self, plan: Plan) -> Bool {
@@ -72,12 +77,66 @@ spec fn Phone.has_counted_energy(self, before: Phone, plan: Plan, caller_used_ra
   @meter.has_counted(before.meter, uses_radio) and @meter.depth == plan.depth
 }
 
+// Says that a wake-up on battery was counted once against each program that made the phone wake,
+// in its own span, and that nothing else was counted.
+spec fn Phone.has_counted_wake_up(self, before: Phone, cause: Program?) -> Bool {
+  now = @meter.now
+  is_counted = now > before.meter.now and not @meter.is_charging
+  @rationer.ration == before.rationer.ration and every program: Program {
+    every span: Span {
+      if @rationer.ration.has_span(span) and now < span.end {
+        is_culprit = cause == program or before.is_due_for(program, now)
+        @rationer.counted(program, span)
+          == before.rationer.counted(program, span)
+            + Int(is_counted and span.has(now) and is_culprit)
+      }
+    }
+  }
+}
+
+// Says that a program's deadline has come, or an early wake-up that was planned for it.
+spec fn Phone.is_due_for(self, program: Program, now: Int) -> Bool {
+  (any timer in @waiting { timer.program == program and timer.latest() <= now })
+    or (@planned is some(next) and next.rider == program and next.time <= now)
+}
+
+spec fn Phone.accepts_timer(self, timer: Timer) -> Bool {
+  0 <= timer.earliest <= timer.latest <= max_time
+    and timer.latest >= @meter.now
+    and (timer.period == 0 or timer.latest - timer.earliest < timer.period <= max_time)
+    and (every other in @waiting { other.program != timer.program or other.id != timer.id })
+    and @can_afford(Waiting.new(timer))
+    and @accepts_time(@meter.now)
+}
+
+// Only what's left of a timer after the call that sets it has to fit in the ration.
+spec fn Phone.can_afford(self, timer: Waiting) -> Bool {
+  now = @meter.now
+  has_radio = @meter.is_charging or @meter.has_radio_at(now) or timer.latest() == now
+  if timer.remainder(now, has_radio) is some(rest) {
+    @rationer.can_afford(rest, @waiting)
+  } else {
+    true
+  }
+}
+
 spec fn Phone.accepts_time(self, now: Int) -> Bool {
   @meter.now <= now <= max_time and @meter.can_count_to(now)
 }
 
 // Starts at time 0, with the phone awake. Until there's a plan, it sleeps at the first depth.
 export fn Phone.new(device: Device, ration: Ration) -> Phone fails Problem {
+  claim fails == not (device.suits_every_sleep() and ration.is_valid())
+  claim if succeeds {
+    result.waiting.is_empty() and result.rationer.ration == ration
+  }
+
+  claim if succeeds {
+    every program: Program {
+      every span: Span { result.rationer.counted(program, span) == 0 }
+    }
+  }
+
   claim if succeeds {
     meter = result.meter
     meter.device == device
@@ -98,6 +157,7 @@ export fn Phone.wake(edit self, now: Int) -> Plan fails Problem {
   claim if succeeds { @meter.now == now and @is_safe(result) }
   claim if succeeds { is_served(old @waiting, @waiting, result.fire, @meter.now) }
   claim if succeeds { @has_counted_energy(old self, result, false) }
+  claim if succeeds { @has_counted_wake_up(old self, none) }
   claim if succeeds { @meter.is_charging == old @meter.is_charging }
   claim if fails { identical(self, old self) }
   claim fails == not (old self).accepts_time(now)
@@ -112,6 +172,7 @@ export fn Phone.interrupt(edit self, now: Int, program: Program, uses_radio: Boo
   claim if succeeds { @meter.now == now and @is_safe(result) }
   claim if succeeds { is_served(old @waiting, @waiting, result.fire, @meter.now) }
   claim if succeeds { @has_counted_energy(old self, result, uses_radio) }
+  claim if succeeds { @has_counted_wake_up(old self, program) }
   claim if succeeds { @meter.is_charging == old @meter.is_charging }
   claim if fails { identical(self, old self) }
   claim fails == not (old self).accepts_time(now)
@@ -125,6 +186,7 @@ export fn Phone.set_charging(edit self, now: Int, is_charging: Bool) -> Plan fai
   claim if succeeds { @meter.now == now and @is_safe(result) }
   claim if succeeds { is_served(old @waiting, @waiting, result.fire, @meter.now) }
   claim if succeeds { @has_counted_energy(old self, result, false) }
+  claim if succeeds { @has_counted_wake_up(old self, none) }
   claim if succeeds { @meter.is_charging == is_charging }
   claim if fails { identical(self, old self) }
   claim fails == not (old self).accepts_time(now)
@@ -141,8 +203,10 @@ export fn Phone.set_timer(edit self, timer: Timer) -> Plan fails Problem {
   }
 
   claim if succeeds { @has_counted_energy(old self, result, false) }
+  claim if succeeds { @has_counted_wake_up(old self, none) }
   claim if succeeds { @meter.is_charging == old @meter.is_charging }
   claim if fails { identical(self, old self) }
+  claim fails == not (old self).accepts_timer(timer)
 
   if not (is_time(timer.earliest) and is_time(timer.latest) and is_time(timer.period)) {
     fail :time_out_of_range
@@ -166,6 +230,7 @@ export fn Phone.cancel(edit self, program: Program, id: u64) -> Plan fails Probl
 
   claim @waiting == (old @waiting).filter(timer => timer.program != program or timer.id != id)
   claim if succeeds { @has_counted_energy(old self, result, false) }
+  claim if succeeds { @has_counted_wake_up(old self, none) }
   claim if succeeds { @meter.is_charging == old @meter.is_charging }
   claim if fails { identical(self, old self) }
   claim fails == (old @waiting).all(timer => timer.program != program or timer.id != id)
@@ -199,6 +264,9 @@ fn Phone.checked_time(self, now: Int) -> Time fails Problem {
 
 // A window that fires as it's set needs no wake-up, so only what's left after that is rationed.
 fn Phone.is_within_ration(self, timer: Waiting) -> Bool {
+  require timer.latest() >= @meter.now
+  claim result == @can_afford(timer)
+
   now = @meter.now
   has_radio = @meter.is_charging or @meter.is_radio_on(now) or timer.latest() <= now
   if timer.remainder(now, has_radio) is some(rest) {
@@ -211,7 +279,9 @@ fn Phone.is_within_ration(self, timer: Waiting) -> Bool {
 // Wakes up, fires what's open, and divides the cost among the programs that were served.
 fn Phone.step(edit self, now: Time, event: Event) -> Plan {
   require @meter.now <= now, @meter.can_count_to(now)
+  proved require if event is :new_timer(_) { now == @meter.now }
   claim @meter.now == now and @is_safe(result)
+  claim @has_counted_wake_up(old self, event.program())
   claim @has_counted_energy(old self, result, event is :interrupt(Cause { uses_radio: true, .. }))
 
   var users = Set<Program>(), radio_users = Set<Program>(), is_charging = @meter.is_charging
@@ -247,6 +317,13 @@ fn Phone.step(edit self, now: Time, event: Event) -> Plan {
 
 // Returns the programs that made the phone wake up, and not those that only rode along.
 fn culprits(now: Time, event: Event, fired: [Firing], planned: WakeUp?) -> Set<Program> {
+  claim every program: Program {
+    result.has(program)
+      == (event.program() == program
+        or (any firing in fired { firing.program == program and firing.latest <= now })
+        or (planned is some(next) and next.rider == program and next.time <= now))
+  }
+
   var programs = Set<Program>()
   for firing in fired {
     if firing.latest <= now { programs.add(firing.program) }

@@ -1,6 +1,8 @@
 // Limits how often each program wakes the phone. An accepted deadline has to be kept, so a timer is
 // only accepted if its program could afford it even with no other wake-up to share.
 
+part ration_proofs
+
 import ./timers { Program, Time, Waiting, max_time }
 
 // Each program may cause `wake_ups` wake-ups in each span of `span` ticks, counting from time 0.
@@ -8,12 +10,100 @@ pub data Ration { wake_ups: u32, span: Int }
 
 pub fn Ration.is_valid(self) -> Bool { 1 <= @span <= max_time }
 
+// The ticks from `start` until just before `end`.
+pub spec data Span { start: Int, end: Int }
+
+pub spec fn Span.has(self, time: Int) -> Bool { @start <= time < @end }
+
+pub spec fn Ration.has_span(self, span: Span) -> Bool {
+  @span > 0 and span.start >= 0 and span.start % @span == 0 and span.end == span.start + @span
+}
+
+pub spec fn timers_of(program: Program, waiting: [Waiting]) -> [Waiting] {
+  waiting.filter(timer => timer.program == program)
+}
+
+// The most wake-ups that one program's timers could cause in a span.
+pub spec fn held_by(own: [Waiting], span: Span) -> Int {
+  own.sum(timer => repeats_held(timer, span))
+    + fewest_wake_ups(one_shots(own, span, false))
+    + fewest_wake_ups(one_shots(own, span, true))
+}
+
+spec fn repeats_held(timer: Waiting, span: Span) -> Int {
+  deadlines_in(span.end - max(timer.latest(), span.start), timer.period)
+}
+
+// Counts the deadlines in so many ticks, if one comes at the first of them.
+spec fn deadlines_in(ticks: Int, period: Int) -> Int {
+  claim result >= 0
+  decreases max(ticks, 0)
+
+  if period <= 0 or ticks <= 0 { 0 } else { 1 + deadlines_in(ticks - period, period) }
+}
+
+spec fn one_shots(own: [Waiting], span: Span, uses_radio: Bool) -> [Waiting] {
+  own.filter(timer => {
+    timer.period == 0 and timer.uses_radio == uses_radio and span.has(timer.latest())
+  })
+}
+
+// It takes one wake-up at the first deadline, and more for the timers that open after that.
+spec fn fewest_wake_ups(timers: [Waiting]) -> Int {
+  claim result >= 0
+  decreases timers.size
+
+  if timers.size == 0 {
+    0
+  } else {
+    1 + fewest_wake_ups(opening_after(timers, first_deadline(timers)))
+  }
+}
+
+spec fn first_deadline(timers: [Waiting]) -> Int {
+  claim every timer in timers { result <= timer.latest() }
+  claim timers.size == 0 or any timer in timers { result == timer.latest() }
+
+  if timers.size == 0 { return 0 }
+  if timers.size == 1 {
+    timers[0].latest()
+  } else {
+    min(timers[0].latest(), first_deadline(timers[1..]))
+  }
+}
+
+spec fn opening_after(timers: [Waiting], time: Int) -> [Waiting] {
+  timers.filter(timer => timer.earliest > time)
+}
+
 pub type Rationer {
-  ration: Ration,
+  pub readonly ration: Ration,
   // The start of the span that `caused` is for.
-  counted_span: Int = 0,
+  pub readonly counted_span: Int = 0,
   caused: Map<Program, Int> = Map(),
 } where ration.is_valid()
+
+// The wake-ups that have been counted against a program, in a span that isn't over.
+pub spec fn Rationer.counted(self, program: Program, span: Span) -> Int {
+  if span.start == @counted_span { @caused.get(program) else 0 } else { 0 }
+}
+
+pub spec fn Rationer.left_for(self, program: Program, waiting: [Waiting], span: Span) -> Int {
+  @ration.wake_ups - @counted(program, span) - held_by(timers_of(program, waiting), span)
+}
+
+// Says that a timer overdraws none of the spans that it could be due in.
+pub spec fn Rationer.can_afford(self, timer: Waiting, waiting: [Waiting]) -> Bool {
+  every span: Span {
+    if @ration.has_span(span) and can_be_due_in(timer, span) {
+      @left_for(timer.program, waiting + [timer], span) >= 0
+    }
+  }
+}
+
+pub spec fn can_be_due_in(timer: Waiting, span: Span) -> Bool {
+  if timer.period == 0 { span.has(timer.latest()) } else { timer.latest() < span.end }
+}
 
 pub fn Rationer.new(ration: Ration) -> Rationer {
   require ration.is_valid()
@@ -23,17 +113,40 @@ pub fn Rationer.new(ration: Ration) -> Rationer {
 
 // Counts a wake-up against each of the programs that caused it.
 pub fn Rationer.count(edit self, now: Time, programs: Set<Program>) {
+  proved require @counted_span <= now
+  claim @counted_span <= now
+  claim every program: Program {
+    every span: Span {
+      if @ration.has_span(span) and now < span.end {
+        @counted(program, span)
+          == (old self).counted(program, span) + Int(span.has(now) and programs.has(program))
+      }
+    }
+  }
+
   if @span_of(now) != @counted_span {
     @counted_span = @span_of(now)
     @caused.clear()
   }
 
-  for program in programs { @caused.increment(program) }
+  spec before = @caused
+  for program in programs {
+    invariant every other: Program {
+      (@caused.get(other) else 0)
+        == (before.get(other) else 0) + Int(programs.has(other) and not _rest.has(other))
+    }
+
+    @caused.get_or_insert(program, 0) += 1
+  }
 }
 
 // Returns whether a timer fits in its program's ration, beside the timers that are waiting.
 pub fn Rationer.allows(self, timer: Waiting, waiting: [Waiting]) -> Bool {
+  proved require @counted_span <= timer.latest()
+  claim result == @can_afford(timer, waiting)
+
   own = waiting.filter(other => other.program == timer.program) + [timer]
+  prove own == timers_of(timer.program, waiting + [timer])
   first_span = @span_of(timer.latest())
   if timer.period == 0 { return @spare(timer.program, own, first_span) >= 0 }
 
@@ -41,6 +154,27 @@ pub fn Rationer.allows(self, timer: Waiting, waiting: [Waiting]) -> Bool {
   // which hold only repeats.
   repeats = own.sum(other => repeats_in(other, @ration.span))
   spans = Set.of(own.map(other => @span_of(other.latest())))
+  prove repeats == most_repeats(own, @ration.span)
+  prove every other in own { spans.has(@span_of(other.latest())) }
+  prove every span: Span {
+    if @ration.has_span(span) and can_be_due_in(timer, span) and not spans.has(span.start) {
+      @counted(timer.program, span) == 0 and held_by(own, span) <= repeats
+    }
+  } by {
+    only_repeats_are_held(own, span)
+  }
+
+  spec distant = @span_from(4 * max_time * @ration.span)
+  prove @ration.has_span(distant)
+    and can_be_due_in(timer, distant)
+    and distant.start >= 4 * max_time
+  proof only_repeats_are_held(own, distant)
+  prove if @can_afford(timer, waiting) { repeats <= @ration.wake_ups }
+  prove every start in spans { @ration.has_span(@span_from(start)) }
+  prove if @can_afford(timer, waiting) {
+    every start in spans { start < first_span or @spare(timer.program, own, start) >= 0 }
+  }
+
   repeats <= @ration.wake_ups
     and spans.all(start => start < first_span or @spare(timer.program, own, start) >= 0)
 }
@@ -48,6 +182,11 @@ pub fn Rationer.allows(self, timer: Waiting, waiting: [Waiting]) -> Bool {
 // Returns whether a program can cause a wake-up at `time`, and still afford its waiting timers.
 pub fn Rationer.has_spare(self, program: Program, waiting: [Waiting], time: Int) -> Bool {
   require time >= 0
+  claim every span: Span {
+    if @ration.has_span(span) and span.has(time) {
+      result == (@left_for(program, waiting, span) > 0)
+    }
+  }
 
   @spare(program, waiting.filter(timer => timer.program == program), @span_of(time)) > 0
 }
@@ -55,6 +194,12 @@ pub fn Rationer.has_spare(self, program: Program, waiting: [Waiting], time: Int)
 // Returns the start of the span that `time` is in.
 fn Rationer.span_of(self, time: Int) -> Int {
   require time >= 0
+  claim @ration.has_span(@span_from(result)) and @span_from(result).has(time)
+  claim every span: Span {
+    if @ration.has_span(span) {
+      span.has(time) == (span.start == result) and (time < span.end) == (result <= span.start)
+    }
+  }
 
   time - time % @ration.span
 }
@@ -62,6 +207,9 @@ fn Rationer.span_of(self, time: Int) -> Int {
 // Returns how many wake-ups a program would have left in the span that begins at `start`, once its
 // own timers had caused all that they could.
 fn Rationer.spare(self, program: Program, own: [Waiting], start: Int) -> i128 {
+  claim result
+    == @ration.wake_ups - @counted(program, @span_from(start)) - held_by(own, @span_from(start))
+
   end = i128(start) + @ration.span
   caused = if start == @counted_span { @caused.get(program) else 0 } else { 0 }
   repeats = own.sum(timer => repeats_in(timer, end - max(timer.latest(), start)))
@@ -70,19 +218,42 @@ fn Rationer.spare(self, program: Program, own: [Waiting], start: Int) -> i128 {
   due = own.filter(timer => timer.period == 0 and start <= timer.latest() < end)
   local = wake_ups_for(due.filter(timer => not timer.uses_radio))
   network = wake_ups_for(due.filter(timer => timer.uses_radio))
+  spec span = @span_from(start)
+  prove repeats == own.sum(timer => repeats_held(timer, span))
+  prove local == fewest_wake_ups(one_shots(own, span, false)) by {
+    same_timers_need_the_same(
+      due.filter(timer => not timer.uses_radio),
+      one_shots(own, span, false),
+    )
+  }
+
+  prove network == fewest_wake_ups(one_shots(own, span, true)) by {
+    same_timers_need_the_same(due.filter(timer => timer.uses_radio), one_shots(own, span, true))
+  }
+
   i128(@ration.wake_ups) - caused - repeats - local - network
 }
 
 // Returns the most deadlines that a repeating timer can have in `ticks`, and 0 for any other timer.
 fn repeats_in(timer: Waiting, ticks: i128) -> i128 {
+  claim result == deadlines_in(ticks, timer.period)
+
+  proof deadlines_by_division(ticks, timer.period)
   if timer.period == 0 or ticks <= 0 { 0 } else { (ticks - 1) / timer.period + 1 }
 }
 
 // Returns the fewest wake-ups that serve all of these windows.
 fn wake_ups_for(take timers: List<Waiting>) -> Size {
+  claim result == fewest_wake_ups(old timers)
+
+  spec given = timers
   timers.sort_by(timer => timer.latest())
   var count: Size = 0, last_wake_up = -1
-  for timer in timers {
+  for at, timer in timers {
+    invariant every done in timers[..at] { done.earliest <= last_wake_up }
+    invariant count + fewest_wake_ups(opening_after(given, last_wake_up)) == fewest_wake_ups(given)
+
+    proof next_wake_up(given, last_wake_up, timer)
     if timer.earliest > last_wake_up { (count, last_wake_up) = (count + 1, timer.latest()) }
   }
 

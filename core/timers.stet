@@ -155,6 +155,11 @@ pub fn fire_open(edit waiting: List<Waiting>, now: Time, is_radio_ready: Bool) -
   claim is_served(old waiting, waiting, result, now)
   claim every firing in result { firing.earliest <= now }
   claim every timer in waiting { timer.latest() > now }
+  claim every program: Program {
+    (any firing in result { firing.program == program and firing.latest <= now })
+      == (any timer in old waiting { timer.program == program and timer.latest() <= now })
+  }
+
   claim if is_radio_ready {
     every timer in waiting { timer.earliest > now }
   }
