@@ -4,11 +4,16 @@
 // A panic would end the caller's process.
 must only panic explicitly
 
+part coalescer_proofs
+
 import ./core/device { Device }
+import ./core/history { PastWakeUp, is_ride_for }
 import ./core/meter { Meter, Report }
 import ./core/planner { WakeUp }
-import ./core/ration { Ration, Rationer, Span }
-import ./core/timers { Firing, Program, Time, Timer, Waiting, is_served, max_time }
+import ./core/ration { Ration, Rationer, Span, can_be_due_in, held_by, timers_of }
+import ./core/timers {
+  Firing, Program, Time, Timer, Waiting, has_due_chore, is_served, left_after, max_time,
+}
 
 // What to do now. It replaces every earlier plan.
 pub data Plan {
@@ -54,13 +59,54 @@ pub type Phone {
   rationer: Rationer,
   waiting: List<Waiting> = [],
   planned: WakeUp? = none,
+  past: ProofOnly<List<PastWakeUp>> = proof_only([]),
 }
+  // No program's timers wake the phone more often than its ration allows.
+  claim every program: Program {
+    every span: Span {
+      if @rationer.ration.has_span(span) {
+        @wake_ups_for(program, span) <= @rationer.ration.wake_ups
+      }
+    }
+  }
+
+  // That stays true, since there's room for all that's waiting or planned, and since the rationer
+  // has missed no wake-up in a span that timers can still be set in.
+  claim every program: Program {
+    every span: Span {
+      if @rationer.ration.has_span(span) {
+        @has_room(program, span, @waiting, Int(is_ride_for(@planned, program, span)))
+      }
+    }
+  }
+  claim every program: Program {
+    every span: Span {
+      if @rationer.ration.has_span(span) and @meter.now < span.end {
+        @wake_ups_for(program, span) <= @rationer.counted(program, span)
+      }
+    }
+  }
+
   // Every deadline is still ahead, so there's always some time to sleep.
   claim every timer in @waiting { timer.latest() > @meter.now }
   claim if @meter.is_charging {
     every timer in @waiting { timer.earliest > @meter.now }
   }
   claim @rationer.counted_span <= @meter.now
+
+spec fn Phone.wake_ups_for(self, program: Program, span: Span) -> Int {
+  @past.count(wake_up => wake_up.is_for(program, span))
+}
+
+spec fn Phone.as_woken_at(self, time: Int) -> PastWakeUp {
+  PastWakeUp { time, waiting: @waiting, planned: @planned }
+}
+
+// Says that the caller is told the planned time, and that some program answers for it.
+spec fn Phone.is_rationed(self, plan: Plan) -> Bool {
+  plan.wake_at == @planned?.time
+    and if @planned is some(next) { planner.is_answered_for(next, @waiting, @meter) } else { true }
+}
 
 // Says that a plan fires nothing before its window opens, and plans no sleep past a deadline.
 spec fn Phone.is_safe(self, plan: Plan) -> Bool {
@@ -82,16 +128,18 @@ spec fn Phone.has_counted_energy(self, before: Phone, plan: Plan, caller_used_ra
 spec fn Phone.has_counted_wake_up(self, before: Phone, cause: Program?) -> Bool {
   now = @meter.now
   is_counted = now > before.meter.now and not @meter.is_charging
-  @rationer.ration == before.rationer.ration and every program: Program {
-    every span: Span {
-      if @rationer.ration.has_span(span) and now < span.end {
-        is_culprit = cause == program or before.is_due_for(program, now)
-        @rationer.counted(program, span)
-          == before.rationer.counted(program, span)
-            + Int(is_counted and span.has(now) and is_culprit)
+  @rationer.ration == before.rationer.ration
+    and @past == (if is_counted { before.past + [before.as_woken_at(now)] } else { before.past })
+    and every program: Program {
+      every span: Span {
+        if @rationer.ration.has_span(span) and now < span.end {
+          is_culprit = cause == program or before.is_due_for(program, now)
+          @rationer.counted(program, span)
+            == before.rationer.counted(program, span)
+              + Int(is_counted and span.has(now) and is_culprit)
+        }
       }
     }
-  }
 }
 
 // Says that a program's deadline has come, or an early wake-up that was planned for it.
@@ -128,7 +176,7 @@ spec fn Phone.accepts_time(self, now: Int) -> Bool {
 export fn Phone.new(device: Device, ration: Ration) -> Phone fails Problem {
   claim fails == not (device.suits_every_sleep() and ration.is_valid())
   claim if succeeds {
-    result.waiting.is_empty() and result.rationer.ration == ration
+    result.waiting.is_empty() and result.past.is_empty() and result.rationer.ration == ration
   }
 
   claim if succeeds {
@@ -157,7 +205,10 @@ export fn Phone.wake(edit self, now: Int) -> Plan fails Problem {
   claim if succeeds { @meter.now == now and @is_safe(result) }
   claim if succeeds { is_served(old @waiting, @waiting, result.fire, @meter.now) }
   claim if succeeds { @has_counted_energy(old self, result, false) }
-  claim if succeeds { @has_counted_wake_up(old self, none) }
+  claim if succeeds {
+    @has_counted_wake_up(old self, none) and @is_rationed(result)
+  }
+
   claim if succeeds { @meter.is_charging == old @meter.is_charging }
   claim if fails { identical(self, old self) }
   claim fails == not (old self).accepts_time(now)
@@ -172,7 +223,10 @@ export fn Phone.interrupt(edit self, now: Int, program: Program, uses_radio: Boo
   claim if succeeds { @meter.now == now and @is_safe(result) }
   claim if succeeds { is_served(old @waiting, @waiting, result.fire, @meter.now) }
   claim if succeeds { @has_counted_energy(old self, result, uses_radio) }
-  claim if succeeds { @has_counted_wake_up(old self, program) }
+  claim if succeeds {
+    @has_counted_wake_up(old self, program) and @is_rationed(result)
+  }
+
   claim if succeeds { @meter.is_charging == old @meter.is_charging }
   claim if fails { identical(self, old self) }
   claim fails == not (old self).accepts_time(now)
@@ -186,7 +240,10 @@ export fn Phone.set_charging(edit self, now: Int, is_charging: Bool) -> Plan fai
   claim if succeeds { @meter.now == now and @is_safe(result) }
   claim if succeeds { is_served(old @waiting, @waiting, result.fire, @meter.now) }
   claim if succeeds { @has_counted_energy(old self, result, false) }
-  claim if succeeds { @has_counted_wake_up(old self, none) }
+  claim if succeeds {
+    @has_counted_wake_up(old self, none) and @is_rationed(result)
+  }
+
   claim if succeeds { @meter.is_charging == is_charging }
   claim if fails { identical(self, old self) }
   claim fails == not (old self).accepts_time(now)
@@ -203,7 +260,10 @@ export fn Phone.set_timer(edit self, timer: Timer) -> Plan fails Problem {
   }
 
   claim if succeeds { @has_counted_energy(old self, result, false) }
-  claim if succeeds { @has_counted_wake_up(old self, none) }
+  claim if succeeds {
+    @has_counted_wake_up(old self, none) and @is_rationed(result)
+  }
+
   claim if succeeds { @meter.is_charging == old @meter.is_charging }
   claim if fails { identical(self, old self) }
   claim fails == not (old self).accepts_timer(timer)
@@ -230,13 +290,24 @@ export fn Phone.cancel(edit self, program: Program, id: u64) -> Plan fails Probl
 
   claim @waiting == (old @waiting).filter(timer => timer.program != program or timer.id != id)
   claim if succeeds { @has_counted_energy(old self, result, false) }
-  claim if succeeds { @has_counted_wake_up(old self, none) }
+  claim if succeeds {
+    @has_counted_wake_up(old self, none) and @is_rationed(result)
+  }
+
   claim if succeeds { @meter.is_charging == old @meter.is_charging }
   claim if fails { identical(self, old self) }
   claim fails == (old @waiting).all(timer => timer.program != program or timer.id != id)
 
   if not @waiting.any(timer => timer.is_named(program, id)) { fail :no_such_timer }
   @waiting.retain(timer => not timer.is_named(program, id))
+  prove every other: Program {
+    every span: Span {
+      held_by(timers_of(other, @waiting), span) <= held_by(timers_of(other, old @waiting), span)
+    }
+  } by {
+    ration.canceling_releases(old @waiting, program, id, other, span)
+  }
+
   @plan([])
 }
 
@@ -279,11 +350,16 @@ fn Phone.is_within_ration(self, timer: Waiting) -> Bool {
 // Wakes up, fires what's open, and divides the cost among the programs that were served.
 fn Phone.step(edit self, now: Time, event: Event) -> Plan {
   require @meter.now <= now, @meter.can_count_to(now)
-  proved require if event is :new_timer(_) { now == @meter.now }
+  proved require if event is :new_timer(timer) {
+    now == @meter.now and timer.latest() >= now and @can_afford(timer)
+  }
+
   claim @meter.now == now and @is_safe(result)
-  claim @has_counted_wake_up(old self, event.program())
+  claim @has_counted_wake_up(old self, event.program()) and @is_rationed(result)
   claim @has_counted_energy(old self, result, event is :interrupt(Cause { uses_radio: true, .. }))
 
+  spec before = self
+  last_plan = @planned.take()
   var users = Set<Program>(), radio_users = Set<Program>(), is_charging = @meter.is_charging
   match event {
     :alarm => {}
@@ -296,7 +372,27 @@ fn Phone.step(edit self, now: Time, event: Event) -> Plan {
   }
 
   is_radio_ready = is_charging or @meter.is_radio_on(now) or not radio_users.is_empty()
+  spec has_radio = is_radio_ready or has_due_chore(@waiting, now)
   fired = timers.fire_open(edit @waiting, now, is_radio_ready)
+  prove every program: Program {
+    every span: Span {
+      if @rationer.ration.has_span(span) {
+        before.has_room(
+          program,
+          span,
+          @waiting,
+          Int(now > @meter.now and before.as_woken_at(now).is_for(program, span)),
+        )
+      }
+    }
+  } by {
+    if event is :new_timer(timer) {
+      new_timer_fits(before, timer, has_radio, program, span)
+    } else {
+      wake_up_was_held(before, now, has_radio, program, span)
+    }
+  }
+
   for at, firing in fired {
     invariant radio_users.is_empty()
       == not (event is :interrupt(Cause { uses_radio: true, .. })
@@ -307,7 +403,8 @@ fn Phone.step(edit self, now: Time, event: Event) -> Plan {
   }
 
   if now > @meter.now and not is_charging {
-    @rationer.count(now, culprits(now, event, fired, @planned))
+    @rationer.count(now, culprits(now, event, fired, last_plan))
+    @past = proof_only(@past + [before.as_woken_at(now)])
   }
 
   @meter.wake(now, is_charging, users)
@@ -338,7 +435,7 @@ fn culprits(now: Time, event: Event, fired: [Firing], planned: WakeUp?) -> Set<P
 }
 
 fn Phone.plan(edit self, take fire: List<Firing>) -> Plan {
-  claim result.fire == old fire and result.depth == @meter.depth
+  claim result.fire == old fire and result.depth == @meter.depth and @is_rationed(result)
   claim every timer in @waiting {
     result.wake_at is some(time) and @meter.now < time <= timer.latest()
   }

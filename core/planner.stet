@@ -1,7 +1,7 @@
 // Decides when to wake up next.
 
 import ./meter { Meter }
-import ./ration { Rationer }
+import ./ration { Rationer, Span }
 import ./timers { Program, Waiting }
 
 pub data WakeUp {
@@ -10,10 +10,30 @@ pub data WakeUp {
   rider: Program? = none,
 }
 
+// Says that a wake-up on battery is some program's doing, so that it comes out of a ration. It's at
+// a timer's deadline, or else its rider has a chore that's open by then.
+pub spec fn is_answered_for(next: WakeUp, waiting: [Waiting], meter: Meter) -> Bool {
+  if next.rider is some(program) {
+    any timer in waiting {
+      timer.program == program and timer.uses_radio and timer.earliest <= next.time
+    }
+  } else {
+    meter.is_charging or any timer in waiting { timer.latest() == next.time }
+  }
+}
+
 // On battery, sleeping until the first deadline lets as many windows open as possible.
 pub fn next_wake_up(waiting: [Waiting], meter: Meter, rationer: Rationer) -> WakeUp? {
   claim (result is none) == waiting.is_empty()
   claim every timer in waiting { result is some(next) and next.time <= timer.latest() }
+  claim if result is some(next) { is_answered_for(next, waiting, meter) }
+  claim if result is some(WakeUp { time, rider: some(program) }) {
+    time > meter.now and every span: Span {
+      if rationer.ration.has_span(span) and span.has(time) {
+        rationer.left_for(program, waiting, span) > 0
+      }
+    }
+  }
 
   if meter.is_charging {
     return WakeUp { time: (try waiting.min_by(timer => timer.earliest)).earliest }

@@ -3,7 +3,7 @@
 
 part ration_proofs
 
-import ./timers { Program, Time, Waiting, max_time }
+import ./timers { Program, Time, Waiting, has_due_chore, left_after, max_time }
 
 // Each program may cause `wake_ups` wake-ups in each span of `span` ticks, counting from time 0.
 pub data Ration { wake_ups: u32, span: Int }
@@ -21,6 +21,13 @@ pub spec fn Ration.has_span(self, span: Span) -> Bool {
 
 pub spec fn timers_of(program: Program, waiting: [Waiting]) -> [Waiting] {
   waiting.filter(timer => timer.program == program)
+}
+
+// Says that one of a program's deadlines in a span has come.
+pub spec fn has_due_timer(waiting: [Waiting], program: Program, span: Span, now: Int) -> Bool {
+  any timer in waiting {
+    timer.program == program and timer.latest() <= now and span.has(timer.latest())
+  }
 }
 
 // The most wake-ups that one program's timers could cause in a span.

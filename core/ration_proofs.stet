@@ -84,3 +84,117 @@ proof fn only_repeats_are_held(own: [Waiting], span: Span) {
     )
   }
 }
+
+proof fn firing_releases_repeats(timer: Waiting, now: Time, has_radio: Bool, span: Span) {
+  require has_radio or not timer.uses_radio or timer.latest() > now
+  claim if timer.remainder(now, has_radio) is some(next) {
+    repeats_held(next, span) + Int(timer.latest() <= now and span.has(timer.latest()))
+      <= repeats_held(timer, span)
+  }
+
+  if timer.remainder(now, has_radio) is some(next) and next != timer {
+    prove next.latest() >= timer.latest() + timer.period
+    ticks = span.end - max(next.latest(), span.start)
+    fewer_ticks_hold_no_more(ticks, span.end - max(timer.latest(), span.start), timer.period)
+    if span.has(timer.latest()) {
+      fewer_ticks_hold_no_more(ticks, span.end - timer.latest() - timer.period, timer.period)
+    }
+  }
+}
+
+proof fn waking_releases_repeats(
+  waiting: [Waiting],
+  now: Time,
+  has_radio: Bool,
+  program: Program,
+  span: Span,
+) {
+  require has_radio or not has_due_chore(waiting, now)
+  claim timers_of(program, left_after(waiting, now, has_radio))
+        .sum(timer => repeats_held(timer, span))
+      + Int(any timer in waiting {
+        timer.period > 0
+          and timer.program == program
+          and timer.latest() <= now
+          and span.has(timer.latest())
+      })
+    <= timers_of(program, waiting).sum(timer => repeats_held(timer, span))
+
+  if waiting.last() is some(last) {
+    rest = waiting[..waiting.size - 1]
+    prove waiting == rest + [last]
+    waking_releases_repeats(rest, now, has_radio, program, span)
+    firing_releases_repeats(last, now, has_radio, span)
+  }
+}
+
+proof fn waking_releases_one_shots(
+  waiting: [Waiting],
+  now: Time,
+  has_radio: Bool,
+  program: Program,
+  span: Span,
+  uses_radio: Bool,
+) {
+  require has_radio or not has_due_chore(waiting, now)
+
+  spec before = one_shots(timers_of(program, waiting), span, uses_radio)
+  spec after = one_shots(timers_of(program, left_after(waiting, now, has_radio)), span, uses_radio)
+  claim fewest_wake_ups(after) + Int(any timer in before { timer.latest() <= now })
+    <= fewest_wake_ups(before)
+
+  prove every timer in after { before.has(timer) }
+  if any timer in before { timer.latest() <= now } {
+    prove has_radio or not uses_radio
+    prove every timer in after { timer.earliest > now }
+    fewer_timers_need_no_more(after, opening_after(before, first_deadline(before)))
+  } else {
+    fewer_timers_need_no_more(after, before)
+  }
+}
+
+// After a wake-up, a program's timers hold no more than before, and less if one of them was due.
+pub proof fn waking_releases(
+  waiting: [Waiting],
+  now: Time,
+  has_radio: Bool,
+  program: Program,
+  span: Span,
+) {
+  require has_radio or not has_due_chore(waiting, now)
+  claim held_by(timers_of(program, left_after(waiting, now, has_radio)), span)
+      + Int(has_due_timer(waiting, program, span, now))
+    <= held_by(timers_of(program, waiting), span)
+
+  waking_releases_repeats(waiting, now, has_radio, program, span)
+  waking_releases_one_shots(waiting, now, has_radio, program, span, false)
+  waking_releases_one_shots(waiting, now, has_radio, program, span, true)
+}
+
+pub proof fn other_spans_hold_no_more(
+  waiting: [Waiting],
+  timer: Waiting,
+  program: Program,
+  span: Span,
+) {
+  require timer.program != program or not can_be_due_in(timer, span)
+  claim held_by(timers_of(program, waiting + [timer]), span)
+    == held_by(timers_of(program, waiting), span)
+}
+
+pub proof fn canceling_releases(
+  waiting: [Waiting],
+  owner: Program,
+  id: u64,
+  program: Program,
+  span: Span,
+) {
+  spec before = timers_of(program, waiting)
+  spec after = timers_of(program, waiting.filter(timer => not timer.is_named(owner, id)))
+  claim held_by(after, span) <= held_by(before, span)
+
+  prove after.sum(timer => repeats_held(timer, span))
+    <= before.sum(timer => repeats_held(timer, span))
+  fewer_timers_need_no_more(one_shots(after, span, false), one_shots(before, span, false))
+  fewer_timers_need_no_more(one_shots(after, span, true), one_shots(before, span, true))
+}

@@ -146,13 +146,22 @@ spec fn is_served_with(
   has_radio: Bool,
 ) -> Bool {
   fired == before.filter_map(timer => timer.firing(now, has_radio))
-    and after == before.filter_map(timer => timer.remainder(now, has_radio))
+    and after == left_after(before, now, has_radio)
+}
+
+pub spec fn left_after(waiting: [Waiting], now: Time, has_radio: Bool) -> [Waiting] {
+  waiting.filter_map(timer => timer.remainder(now, has_radio))
+}
+
+pub spec fn has_due_chore(waiting: [Waiting], now: Time) -> Bool {
+  any timer in waiting { timer.uses_radio and timer.latest() <= now }
 }
 
 // Fires every timer whose window is open, since the phone is awake anyway. Network chores stay
 // behind, unless the radio is there to be used or one of them has reached its deadline.
 pub fn fire_open(edit waiting: List<Waiting>, now: Time, is_radio_ready: Bool) -> List<Firing> {
   claim is_served(old waiting, waiting, result, now)
+  claim waiting == left_after(old waiting, now, is_radio_ready or has_due_chore(old waiting, now))
   claim every firing in result { firing.earliest <= now }
   claim every timer in waiting { timer.latest() > now }
   claim every program: Program {

@@ -2,7 +2,7 @@
 // model that goes one tick at a time. The model calls nothing of the library's.
 
 import random
-import /coalescer { Phone, Plan, Problem }
+import /coalescer { Phone, Plan, Problem, is_unchanged }
 import /core/device { Depth, Device, Radio }
 import /core/ration { Ration }
 import /core/timers { Timer }
@@ -304,7 +304,7 @@ fn Referee.set(edit self, request: Request) {
 
   before = copy @phone
   plan = @phone.set_timer(timer) catch problem {
-    expect @refusal(timer) == problem and @phone == before
+    expect @refusal(timer) == problem and is_unchanged(@phone, before)
     return
   }
 

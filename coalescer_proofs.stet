@@ -1,0 +1,69 @@
+// Why each call keeps every program within its ration.
+
+part of coalescer
+
+// Says that the wake-ups so far, and all that the waiting timers could cause, fit in the ration.
+spec fn Phone.has_room(self, program: Program, span: Span, waiting: [Waiting], extra: Int) -> Bool {
+  @wake_ups_for(program, span) + held_by(timers_of(program, waiting), span) + extra
+    <= @rationer.ration.wake_ups
+}
+
+// A wake-up for a program uses up one that its timers held, or that its plan had set aside.
+proof fn wake_up_was_held(phone: Phone, now: Time, has_radio: Bool, program: Program, span: Span) {
+  require phone.rationer.ration.has_span(span)
+  require has_radio or not has_due_chore(phone.waiting, now)
+  claim phone.has_room(
+    program,
+    span,
+    left_after(phone.waiting, now, has_radio),
+    Int(phone.as_woken_at(now).is_for(program, span)),
+  )
+
+  ration.waking_releases(phone.waiting, now, has_radio, program, span)
+}
+
+// What's left of an accepted timer fits in the spans that it can be due in, and leaves the others
+// as they were.
+proof fn new_timer_fits(
+  phone: Phone,
+  timer: Waiting,
+  has_radio: Bool,
+  program: Program,
+  span: Span,
+) {
+  require phone.rationer.ration.has_span(span),
+    phone.can_afford(timer),
+    timer.latest() >= phone.meter.now
+  require has_radio
+    == (phone.meter.is_charging
+      or phone.meter.has_radio_at(phone.meter.now)
+      or has_due_chore(phone.waiting + [timer], phone.meter.now))
+  claim phone.has_room(
+    program,
+    span,
+    left_after(phone.waiting + [timer], phone.meter.now, has_radio),
+    0,
+  )
+
+  now = phone.meter.now
+  prove has_due_chore(phone.waiting + [timer], now) == (timer.uses_radio and timer.latest() == now)
+  if timer.remainder(now, has_radio) is some(rest) {
+    prove phone.rationer.can_afford(rest, phone.waiting)
+    prove rest.latest() > now
+    prove rest.remainder(now, has_radio) == rest
+    prove left_after(phone.waiting + [timer], now, has_radio)
+      == left_after(phone.waiting + [rest], now, has_radio)
+    ration.waking_releases(phone.waiting + [rest], now, has_radio, program, span)
+    if rest.program == program and can_be_due_in(rest, span) {
+      prove phone.rationer.left_for(program, phone.waiting + [rest], span) >= 0
+    } else {
+      ration.other_spans_hold_no_more(phone.waiting, rest, program, span)
+    }
+
+    prove phone.has_room(program, span, phone.waiting + [rest], 0)
+  } else {
+    prove left_after(phone.waiting + [timer], now, has_radio)
+      == left_after(phone.waiting, now, has_radio)
+    ration.waking_releases(phone.waiting, now, has_radio, program, span)
+  }
+}

@@ -1,0 +1,20 @@
+// The wake-ups on battery that have happened, for claims about the ration. No build stores them.
+
+import ./planner { WakeUp }
+import ./ration { Span, has_due_timer }
+import ./timers { Program, Waiting }
+
+// One wake-up, with the timers that were waiting and the plan that was in force when it came.
+pub spec data PastWakeUp { time: Int, waiting: List<Waiting>, planned: WakeUp? }
+
+// Says that it met one of the program's deadlines in the span, or that it was planned in the span
+// to catch the radio for the program. So it belongs to the span that it was due in, even if the
+// caller was late.
+pub spec fn PastWakeUp.is_for(self, program: Program, span: Span) -> Bool {
+  has_due_timer(@waiting, program, span, @time)
+    or (is_ride_for(@planned, program, span) and @planned is some(ride) and ride.time <= @time)
+}
+
+pub spec fn is_ride_for(planned: WakeUp?, program: Program, span: Span) -> Bool {
+  planned is some(next) and next.rider == program and span.has(next.time)
+}
