@@ -108,12 +108,19 @@ spec fn Phone.is_rationed(self, plan: Plan) -> Bool {
     and if @planned is some(next) { planner.is_answered_for(next, @waiting, @meter) } else { true }
 }
 
-// Says that a plan fires nothing before its window opens, and plans no sleep past a deadline.
+// Says that a plan fires nothing before its window opens, and plans no sleep past a deadline, nor
+// one so deep that the phone couldn't be back in time.
 spec fn Phone.is_safe(self, plan: Plan) -> Bool {
   (every firing in plan.fire { firing.earliest <= @meter.now })
     and (every timer in @waiting {
       plan.wake_at is some(time) and @meter.now < time <= timer.earliest + timer.width
     })
+    and @can_be_back_in_time(plan)
+}
+
+spec fn Phone.can_be_back_in_time(self, plan: Plan) -> Bool {
+  depth = @meter.device.depths.get(plan.depth) else return false
+  if plan.wake_at is some(time) { @meter.now + depth.min_sleep <= time } else { true }
 }
 
 // Says that the total has gone up by what the device spent since the last call, and that the next
@@ -436,6 +443,7 @@ fn culprits(now: Time, event: Event, fired: [Firing], planned: WakeUp?) -> Set<P
 
 fn Phone.plan(edit self, take fire: List<Firing>) -> Plan {
   claim result.fire == old fire and result.depth == @meter.depth and @is_rationed(result)
+  claim @can_be_back_in_time(result)
   claim every timer in @waiting {
     result.wake_at is some(time) and @meter.now < time <= timer.latest()
   }

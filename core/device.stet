@@ -34,6 +34,7 @@ pub fn Depth.energy_for(self, ticks: Int) -> i128 { i128(@power) * ticks + @wake
 // to the one that's listed first.
 pub fn Device.depth_for(self, ticks: Int) -> Size {
   require @suits_every_sleep(), ticks >= 0
+  claim result < @depths.size and @depths[result].min_sleep <= ticks
 
   var best: Size = 0
   for at, depth in @depths {
