@@ -67,6 +67,22 @@ spec fn fewest_wake_ups(timers: [Waiting]) -> Int {
   }
 }
 
+// No schedule serves the timers with fewer, so a program is never refused over a wasteful count.
+pub proof fn no_schedule_has_fewer(timers: [Waiting], schedule: [Int]) {
+  require every timer in timers {
+    any time in schedule { timer.earliest <= time <= timer.earliest + timer.width }
+  }
+
+  claim fewest_wake_ups(timers) <= schedule.size
+  decreases timers.size
+
+  if timers.size > 0 {
+    deadline = first_deadline(timers)
+    prove any time in schedule { time <= deadline }
+    no_schedule_has_fewer(opening_after(timers, deadline), schedule.filter(time => time > deadline))
+  }
+}
+
 spec fn first_deadline(timers: [Waiting]) -> Int {
   claim every timer in timers { result <= timer.latest() }
   claim timers.size == 0 or any timer in timers { result == timer.latest() }
