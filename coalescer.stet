@@ -59,6 +59,7 @@ pub type Phone {
   rationer: Rationer,
   waiting: List<Waiting> = [],
   planned: WakeUp? = none,
+  // Every wake-up on battery so far.
   past: ProofOnly<List<PastWakeUp>> = proof_only([]),
 }
   // No program's timers wake the phone more often than its ration allows.
@@ -212,10 +213,8 @@ export fn Phone.wake(edit self, now: Int) -> Plan fails Problem {
   claim if succeeds { @meter.now == now and @is_safe(result) }
   claim if succeeds { is_served(old @waiting, @waiting, result.fire, @meter.now) }
   claim if succeeds { @has_counted_energy(old self, result, false) }
-  claim if succeeds {
-    @has_counted_wake_up(old self, none) and @is_rationed(result)
-  }
-
+  claim if succeeds { @has_counted_wake_up(old self, none) }
+  claim if succeeds { @is_rationed(result) }
   claim if succeeds { @meter.is_charging == old @meter.is_charging }
   claim if fails { identical(self, old self) }
   claim fails == not (old self).accepts_time(now)
@@ -230,10 +229,8 @@ export fn Phone.interrupt(edit self, now: Int, program: Program, uses_radio: Boo
   claim if succeeds { @meter.now == now and @is_safe(result) }
   claim if succeeds { is_served(old @waiting, @waiting, result.fire, @meter.now) }
   claim if succeeds { @has_counted_energy(old self, result, uses_radio) }
-  claim if succeeds {
-    @has_counted_wake_up(old self, program) and @is_rationed(result)
-  }
-
+  claim if succeeds { @has_counted_wake_up(old self, program) }
+  claim if succeeds { @is_rationed(result) }
   claim if succeeds { @meter.is_charging == old @meter.is_charging }
   claim if fails { identical(self, old self) }
   claim fails == not (old self).accepts_time(now)
@@ -247,10 +244,8 @@ export fn Phone.set_charging(edit self, now: Int, is_charging: Bool) -> Plan fai
   claim if succeeds { @meter.now == now and @is_safe(result) }
   claim if succeeds { is_served(old @waiting, @waiting, result.fire, @meter.now) }
   claim if succeeds { @has_counted_energy(old self, result, false) }
-  claim if succeeds {
-    @has_counted_wake_up(old self, none) and @is_rationed(result)
-  }
-
+  claim if succeeds { @has_counted_wake_up(old self, none) }
+  claim if succeeds { @is_rationed(result) }
   claim if succeeds { @meter.is_charging == is_charging }
   claim if fails { identical(self, old self) }
   claim fails == not (old self).accepts_time(now)
@@ -267,10 +262,8 @@ export fn Phone.set_timer(edit self, timer: Timer) -> Plan fails Problem {
   }
 
   claim if succeeds { @has_counted_energy(old self, result, false) }
-  claim if succeeds {
-    @has_counted_wake_up(old self, none) and @is_rationed(result)
-  }
-
+  claim if succeeds { @has_counted_wake_up(old self, none) }
+  claim if succeeds { @is_rationed(result) }
   claim if succeeds { @meter.is_charging == old @meter.is_charging }
   claim if fails { identical(self, old self) }
   claim fails == not (old self).accepts_timer(timer)
@@ -297,10 +290,8 @@ export fn Phone.cancel(edit self, program: Program, id: u64) -> Plan fails Probl
 
   claim @waiting == (old @waiting).filter(timer => timer.program != program or timer.id != id)
   claim if succeeds { @has_counted_energy(old self, result, false) }
-  claim if succeeds {
-    @has_counted_wake_up(old self, none) and @is_rationed(result)
-  }
-
+  claim if succeeds { @has_counted_wake_up(old self, none) }
+  claim if succeeds { @is_rationed(result) }
   claim if succeeds { @meter.is_charging == old @meter.is_charging }
   claim if fails { identical(self, old self) }
   claim fails == (old @waiting).all(timer => timer.program != program or timer.id != id)
@@ -381,24 +372,7 @@ fn Phone.step(edit self, now: Time, event: Event) -> Plan {
   is_radio_ready = is_charging or @meter.is_radio_on(now) or not radio_users.is_empty()
   spec has_radio = is_radio_ready or has_due_chore(@waiting, now)
   fired = timers.fire_open(edit @waiting, now, is_radio_ready)
-  prove every program: Program {
-    every span: Span {
-      if @rationer.ration.has_span(span) {
-        before.has_room(
-          program,
-          span,
-          @waiting,
-          Int(now > @meter.now and before.as_woken_at(now).is_for(program, span)),
-        )
-      }
-    }
-  } by {
-    if event is :new_timer(timer) {
-      new_timer_fits(before, timer, has_radio, program, span)
-    } else {
-      wake_up_was_held(before, now, has_radio, program, span)
-    }
-  }
+  proof step_leaves_room(before, now, event, has_radio, @waiting)
 
   for at, firing in fired {
     invariant radio_users.is_empty()

@@ -8,6 +8,38 @@ spec fn Phone.has_room(self, program: Program, span: Span, waiting: [Waiting], e
     <= @rationer.ration.wake_ups
 }
 
+// What's still waiting after a call fits in every ration, beside the wake-up that the call reports.
+proof fn step_leaves_room(phone: Phone, now: Time, event: Event, has_radio: Bool, left: [Waiting]) {
+  require if event is :new_timer(timer) {
+    now == phone.meter.now
+      and timer.latest() >= now
+      and phone.can_afford(timer)
+      and has_radio
+        == (phone.meter.is_charging
+          or phone.meter.has_radio_at(now)
+          or has_due_chore(phone.waiting + [timer], now))
+      and left == left_after(phone.waiting + [timer], now, has_radio)
+  } else {
+    (has_radio or not has_due_chore(phone.waiting, now))
+      and left == left_after(phone.waiting, now, has_radio)
+  }
+
+  claim every program: Program {
+    every span: Span {
+      is_used = now > phone.meter.now and phone.as_woken_at(now).is_for(program, span)
+      if phone.rationer.ration.has_span(span) { phone.has_room(program, span, left, Int(is_used)) }
+    }
+  } by {
+    if phone.rationer.ration.has_span(span) {
+      if event is :new_timer(timer) {
+        new_timer_fits(phone, timer, has_radio, program, span)
+      } else {
+        wake_up_was_held(phone, now, has_radio, program, span)
+      }
+    }
+  }
+}
+
 // A wake-up for a program uses up one that its timers held, or that its plan had set aside.
 proof fn wake_up_was_held(phone: Phone, now: Time, has_radio: Bool, program: Program, span: Span) {
   require phone.rationer.ration.has_span(span)
@@ -46,11 +78,11 @@ proof fn new_timer_fits(
   )
 
   now = phone.meter.now
-  prove has_due_chore(phone.waiting + [timer], now) == (timer.uses_radio and timer.latest() == now)
   if timer.remainder(now, has_radio) is some(rest) {
-    prove phone.rationer.can_afford(rest, phone.waiting)
     prove rest.latest() > now
-    prove rest.remainder(now, has_radio) == rest
+
+    // The ration was checked with `rest` in place of the timer, and the call leaves the same of
+    // both.
     prove left_after(phone.waiting + [timer], now, has_radio)
       == left_after(phone.waiting + [rest], now, has_radio)
     ration.waking_releases(phone.waiting + [rest], now, has_radio, program, span)
@@ -62,8 +94,6 @@ proof fn new_timer_fits(
 
     prove phone.has_room(program, span, phone.waiting + [rest], 0)
   } else {
-    prove left_after(phone.waiting + [timer], now, has_radio)
-      == left_after(phone.waiting, now, has_radio)
     ration.waking_releases(phone.waiting, now, has_radio, program, span)
   }
 }

@@ -78,7 +78,6 @@ pub proof fn no_schedule_has_fewer(timers: [Waiting], schedule: [Int]) {
 
   if timers.size > 0 {
     deadline = first_deadline(timers)
-    prove any time in schedule { time <= deadline }
     no_schedule_has_fewer(opening_after(timers, deadline), schedule.filter(time => time > deadline))
   }
 }
@@ -178,26 +177,7 @@ pub fn Rationer.allows(self, timer: Waiting, waiting: [Waiting]) -> Bool {
   repeats = own.sum(other => repeats_in(other, @ration.span))
   spans = Set.of(own.map(other => @span_of(other.latest())))
   prove repeats == most_repeats(own, @ration.span)
-  prove every other in own { spans.has(@span_of(other.latest())) }
-  prove every span: Span {
-    if @ration.has_span(span) and can_be_due_in(timer, span) and not spans.has(span.start) {
-      @counted(timer.program, span) == 0 and held_by(own, span) <= repeats
-    }
-  } by {
-    only_repeats_are_held(own, span)
-  }
-
-  spec distant = @span_from(4 * max_time * @ration.span)
-  prove @ration.has_span(distant)
-    and can_be_due_in(timer, distant)
-    and distant.start >= 4 * max_time
-  proof only_repeats_are_held(own, distant)
-  prove if @can_afford(timer, waiting) { repeats <= @ration.wake_ups }
-  prove every start in spans { @ration.has_span(@span_from(start)) }
-  prove if @can_afford(timer, waiting) {
-    every start in spans { start < first_span or @spare(timer.program, own, start) >= 0 }
-  }
-
+  proof these_spans_decide(self, timer, waiting, spans)
   repeats <= @ration.wake_ups
     and spans.all(start => start < first_span or @spare(timer.program, own, start) >= 0)
 }
@@ -243,17 +223,11 @@ fn Rationer.spare(self, program: Program, own: [Waiting], start: Int) -> i128 {
   network = wake_ups_for(due.filter(timer => timer.uses_radio))
   spec span = @span_from(start)
   prove repeats == own.sum(timer => repeats_held(timer, span))
-  prove local == fewest_wake_ups(one_shots(own, span, false)) by {
-    same_timers_need_the_same(
-      due.filter(timer => not timer.uses_radio),
-      one_shots(own, span, false),
-    )
-  }
-
-  prove network == fewest_wake_ups(one_shots(own, span, true)) by {
-    same_timers_need_the_same(due.filter(timer => timer.uses_radio), one_shots(own, span, true))
-  }
-
+  proof same_timers_need_the_same(
+    due.filter(timer => not timer.uses_radio),
+    one_shots(own, span, false),
+  )
+  proof same_timers_need_the_same(due.filter(timer => timer.uses_radio), one_shots(own, span, true))
   i128(@ration.wake_ups) - caused - repeats - local - network
 }
 
@@ -276,7 +250,7 @@ fn wake_ups_for(take timers: List<Waiting>) -> Size {
     invariant every done in timers[..at] { done.earliest <= last_wake_up }
     invariant count + fewest_wake_ups(opening_after(given, last_wake_up)) == fewest_wake_ups(given)
 
-    proof next_wake_up(given, last_wake_up, timer)
+    proof first_deadline_takes_one(given, last_wake_up, timer)
     if timer.earliest > last_wake_up { (count, last_wake_up) = (count + 1, timer.latest()) }
   }
 

@@ -25,7 +25,8 @@ proof fn same_timers_need_the_same(a: [Waiting], b: [Waiting]) {
   fewer_timers_need_no_more(b, a)
 }
 
-proof fn next_wake_up(timers: [Waiting], time: Int, first: Waiting) {
+// Of the timers that open after `time`, the one that's due first costs one wake-up.
+proof fn first_deadline_takes_one(timers: [Waiting], time: Int, first: Waiting) {
   require timers.has(first)
   require if first.earliest > time {
     every timer in timers { timer.earliest <= time or first.latest() <= timer.latest() }
@@ -72,17 +73,43 @@ proof fn only_repeats_are_held(own: [Waiting], span: Span) {
   claim if every timer in own { timer.latest() < span.start } {
     held_by(own, span) == most_repeats(own, span.end - span.start)
   }
+}
 
-  prove one_shots(own, span, false).is_empty() and one_shots(own, span, true).is_empty()
-  prove every timer in own {
-    repeats_held(timer, span) <= deadlines_in(span.end - span.start, timer.period)
+// A repeating timer can be due in endlessly many spans. It's enough to look at those that have a
+// deadline now, and at one that's so distant that it holds every repeat.
+proof fn these_spans_decide(
+  rationer: Rationer,
+  timer: Waiting,
+  waiting: [Waiting],
+  starts: Set<Int>,
+) {
+  spec ration = rationer.ration
+  spec own = timers_of(timer.program, waiting + [timer])
+  spec repeats = most_repeats(own, ration.span)
+
+  require timer.period > 0, rationer.counted_span <= timer.latest()
+  require every other in own { starts.has(rationer.span_of(other.latest())) }
+  require every start in starts { ration.has_span(rationer.span_from(start)) }
+
+  claim rationer.can_afford(timer, waiting)
+    == (repeats <= ration.wake_ups and every start in starts {
+      start < rationer.span_of(timer.latest())
+        or rationer.left_for(timer.program, waiting + [timer], rationer.span_from(start)) >= 0
+    })
+
+  prove own.has(timer)
+  prove every span: Span {
+    if ration.has_span(span) and can_be_due_in(timer, span) and not starts.has(span.start) {
+      rationer.counted(timer.program, span) == 0 and held_by(own, span) <= repeats
+    }
   } by {
-    fewer_ticks_hold_no_more(
-      span.end - max(timer.latest(), span.start),
-      span.end - span.start,
-      timer.period,
-    )
+    only_repeats_are_held(own, span)
   }
+
+  distant = rationer.span_from(4 * max_time * ration.span)
+  prove ration.has_span(distant) and can_be_due_in(timer, distant) and distant.start >= 4 * max_time
+  only_repeats_are_held(own, distant)
+  prove if rationer.can_afford(timer, waiting) { repeats <= ration.wake_ups }
 }
 
 proof fn firing_releases_repeats(timer: Waiting, now: Time, has_radio: Bool, span: Span) {
@@ -93,7 +120,6 @@ proof fn firing_releases_repeats(timer: Waiting, now: Time, has_radio: Bool, spa
   }
 
   if timer.remainder(now, has_radio) is some(next) and next != timer {
-    prove next.latest() >= timer.latest() + timer.period
     ticks = span.end - max(next.latest(), span.start)
     fewer_ticks_hold_no_more(ticks, span.end - max(timer.latest(), span.start), timer.period)
     if span.has(timer.latest()) {
@@ -193,8 +219,6 @@ pub proof fn canceling_releases(
   spec after = timers_of(program, waiting.filter(timer => not timer.is_named(owner, id)))
   claim held_by(after, span) <= held_by(before, span)
 
-  prove after.sum(timer => repeats_held(timer, span))
-    <= before.sum(timer => repeats_held(timer, span))
   fewer_timers_need_no_more(one_shots(after, span, false), one_shots(before, span, false))
   fewer_timers_need_no_more(one_shots(after, span, true), one_shots(before, span, true))
 }
