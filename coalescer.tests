@@ -189,6 +189,20 @@ test "energy that can't be counted is refused" {
   expect phone.report(0) == Report { total: 0, charges: [] }
 }
 
+test "a wake-up is accepted if its dearest cost just fits in the total" {
+  depths = [Depth { power: 4, wake_energy: 1, min_sleep: 0 }]
+  radio = Radio { start_energy: each(2, 3), power: 0, tail: 0 }
+  var phone = Phone.new(Device { depths, radio }, ample)
+
+  // The sleep leaves room for 3 more units.
+  if radio.start_energy == 2 {
+    _ = phone.interrupt(max_time - 1, 1, true)
+    expect phone.meter.ledger.total == Int.max_value()
+  } else {
+    expect phone.interrupt(max_time - 1, 1, true) fails :meter_full
+  }
+}
+
 test "a network chore doesn't turn the radio on before its deadline" {
   var phone = new_phone()
   expect phone.set_timer(chore(1, 0, 500)).ids() == []

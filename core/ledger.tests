@@ -17,6 +17,12 @@ test "energy with no payer is charged to the system" {
   expect ledger.charges() == [Charge { program: system, energy: 5 }]
 }
 
+test "a program whose share is nothing gets no charge" {
+  var ledger = Ledger.new()
+  ledger.share(1, Set<Program>.of([1, 2]))
+  expect ledger.charges() == [Charge { program: 1, energy: 1 }]
+}
+
 test "programs that always share are never more than a unit apart" (amounts: List<u32>) {
   var ledger = Ledger.new()
   payers = Set<Program>.of([1, 2, 3, 4, 5])
