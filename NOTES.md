@@ -5,6 +5,10 @@ The spec is a brief, so each of these was decided here. The owner may want anoth
 
 - **How is a program rationed, if an accepted deadline has to be kept?** By refusing a timer when
   it's set, and never by delaying one that was accepted.
+- **Does a ration have to hold by the clock if the caller wakes late?** No. A wake-up that was due
+  at the end of one span may come in the next, where the program may already have booked its whole
+  ration. Those deadlines are still kept, so that span gets one more. The late wake-up counts there
+  when new timers are set.
 - **Who pays for energy that no program asked for?** The charges have to add up to the total, so
   the phone itself is program 0, and pays for sleep and for wake-ups that serve nobody.
 - **Does energy from the charger count?** No. Only what the battery gives is counted and charged.
@@ -32,11 +36,12 @@ Timers
 Rations
 - Spans are fixed, and count from time 0. Every program has the same ration, including program 0.
 - A wake-up on battery counts against each program whose deadline has come, and the program that an
-  interrupt is for. Riding along is free.
+  interrupt is for. Riding along is free, and so is a later call at the same time.
 - Interrupts are never refused for the ration. They can take a program over it, and its accepted
   timers still fire, but it can set no more that are due in that span, unless they fire at once.
 - An early wake-up to catch the radio counts against the program whose chore is due first, and is
-  only planned if that program has one to spare.
+  only planned if that program has one to spare in the span that it would come in. It isn't counted
+  until its time has come.
 - Waiting timers hold part of the ration, until they're fired or canceled. One-shot timers hold the
   fewest wake-ups that would serve them, in the span of their deadlines, with local and network
   ones counted apart. A repeating timer holds the most deadlines that it could have in each span,
@@ -47,6 +52,8 @@ Rations
 Energy
 - Calls at one time are one wake-up, which is paid for by those that the first call served.
 - A wake-up costs what the last plan's depth does, however early it comes.
+- A report is refused as `meter_full` whenever a wake-up at its time would be, even if its own total
+  would fit.
 - Plugging in is a free wake-up, and unplugging is one on battery.
 - Units that can't be divided go to the payers that have paid the fewest of them, and then to the
   lowest program numbers.

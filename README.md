@@ -46,24 +46,53 @@ the number of timers that are waiting: about 1 µs for 200, and 10 µs for 2,000
 NOTES.md has the finer rules.
 
 ## What's proved
-For every call that the library can be given:
+These hold for every device, every ration and every call that the library can be given.
+
+Timers
 - No timer fires before its window opens.
-- Every plan wakes the phone by the deadline of each timer that's waiting.
+- Every plan wakes the phone by the deadline of each timer that's waiting, from a depth whose
+  `min_sleep` fits the sleep.
 - An accepted timer waits unchanged until it's fired or canceled, and no window is fired twice.
 - A repeating timer's next window is a whole number of periods after its last, with the same width,
   however its firing was shifted.
-- A report's charges add up exactly to its total, and none is negative.
+
+Rations
+- In each span, a program's deadlines and the early wake-ups that are planned for it wake the phone
+  on battery no more often than its ration allows. Here a wake-up belongs to the span that it was
+  due in, even if the caller is late for it. Interrupts aren't limited.
+- Every wake-up that's planned on battery is one of those, for some program.
+- A wake-up on battery counts once against each program whose deadline or early wake-up has come, or
+  that the interrupt is for, and only in the span that it comes in. Nothing else uses up a ration.
+- A timer is accepted if, and only if, its times are valid, its id is free, the meter isn't full and
+  it fits in every span that it can be due in, beside what's been counted and what its program's
+  other timers hold there. NOTES.md says what they hold. A window that fires as it's set holds
+  nothing, but which windows do is only tested.
+
+Energy
+- A report's total is what the device has spent on battery: the planned depth's power for each tick,
+  the radio's for each tick that it's on, and the cost of each wake-up and each start of the radio.
+- Its charges add up exactly to that total, and none is negative. Who pays which is only tested.
+
+Calls
 - A refused call changes nothing.
 - No index is out of range and no arithmetic overflows, apart from counters that go up by one.
 
+The proofs stop at the library's exports, and take the caller's word for the time and the charger.
+
 ## What's only tested
-- That the total is what the device's costs come to, who pays which share, and the choice of depth.
-  Generated workloads are compared with a model that goes one tick at a time.
-- That planned wake-ups on battery stay within each program's ration, if the caller wakes on time.
-- Which timers are accepted, and that they fire as early as "How it decides" says.
+These are compared with a model that goes one tick at a time, on generated workloads, devices and
+rations:
+- Who pays which share, including the units that can't be divided.
+- That the depth is the cheapest that fits.
+- That timers fire as early as "How it decides" says, and that the phone wakes early for the radio
+  just when it says, and for the program whose chore is due first.
+
+There are also tests of:
+- Which reason a refusal gives, and the order of a report's charges.
 - That one-shot local timers which are set in advance take the fewest wake-ups possible. A mix of
   local timers and network chores may take more than the fewest.
 - The C programs, including on a week of 2,000 repeating timers.
 
+## What's checked at run time
 The total is checked on every call that can add to it. A call that might take it past 64 bits is
 refused as `meter_full`, and fires nothing. Running out of memory ends the process.

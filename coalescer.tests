@@ -460,3 +460,11 @@ test "a late wake-up uses the ration of the span that it comes in" {
   expect phone.wake(1000).ids() == [1]
   expect phone.room_from(1500) == 1
 }
+
+test "a late wake-up doesn't cost the next span the deadlines that it has accepted" {
+  var phone = rationed_phone()
+  for id, time in [999, 1500, 1600] { _ = phone.set_timer(once(u64(id), time, time)) }
+  expect phone.wake(1000).wake_at == 1500
+  expect phone.wake(1500).wake_at == 1600
+  expect phone.wake(1600).ids() == [2]
+}
