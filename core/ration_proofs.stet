@@ -108,6 +108,8 @@ proof fn these_spans_decide(
 
   distant = rationer.span_from(4 * max_time * ration.span)
   prove ration.has_span(distant) and can_be_due_in(timer, distant) and distant.start >= 4 * max_time
+
+  // That span holds every repeat and nothing else, so all the repeats have to fit.
   only_repeats_are_held(own, distant)
   prove if rationer.can_afford(timer, waiting) { repeats <= ration.wake_ups }
 }
