@@ -380,6 +380,20 @@ test "it doesn't if the wake-up would cost as much as it saves" {
   expect phone.set_timer(chore(1, 40, 500)).wake_at == wake_at
 }
 
+test "it doesn't if the rest of the sleep would be too short to go deep" {
+  depths = [
+    Depth { power: 30, wake_energy: 50, min_sleep: 0 },
+    Depth { power: 2, wake_energy: 1500, min_sleep: 30_000 },
+  ]
+  radio = Radio { start_energy: 2000, power: 400, tail: 12_000 }
+  var phone = Phone.new(Device { depths, radio }, ample)
+  _ = phone.interrupt(0, 9, true)
+  _ = phone.set_timer(once(1, 40_000, 40_000))
+
+  // Waking at 11,000 would spare the radio 402,000, and add 1,118,600 to the sleep.
+  expect phone.set_timer(chore(2, 11_000, 40_000)).wake_at == 40_000
+}
+
 test "a chain of early wake-ups ends with the program's ration" {
   var phone = rationed_phone()
   _ = phone.interrupt(0, 9, true)
