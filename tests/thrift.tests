@@ -1,6 +1,6 @@
-// Compares the number of wake-ups with the best that any schedule could do, found by trying them
-// all.
+// Compares what the phone does with other schedules that it could have followed.
 
+import random
 import /coalescer { Phone }
 import /core/device { Depth, Device, Radio }
 import /core/ration { Ration }
@@ -77,4 +77,39 @@ test "one-shot timers are refused only if they can't fit the ration" (
   outcome = run(windows, uses_radio, needed)
   expect outcome.refused == 0 and outcome.wake_ups <= needed
   if needed > 0 { expect run(windows, uses_radio, needed - 1).refused > 0 }
+}
+
+// Uses the radio at time 0, sets the timers and follows the plans. Returns the energy that's spent
+// by `end`.
+fn energy_spent(hardware: Device, timers: [Timer], end: Int) -> Int {
+  var phone = Phone.new(hardware, Ration { wake_ups: 99, span: 1000 })
+  var plan = phone.interrupt(0, 2, true)
+  for timer in timers { plan = phone.set_timer(timer) }
+  while plan.wake_at is some(time) { plan = phone.wake(time) }
+  phone.report(end).total
+}
+
+fn exactly_at(time: Int, id: Int, uses_radio: Bool) -> Timer {
+  Timer { program: 1, id: u64(id), earliest: time, latest: time, period: 0, uses_radio }
+}
+
+test "a chore that may go early never costs more than one that has to wait" (seed: u64) {
+  var rng = random.new(seed)
+  for _ in 0..50 {
+    var depths = List<Depth>()
+    for at in 0..1 + rng.below(4) {
+      (power, wake_energy) = (u32(rng.below(20)), u32(rng.below(50)))
+      depths.push(Depth { power, wake_energy, min_sleep: u64(rng.below(1 + 30 * at)) })
+    }
+
+    (start_energy, power) = (u32(rng.below(200)), u32(rng.below(8)))
+    hardware = Device { depths, radio: Radio { start_energy, power, tail: 30 } }
+
+    // The chore opens while the radio is on, and is due after it's off.
+    alarms = List.filled_by(rng.below(4), id => exactly_at(1 + rng.below(100), id, false))
+    waits = exactly_at(31 + rng.below(70), 9, true)
+    may_go_early = Timer { ..waits, earliest: 1 + rng.below(30) }
+    expect energy_spent(hardware, alarms + [may_go_early], 200)
+      <= energy_spent(hardware, alarms + [waits], 200)
+  }
 }
