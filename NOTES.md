@@ -51,6 +51,8 @@ Rations
 
 Energy
 - Calls at one time are one wake-up, which is paid for by those that the first call served.
+- An early wake-up saves the radio's start, and the part of its new tail that overlaps the old. It
+  costs what the sleeps before and after it do, less those that waiting would have taken.
 - A wake-up costs what the last plan's depth does, however early it comes.
 - A report is refused as `meter_full` whenever a wake-up at its time would be, even if its own total
   would fit.

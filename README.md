@@ -36,7 +36,7 @@ the number of timers that are waiting: about 1 µs for 200, and 10 µs for 2,000
   On the charger, each fires as soon as it opens.
 - **The radio.** A network chore waits until the radio is on, or until some chore's deadline turns it
   on. If the next batch of chores all open before the radio goes off, the phone wakes early for them,
-  when that costs less than it saves.
+  when that costs less than it saves, looking as far as the next wake-up after it.
 - **Depth.** It takes the cheapest depth whose `min_sleep` fits the sleep.
 - **Rations.** A program may cause so many wake-ups in each span of time. A timer that could take it
   over is refused as `over_ration`, and may be accepted with a later deadline or a longer period.
@@ -88,6 +88,7 @@ rations:
   just when it says, and for the program whose chore is due first.
 
 There are also tests of:
+- That waking early for one chore, among timers with exact times, never costs more than waiting.
 - Which reason a refusal gives, and the order of a report's charges.
 - That one-shot local timers which are set in advance take the fewest wake-ups possible. A mix of
   local timers and network chores may take more than the fewest.

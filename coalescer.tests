@@ -372,12 +372,20 @@ test "it doesn't if it's due to wake up while the radio is on" {
 }
 
 test "it doesn't if the wake-up would cost as much as it saves" {
-  // Sleeping for 40 ticks and waking up costs 120, and the tails overlap by 60 ticks.
-  (start_energy, wake_at) = each((60, 500), (61, 40))
+  // Sleeps of 40 and 460 ticks cost 80 more than one of 500, and the tails overlap by 60 ticks.
+  (start_energy, wake_at) = each((20, 500), (21, 40))
   radio = Radio { start_energy: u32(start_energy), power: 1, tail: 100 }
   var phone = Phone.new(Device { ..test_device(), radio }, ample)
   _ = phone.interrupt(0, 9, true)
+  _ = phone.set_timer(once(2, 500, 500))
   expect phone.set_timer(chore(1, 40, 500)).wake_at == wake_at
+}
+
+test "it does if that takes the place of a dearer wake-up, however little the radio saves" {
+  radio = Radio { start_energy: 1, power: 0, tail: 100 }
+  var phone = Phone.new(Device { ..test_device(), radio }, ample)
+  _ = phone.interrupt(0, 9, true)
+  expect phone.set_timer(chore(1, 40, 500)).wake_at == 40
 }
 
 test "it doesn't if the rest of the sleep would be too short to go deep" {

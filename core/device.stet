@@ -51,3 +51,10 @@ pub fn Device.deepest(self) -> Size {
 
   @depths.find_min_by(depth => depth.power) else panic("a device has a depth")
 }
+
+// Returns how much more it costs to sleep for `ticks` and wake up than to stay at the deepest.
+pub fn Device.overhead(self, ticks: Int) -> i128 {
+  require @suits_every_sleep(), ticks >= 0
+
+  @depths[@depth_for(ticks)].energy_for(ticks) - i128(@depths[@deepest()].power) * ticks
+}

@@ -92,17 +92,15 @@ pub fn Meter.is_radio_on(self, time: Int) -> Bool {
   @radio_use is some(last) and i128(time) - last.time <= @device.radio.tail
 }
 
-// Returns whether it's cheaper to wake up just to use the radio at `time` than to start it later.
-// Using it then saves its start, and the part of the new tail that overlaps the old one.
-pub fn Meter.is_ride_worthwhile(self, time: Int) -> Bool {
-  require @now <= time
-  claim if result { @is_radio_on(time) }
+// Returns what's saved by using the radio at `time` and not starting it later, or none if it's off
+// by then. That's its start, and the part of the new tail that overlaps the old one.
+pub fn Meter.ride_saving(self, time: Time) -> i128? {
+  claim (result is not none) == @is_radio_on(time)
 
-  last = @radio_use else return false
+  last = try @radio_use
   overlap = i128(last.time) + @device.radio.tail - time
-  ticks = time - @now
-  wake_up = @device.depths[@device.depth_for(ticks)].energy_for(ticks)
-  overlap >= 0 and @device.radio.start_energy + @device.radio.power * overlap > wake_up
+  if overlap < 0 { return none }
+  @device.radio.start_energy + @device.radio.power * overlap
 }
 
 fn Meter.sleep_energy(self, until: Time) -> i128 {

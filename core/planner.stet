@@ -2,7 +2,7 @@
 
 import ./meter { Meter }
 import ./ration { Rationer, Span }
-import ./timers { Program, Waiting }
+import ./timers { Program, Time, Waiting }
 
 pub data WakeUp {
   time: Int,
@@ -41,7 +41,7 @@ pub fn next_wake_up(waiting: [Waiting], meter: Meter, rationer: Rationer) -> Wak
 
   deadline = (try waiting.min_by(timer => timer.latest())).latest()
   if meter.is_radio_on(meter.now) and not meter.is_radio_on(deadline) {
-    if ride(waiting, meter, rationer) is some(early) { return early }
+    if ride(waiting, meter, rationer, deadline) is some(early) { return early }
   }
 
   WakeUp { time: deadline }
@@ -50,7 +50,9 @@ pub fn next_wake_up(waiting: [Waiting], meter: Meter, rationer: Rationer) -> Wak
 // Finds a wake-up that spares the radio its next start. That start would come at the first deadline
 // of any chore, and serve every chore that's open by then. So all of those have to open while the
 // radio is still on, or it would be started for the others anyway.
-fn ride(waiting: [Waiting], meter: Meter, rationer: Rationer) -> WakeUp? {
+fn ride(waiting: [Waiting], meter: Meter, rationer: Rationer, deadline: Int) -> WakeUp? {
+  require not meter.is_radio_on(deadline)
+
   chores = waiting.filter(timer => timer.uses_radio)
   first_due = try chores.min_by(chore => chore.latest())
   var time = first_due.earliest
@@ -58,9 +60,28 @@ fn ride(waiting: [Waiting], meter: Meter, rationer: Rationer) -> WakeUp? {
     if chore.earliest <= first_due.latest() { time = max(time, chore.earliest) }
   }
 
-  if time <= meter.now or not meter.is_ride_worthwhile(time) { return none }
+  if time <= meter.now { return none }
+  early = try Time.of(time)
+  saving = try meter.ride_saving(early)
+  if saving <= ride_cost(waiting, meter, early, deadline) { return none }
 
   // Without this, a program could keep the phone awake with a chain of rides.
   if not rationer.has_spare(first_due.program, waiting, time) { return none }
   WakeUp { time, rider: first_due.program }
+}
+
+// Returns how much more the phone's sleeps cost if it wakes at `time` than if it waits for the
+// first `deadline`. That includes the sleep after the ride, which may be too short to go deep.
+fn ride_cost(waiting: [Waiting], meter: Meter, time: Time, deadline: Int) -> i128 {
+  require meter.now <= time <= deadline
+
+  device = meter.device
+  cost = device.overhead(time - meter.now) - device.overhead(deadline - meter.now)
+  left = waiting.filter_map(timer => timer.remainder(time, true))
+  next = left.map(timer => timer.latest()).min() else return cost
+
+  // Unless `deadline` serves what's due next, the phone would wake then without the ride too.
+  wakes_anyway = left.any(timer => timer.latest() == next and timer.earliest > deadline)
+  spared = if wakes_anyway { device.overhead(next - deadline) } else { 0 }
+  cost + device.overhead(next - time) - spared
 }

@@ -235,7 +235,34 @@ fn Referee.ride(self) -> (Int, u32)? {
   saving = @hardware.radio.start_energy + @hardware.radio.power * (@radio_off_after() - time)
   who = first_due.timer.program
   can_afford = @spare(who, @promises, time / @limit.span) > 0
-  if saving > @cheapest_sleep(time - @clock) and can_afford { (time, who) } else { none }
+  if saving > @ride_cost(time) and can_afford { (time, who) } else { none }
+}
+
+// Compares the wake-ups with and without a ride, as far as the first one after it.
+fn Referee.ride_cost(self, time: Int) -> Int {
+  deadline = @promises.map(promise => promise.latest()).min() else panic("there's a chore")
+  var left = copy @promises
+  left.retain(promise => promise.timer.period > 0 or promise.earliest() > time)
+  for edit promise in left {
+    while promise.earliest() <= time { promise.rounds += 1 }
+  }
+
+  var riding: List<Int> = [time], waiting: List<Int> = [deadline]
+  if left.min_by(promise => (promise.latest(), -promise.earliest())) is some(next) {
+    riding.push(next.latest())
+    if next.earliest() > deadline { waiting.push(next.latest()) }
+  }
+
+  end = max(deadline, riding[riding.size - 1])
+  @cost_of_sleeps(riding, end) - @cost_of_sleeps(waiting, end)
+}
+
+// Returns what it costs to wake at these times, and then to draw the least power until `end`.
+fn Referee.cost_of_sleeps(self, wake_ups: [Int], end: Int) -> Int {
+  var cost = 0, from = @clock
+  for time in wake_ups { (cost, from) = (cost + @cheapest_sleep(time - from), time) }
+  least_power = @hardware.depths.map(depth => depth.power).min() else panic("no depth")
+  cost + least_power * (end - from)
 }
 
 fn Referee.check_sleep(edit self) {
