@@ -64,3 +64,22 @@ dist/replay -q < dist/week.txt > dist/week.out
 grep -q "firings $(sed -n 's/.*end # //p' dist/week.txt), refusals 0\$" dist/week.out
 awk '$1 == "program" { sum += $4; programs++ } $1 == "total" { total = $2 }
      END { exit !(programs == 501 && sum == total) }' dist/week.out
+
+# Replays standard input, and expects no refusal. Each workload below takes well under a second if
+# a call's work is in proportion to the timers that are waiting, and about a minute if it's squared.
+is_quick() {
+  if ! (ulimit -t 10 && dist/replay -q) | grep -q 'refusals 0$'; then
+    echo "too slow, or refused: $1" >&2
+    exit 1
+  fi
+}
+
+# A calendar has 8,000 reminders an hour apart, and sets and cancels its hourly check 300 times.
+{
+  echo "$phone"
+  awk 'BEGIN {
+    for (n = 1; n <= 8000; n++) printf "0 set 1 %d %d00000 %d00000 0 local\n", n, 36 * n, 36 * n
+    for (n = 0; n < 300; n++) print "0 set 1 0 100 200 3600000 local\n0 cancel 1 0"
+    print "0 end"
+  }'
+} | is_quick 'a calendar'
