@@ -83,3 +83,23 @@ is_quick() {
     print "0 end"
   }'
 } | is_quick 'a calendar'
+
+# 3,000 timers are set in a scrambled order while the radio is on. Half are canceled, and the clock
+# runs past the rest. That's tried with few and many programs and spans, for each kind of timer.
+for programs in 1 3000; do
+  for span in 10 1000000; do
+    for period in 0 100000; do
+      for kind in local network; do
+        awk -v programs=$programs -v span=$span -v period=$period -v kind=$kind 'BEGIN {
+          print "depth 1 1 0\nradio 100 1 50\nration 10000", span "\n0 interrupt 0 network"
+          for (n = 0; n < 3000; n++) {
+            earliest = 10 + n * 7919 % 3000 * 30
+            print 0, "set", n % programs, n, earliest, earliest + 45, period, kind
+          }
+          for (n = 0; n < 3000; n += 2) print 0, "cancel", n % programs, n
+          print "100000 end"
+        }' | is_quick "$programs programs, span $span, period $period, $kind"
+      done
+    done
+  done
+done
