@@ -29,7 +29,8 @@ time to `wake_at`. Each plan replaces the last. A call can be refused instead, a
 and `coalescer_drop_Phone`, and don't change a phone while another thread uses it.
 
 Times go from 0 to 2^61, and the total energy has to fit in an `int64_t`. A call's work grows with
-the number of timers that are waiting: about 1 µs for 200, and 10 µs for 2,000.
+the number of timers that are waiting: about 1 µs for 200, and 10 µs for 2,000. If one program owns
+all 2,000, setting another of its timers can take 300 µs.
 
 ## How it decides
 - **Timers.** It sleeps until the first deadline, and then fires every timer whose window is open.

@@ -175,11 +175,32 @@ pub fn Rationer.allows(self, timer: Waiting, waiting: [Waiting]) -> Bool {
   // A repeating timer has to fit in each later span that has a deadline now, and in all the others,
   // which hold only repeats.
   repeats = own.sum(other => repeats_in(other, @ration.span))
-  spans = Set.of(own.map(other => @span_of(other.latest())))
   prove repeats == most_repeats(own, @ration.span)
-  proof these_spans_decide(self, timer, waiting, spans)
-  repeats <= @ration.wake_ups
-    and spans.all(start => start < first_span or @spare(timer.program, own, start) >= 0)
+  by_span = own.group_by(other => @span_of(other.latest()))
+  starts = by_span.keys().sorted()
+  prove every other in own { starts.has(@span_of(other.latest())) }
+  prove every start in starts { by_span.has(start) and @ration.has_span(@span_from(start)) }
+  proof these_spans_decide(self, timer, waiting, starts)
+  if repeats > @ration.wake_ups { return false }
+
+  // The spans are taken in order, so that each needs only its own timers and a running total.
+  var earlier_repeats: i128 = 0
+  for at, start in starts {
+    invariant earlier_repeats == most_repeats(@due_in(own, starts[..at]), @ration.span)
+    invariant 0 <= earlier_repeats <= repeats
+    invariant every done in starts[..at] {
+      done < first_span or @left_for(timer.program, waiting + [timer], @span_from(done)) >= 0
+    }
+
+    due = by_span.get(start) else panic("each key has a group")
+    prove due == own.filter(other => @span_of(other.latest()) == start)
+    proof next_span_adds_its_own(self, own, starts, at)
+    if start >= first_span and @spare(timer.program, due, start) < earlier_repeats { return false }
+    prove 0 <= most_repeats(due, @ration.span) <= repeats
+    earlier_repeats += due.sum(other => repeats_in(other, @ration.span))
+  }
+
+  true
 }
 
 // Returns whether a program can cause a wake-up at `time`, and still afford its waiting timers.

@@ -77,12 +77,7 @@ proof fn only_repeats_are_held(own: [Waiting], span: Span) {
 
 // A repeating timer can be due in endlessly many spans. It's enough to look at those that have a
 // deadline now, and at one that's so distant that it holds every repeat.
-proof fn these_spans_decide(
-  rationer: Rationer,
-  timer: Waiting,
-  waiting: [Waiting],
-  starts: Set<Int>,
-) {
+proof fn these_spans_decide(rationer: Rationer, timer: Waiting, waiting: [Waiting], starts: [Int]) {
   spec ration = rationer.ration
   spec own = timers_of(timer.program, waiting + [timer])
   spec repeats = most_repeats(own, ration.span)
@@ -112,6 +107,46 @@ proof fn these_spans_decide(
   // That span holds every repeat and nothing else, so all the repeats have to fit.
   only_repeats_are_held(own, distant)
   prove if rationer.can_afford(timer, waiting) { repeats <= ration.wake_ups }
+}
+
+// The timers whose next deadlines are in the spans that begin at `starts`.
+spec fn Rationer.due_in(self, own: [Waiting], starts: [Int]) -> [Waiting] {
+  own.filter(timer => starts.has(@span_of(timer.latest())))
+}
+
+// A span holds what its own timers do, and all the repeats of those that are due before it.
+proof fn earlier_timers_hold_every_repeat(own: [Waiting], span: Span) {
+  require span.start < span.end
+
+  spec due = own.filter(timer => span.has(timer.latest()))
+  spec earlier = own.filter(timer => timer.latest() < span.start)
+  claim held_by(own, span) == held_by(due, span) + most_repeats(earlier, span.end - span.start)
+
+  same_timers_need_the_same(one_shots(own, span, false), one_shots(due, span, false))
+  same_timers_need_the_same(one_shots(own, span, true), one_shots(due, span, true))
+}
+
+// So the spans can be taken in order, with a running total of the earlier timers' repeats.
+proof fn next_span_adds_its_own(rationer: Rationer, own: [Waiting], starts: [Int], at: Int) {
+  require 0 <= at < starts.size
+  require every i in 0..starts.size {
+    every j in 0..i { starts[j] < starts[i] }
+  }
+
+  require every timer in own { starts.has(rationer.span_of(timer.latest())) }
+  require rationer.ration.has_span(rationer.span_from(starts[at]))
+
+  spec ticks = rationer.ration.span
+  spec span = rationer.span_from(starts[at])
+  spec due = own.filter(timer => rationer.span_of(timer.latest()) == starts[at])
+  spec earlier = most_repeats(rationer.due_in(own, starts[..at]), ticks)
+  claim held_by(own, span) == held_by(due, span) + earlier
+  claim most_repeats(rationer.due_in(own, starts[..at + 1]), ticks)
+    == earlier + most_repeats(due, ticks)
+
+  prove due == own.filter(timer => span.has(timer.latest()))
+  prove rationer.due_in(own, starts[..at]) == own.filter(timer => timer.latest() < span.start)
+  earlier_timers_hold_every_repeat(own, span)
 }
 
 proof fn firing_releases_repeats(timer: Waiting, now: Time, has_radio: Bool, span: Span) {

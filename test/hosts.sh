@@ -91,7 +91,7 @@ for programs in 1 3000; do
     for period in 0 100000; do
       for kind in local network; do
         awk -v programs=$programs -v span=$span -v period=$period -v kind=$kind 'BEGIN {
-          print "depth 1 1 0\nradio 100 1 50\nration 10000", span "\n0 interrupt 0 network"
+          print "depth 1 1 0\nradio 100 1 50\nration 30000", span "\n0 interrupt 0 network"
           for (n = 0; n < 3000; n++) {
             earliest = 10 + n * 7919 % 3000 * 30
             print 0, "set", n % programs, n, earliest, earliest + 45, period, kind
