@@ -141,6 +141,16 @@ test "with no timers, the phone sleeps at the depth that draws the least" {
   expect phone.wake(1) == Plan { fire: [], depth: 2, wake_at: none }
 }
 
+test "of two depths that draw the least, it's the one that's cheaper to wake from" {
+  depths = [
+    Depth { power: 30, wake_energy: 50, min_sleep: 0 },
+    Depth { power: 2, wake_energy: 9000, min_sleep: 30 },
+    Depth { power: 2, wake_energy: 100, min_sleep: 60 },
+  ]
+  var phone = Phone.new(Device { ..test_device(), depths }, ample)
+  expect phone.wake(0).depth == 2
+}
+
 test "a device needs a depth for the shortest sleep" {
   slow = Depth { power: 1, wake_energy: 1, min_sleep: 1 }
   expect Phone.new(Device { ..test_device(), depths: [] }, ample) fails :no_shallow_depth
