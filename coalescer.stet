@@ -124,6 +124,17 @@ spec fn Phone.can_be_back_in_time(self, plan: Plan) -> Bool {
   if plan.wake_at is some(time) { @meter.now + depth.min_sleep <= time } else { true }
 }
 
+// Says that no depth that the phone could be back from costs less, with its wake-up. A sleep with
+// no planned end is priced as one that's as long as the clock.
+spec fn Phone.is_cheapest(self, plan: Plan) -> Bool {
+  chosen = @meter.device.depths.get(plan.depth) else return false
+  ticks = if plan.wake_at is some(time) { time - @meter.now } else { max_time }
+  every other in @meter.device.depths {
+    (plan.wake_at is not none and other.min_sleep > ticks)
+      or chosen.power * ticks + chosen.wake_energy <= other.power * ticks + other.wake_energy
+  }
+}
+
 // Says that the total has gone up by what the device spent since the last call, and that the next
 // sleep will be counted at the depth that the caller is given.
 spec fn Phone.has_counted_energy(self, before: Phone, plan: Plan, caller_used_radio: Bool) -> Bool {
@@ -214,7 +225,7 @@ export fn Phone.wake(edit self, now: Int) -> Plan fails Problem {
   claim if succeeds { is_served(old @waiting, @waiting, result.fire, @meter.now) }
   claim if succeeds { @has_counted_energy(old self, result, false) }
   claim if succeeds { @has_counted_wake_up(old self, none) }
-  claim if succeeds { @is_rationed(result) }
+  claim if succeeds { @is_rationed(result) and @is_cheapest(result) }
   claim if succeeds { @meter.is_charging == old @meter.is_charging }
   claim if fails { identical(self, old self) }
   claim fails == not (old self).accepts_time(now)
@@ -230,7 +241,7 @@ export fn Phone.interrupt(edit self, now: Int, program: Program, uses_radio: Boo
   claim if succeeds { is_served(old @waiting, @waiting, result.fire, @meter.now) }
   claim if succeeds { @has_counted_energy(old self, result, uses_radio) }
   claim if succeeds { @has_counted_wake_up(old self, program) }
-  claim if succeeds { @is_rationed(result) }
+  claim if succeeds { @is_rationed(result) and @is_cheapest(result) }
   claim if succeeds { @meter.is_charging == old @meter.is_charging }
   claim if fails { identical(self, old self) }
   claim fails == not (old self).accepts_time(now)
@@ -245,7 +256,7 @@ export fn Phone.set_charging(edit self, now: Int, is_charging: Bool) -> Plan fai
   claim if succeeds { is_served(old @waiting, @waiting, result.fire, @meter.now) }
   claim if succeeds { @has_counted_energy(old self, result, false) }
   claim if succeeds { @has_counted_wake_up(old self, none) }
-  claim if succeeds { @is_rationed(result) }
+  claim if succeeds { @is_rationed(result) and @is_cheapest(result) }
   claim if succeeds { @meter.is_charging == is_charging }
   claim if fails { identical(self, old self) }
   claim fails == not (old self).accepts_time(now)
@@ -263,7 +274,7 @@ export fn Phone.set_timer(edit self, timer: Timer) -> Plan fails Problem {
 
   claim if succeeds { @has_counted_energy(old self, result, false) }
   claim if succeeds { @has_counted_wake_up(old self, none) }
-  claim if succeeds { @is_rationed(result) }
+  claim if succeeds { @is_rationed(result) and @is_cheapest(result) }
   claim if succeeds { @meter.is_charging == old @meter.is_charging }
   claim if fails { identical(self, old self) }
   claim fails == not (old self).accepts_timer(timer)
@@ -291,7 +302,7 @@ export fn Phone.cancel(edit self, program: Program, id: u64) -> Plan fails Probl
   claim @waiting == (old @waiting).filter(timer => timer.program != program or timer.id != id)
   claim if succeeds { @has_counted_energy(old self, result, false) }
   claim if succeeds { @has_counted_wake_up(old self, none) }
-  claim if succeeds { @is_rationed(result) }
+  claim if succeeds { @is_rationed(result) and @is_cheapest(result) }
   claim if succeeds { @meter.is_charging == old @meter.is_charging }
   claim if fails { identical(self, old self) }
   claim fails == (old @waiting).all(timer => timer.program != program or timer.id != id)
@@ -352,7 +363,7 @@ fn Phone.step(edit self, now: Time, event: Event) -> Plan {
     now == @meter.now and timer.latest() >= now and @can_afford(timer)
   }
 
-  claim @meter.now == now and @is_safe(result)
+  claim @meter.now == now and @is_safe(result) and @is_cheapest(result)
   claim @has_counted_wake_up(old self, event.program()) and @is_rationed(result)
   claim @has_counted_energy(old self, result, event is :interrupt(Cause { uses_radio: true, .. }))
 
@@ -417,7 +428,7 @@ fn culprits(now: Time, event: Event, fired: [Firing], planned: WakeUp?) -> Set<P
 
 fn Phone.plan(edit self, take fire: List<Firing>) -> Plan {
   claim result.fire == old fire and result.depth == @meter.depth and @is_rationed(result)
-  claim @can_be_back_in_time(result)
+  claim @can_be_back_in_time(result) and @is_cheapest(result)
   claim every timer in @waiting {
     result.wake_at is some(time) and @meter.now < time <= timer.latest()
   }

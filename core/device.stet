@@ -35,6 +35,9 @@ pub fn Depth.energy_for(self, ticks: Int) -> i128 { i128(@power) * ticks + @wake
 pub fn Device.depth_for(self, ticks: Int) -> Size {
   require @suits_every_sleep(), ticks >= 0
   claim result < @depths.size and @depths[result].min_sleep <= ticks
+  claim every depth in @depths {
+    depth.min_sleep > ticks or @depths[result].energy_for(ticks) <= depth.energy_for(ticks)
+  }
 
   var best: Size = 0
   for at, depth in @depths {
