@@ -38,7 +38,8 @@ all 2,000, setting another of its timers can take 300 µs.
 - **The radio.** A network chore waits until the radio is on, or until some chore's deadline turns it
   on. If the next batch of chores all open before the radio goes off, the phone wakes early for them,
   when that costs less than it saves, looking as far as the next wake-up after it.
-- **Depth.** It takes the cheapest depth whose `min_sleep` fits the sleep.
+- **Depth.** It takes the cheapest depth whose `min_sleep` fits the sleep. With no timer waiting,
+  that's the one that draws the least, and of those the cheapest to wake from.
 - **Rations.** A program may cause so many wake-ups in each span of time. A timer that could take it
   over is refused as `over_ration`, and may be accepted with a later deadline or a longer period.
 - **Charges.** The programs that a wake-up serves share its cost equally. Those that use the radio
@@ -51,8 +52,8 @@ These hold for every device, every ration and every call that the library can be
 
 Timers
 - No timer fires before its window opens.
-- Every plan wakes the phone by the deadline of each timer that's waiting, from a depth whose
-  `min_sleep` fits the sleep.
+- Every plan wakes the phone by the deadline of each timer that's waiting, from the cheapest depth
+  whose `min_sleep` fits the sleep.
 - An accepted timer waits unchanged until it's fired or canceled, and no window is fired twice.
 - A repeating timer's next window is a whole number of periods after its last, with the same width,
   however its firing was shifted.
@@ -84,7 +85,6 @@ The proofs stop at the library's exports, and take the caller's word for the tim
 These are compared with a model that goes one tick at a time, on generated workloads, devices and
 rations:
 - Who pays which share, including the units that can't be divided.
-- That the depth is the cheapest that fits.
 - That timers fire as early as "How it decides" says, and that the phone wakes early for the radio
   just when it says, and for the program whose chore is due first.
 

@@ -48,11 +48,12 @@ pub fn Device.depth_for(self, ticks: Int) -> Size {
   best
 }
 
-// Returns the position of the depth for a sleep with no end in sight, where only power matters.
+// Returns the position of the depth for a sleep with no end in sight. Power matters most, and
+// then the wake-up that will end it some time.
 pub fn Device.deepest(self) -> Size {
   require @suits_every_sleep()
 
-  @depths.find_min_by(depth => depth.power) else panic("a device has a depth")
+  @depths.find_min_by(depth => (depth.power, depth.wake_energy)) else panic("a device has a depth")
 }
 
 // Returns how much more it costs to sleep for `ticks` and wake up than to stay at the deepest.

@@ -279,6 +279,8 @@ fn Referee.check_sleep(edit self) {
   chosen = @hardware.depths[@plan.depth]
   wake_at = @plan.wake_at else {
     expect @hardware.depths.all(depth => chosen.power <= depth.power)
+    as_deep = @hardware.depths.filter(depth => depth.power == chosen.power)
+    expect as_deep.all(depth => chosen.wake_energy <= depth.wake_energy)
     return
   }
 
