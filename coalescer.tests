@@ -213,6 +213,15 @@ test "a wake-up is accepted if its dearest cost just fits in the total" {
   }
 }
 
+test "the charges can still be read once the meter is full" {
+  depths = [Depth { power: 4, wake_energy: 1, min_sleep: 0 }]
+  radio = Radio { start_energy: 2, power: 0, tail: 0 }
+  var phone = Phone.new(Device { depths, radio }, ample)
+  _ = phone.interrupt(max_time - 1, 1, true)
+  expect phone.charges(max_time - 1) == [(0, Int.max_value() - 3), (1, 3)]
+  expect phone.report(max_time) fails :meter_full
+}
+
 test "a network chore doesn't turn the radio on before its deadline" {
   var phone = new_phone()
   expect phone.set_timer(chore(1, 0, 500)).ids() == []
