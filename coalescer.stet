@@ -330,7 +330,10 @@ export fn Phone.report(self, now: Int) -> Report fails Problem {
 
   claim if succeeds { result.total >= @meter.ledger.total }
   claim if succeeds { result.total == @meter.spent_by(now) }
-  claim fails == not @accepts_time(now)
+  claim succeeds == (@meter.now <= now <= max_time and @meter.spent_by(now) <= Int.max_value())
+
+  // However full the meter is, what it has counted can be read.
+  claim if now == @meter.now { succeeds }
 
   @meter.report(@checked_time(now))
 }
