@@ -54,8 +54,6 @@ Energy
 - An early wake-up saves the radio's start, and the part of its new tail that overlaps the old. It
   costs what the sleeps before and after it do, less those that waiting would have taken.
 - A wake-up costs what the last plan's depth does, however early it comes.
-- A report is refused as `meter_full` whenever a wake-up at its time would be, even if its own total
-  would fit.
 - Plugging in is a free wake-up, and unplugging is one on battery.
 - Units that can't be divided go to the payers that have paid the fewest of them, and then to the
   lowest program numbers.

@@ -74,6 +74,7 @@ Energy
 - A report's total is what the device has spent on battery: the planned depth's power for each tick,
   the radio's for each tick that it's on, and the cost of each wake-up and each start of the radio.
 - Its charges add up exactly to that total, and none is negative. Who pays which is only tested.
+- A report is given for any valid time whose total fits, so a full meter can still be read.
 
 Calls
 - A refused call changes nothing.

@@ -230,7 +230,7 @@ export fn Phone.wake(edit self, now: Int) -> Plan fails Problem {
   claim if fails { identical(self, old self) }
   claim fails == not (old self).accepts_time(now)
 
-  @step(@checked_time(now), :alarm)
+  @step(@checked_wake_time(now), :alarm)
 }
 
 // Reports a wake-up that wasn't planned, and the program that it's for. One that uses the radio,
@@ -246,7 +246,7 @@ export fn Phone.interrupt(edit self, now: Int, program: Program, uses_radio: Boo
   claim if fails { identical(self, old self) }
   claim fails == not (old self).accepts_time(now)
 
-  @step(@checked_time(now), :interrupt(Cause { program, uses_radio }))
+  @step(@checked_wake_time(now), :interrupt(Cause { program, uses_radio }))
 }
 
 // Reports that the charger was plugged in or pulled out, which wakes the phone. On the charger
@@ -261,7 +261,7 @@ export fn Phone.set_charging(edit self, now: Int, is_charging: Bool) -> Plan fai
   claim if fails { identical(self, old self) }
   claim fails == not (old self).accepts_time(now)
 
-  @step(@checked_time(now), :charging(is_charging))
+  @step(@checked_wake_time(now), :charging(is_charging))
 }
 
 // Accepts or refuses a timer. A program only runs while the phone is awake, so this happens at the
@@ -290,7 +290,7 @@ export fn Phone.set_timer(edit self, timer: Timer) -> Plan fails Problem {
 
   accepted = Waiting.new(timer)
   if not @is_within_ration(accepted) { fail :over_ration }
-  @step(@checked_time(@meter.now), :new_timer(accepted))
+  @step(@checked_wake_time(@meter.now), :new_timer(accepted))
 }
 
 // Removes a timer and all of its repeats, at the time of the last wake-up.
@@ -335,12 +335,19 @@ export fn Phone.report(self, now: Int) -> Report fails Problem {
   // However full the meter is, what it has counted can be read.
   claim if now == @meter.now { succeeds }
 
-  @meter.report(@checked_time(now))
+  time = @checked_time(now)
+  if not @meter.can_sleep_to(time) { fail :meter_full }
+  @meter.report(time)
 }
 
 fn Phone.checked_time(self, now: Int) -> Time fails Problem {
   time = Time.of(now) else fail :time_out_of_range
   if time < @meter.now { fail :clock_went_back }
+  time
+}
+
+fn Phone.checked_wake_time(self, now: Int) -> Time fails Problem {
+  time = @checked_time(now)
   if not @meter.can_count_to(time) { fail :meter_full }
   time
 }

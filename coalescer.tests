@@ -207,7 +207,7 @@ test "a wake-up is accepted if its dearest cost just fits in the total" {
   // The sleep leaves room for 3 more units.
   if radio.start_energy == 2 {
     _ = phone.interrupt(max_time - 1, 1, true)
-    expect phone.meter.ledger.total == Int.max_value()
+    expect phone.report(max_time - 1).total == Int.max_value()
   } else {
     expect phone.interrupt(max_time - 1, 1, true) fails :meter_full
   }

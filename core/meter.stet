@@ -88,6 +88,15 @@ pub fn Meter.can_count_to(self, time: Time) -> Bool {
   @ledger.has_room_for(@sleep_energy(time) + @tail_energy(time) + wake_energy)
 }
 
+// Returns whether the total would still fit in an Int after sleeping until `time`.
+pub fn Meter.can_sleep_to(self, time: Time) -> Bool {
+  require @now <= time
+  claim result == (@spent_by(time) <= Int.max_value())
+
+  proof ticks_add_up(self, time)
+  @ledger.has_room_for(@sleep_energy(time) + @tail_energy(time))
+}
+
 pub fn Meter.is_radio_on(self, time: Int) -> Bool {
   @radio_use is some(last) and i128(time) - last.time <= @device.radio.tail
 }
@@ -117,7 +126,7 @@ fn Meter.tail_energy(self, until: Time) -> i128 {
 
 // Charges for the time that has passed since the last wake-up.
 fn Meter.pass_time(edit self, until: Time) {
-  require @now <= until, @can_count_to(until)
+  require @now <= until, @can_sleep_to(until)
   claim @ledger.total == (old self).spent_by(until)
 
   proof ticks_add_up(self, until)
@@ -163,7 +172,7 @@ pub fn Meter.sleep(edit self, wake_at: Int?) {
 
 // Returns the charges as they'll be at `time`, if nothing wakes the phone before then.
 pub fn Meter.report(self, time: Time) -> Report {
-  require @now <= time, @can_count_to(time)
+  require @now <= time, @can_sleep_to(time)
 
   var later = copy self
   later.pass_time(time)
