@@ -44,6 +44,12 @@ rejects '5 interrupt 4294967296 local' 'line 5: a number is too large'
 rejects '2305843009213693953 end' 'line 5: a time is negative or past the end of the clock'
 rejects '2305843009213693952 end' 'line 5: the total energy might no longer fit in 64 bits'
 
+# Prints the summary for the lines in $1.
+summary() { printf '%s\n%b\n' "$phone" "$1" | dist/replay -q; }
+
+# An idle night is spent at the deepest depth.
+summary '28800000 end' | grep -qx 'total 57600000'
+
 # A week in milliseconds, with 2,000 repeating timers. Every period divides a week and the last
 # windows close within it, so awk knows how many firings there have to be.
 week=604800000
