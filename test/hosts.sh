@@ -50,6 +50,15 @@ summary() { printf '%s\n%b\n' "$phone" "$1" | dist/replay -q; }
 # An idle night is spent at the deepest depth.
 summary '28800000 end' | grep -qx 'total 57600000'
 
+# However a workload opens, a line that changes nothing at time 0 leaves the bill as it is.
+for time in 0 1 60000; do
+  for event in 'set 1 1 70000 80000 0 local' 'set 1 1 9 5 0 local' 'cancel 1 1' \
+      'interrupt 1 network' plug unplug; do
+    summary "$time $event\n90000 end" > dist/plain.txt
+    summary "0 unplug\n$time $event\n90000 end" | diff dist/plain.txt -
+  done
+done
+
 # A week in milliseconds, with 2,000 repeating timers. Every period divides a week and the last
 # windows close within it, so awk knows how many firings there have to be.
 week=604800000
