@@ -17,7 +17,7 @@ Start from hosts/c/example.c, which compiles in the same way. dist/c/coalescer.h
 | `coalescer_Phone_…` | Call it |
 |-|-|
 | `new(device, ration)` | once, with the costs of the sleep depths and the radio |
-| `wake(phone, now)` | when the planned time comes |
+| `wake(phone, now)` | when the planned time comes, and at time 0 for a first plan. Until there is one, sleep is billed at the first depth |
 | `interrupt(phone, now, program, uses_radio)` | for a wake-up that wasn't planned |
 | `set_charging(phone, now, is_charging)` | when the charger is plugged in or pulled out |
 | `set_timer(phone, timer)`, `cancel(phone, program, id)` | while the phone is awake. These act at the time of the last wake-up, so if the clock has moved on, call `interrupt` first |

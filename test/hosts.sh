@@ -42,7 +42,10 @@ rejects '5 plug now' 'line 5: too many words'
 rejects '5 cancel 1 -1' 'line 5: expected a number'
 rejects '5 interrupt 4294967296 local' 'line 5: a number is too large'
 rejects '2305843009213693953 end' 'line 5: a time is negative or past the end of the clock'
-rejects '2305843009213693952 end' 'line 5: the total energy might no longer fit in 64 bits'
+(
+  phone=$(echo "$phone" | sed 's/^depth 2 /depth 4 /')
+  rejects '2305843009213693952 end' 'line 5: the total energy might no longer fit in 64 bits'
+)
 
 # Prints the summary for the lines in $1.
 summary() { printf '%s\n%b\n' "$phone" "$1" | dist/replay -q; }

@@ -1,3 +1,4 @@
+     0 start     sleep at depth 2
      0 set       sleep at depth 2 until 1100
      0 set       sleep at depth 2 until 900
      0 set       sleep at depth 2 until 900

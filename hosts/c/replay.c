@@ -200,6 +200,10 @@ int main(int argc, char **argv) {
   }
 
   Replay replay = {.phone = read_phone(), .is_quiet = is_quiet};
+
+  // Without a first plan, the phone would sleep at its first depth until something happened.
+  follow(&replay, 0, "start", coalescer_Phone_wake(&replay.phone, 0));
+
   int64_t now;
   for (;;) {
     const char *first = next_line();
