@@ -39,6 +39,7 @@ rejects() {
 rejects '5 plug' 'line 5: the workload has no end line'
 rejects '5 plug\n4 end' 'line 6: the time is before that of an earlier call'
 rejects '5 plug now' 'line 5: too many words'
+rejects '\00005 plug\n9 end' 'line 5: the line has a zero byte'
 rejects '5 cancel 1 -1' 'line 5: expected a number'
 rejects '5 interrupt 4294967296 local' 'line 5: a number is too large'
 rejects '2305843009213693953 end' 'line 5: a time is negative or past the end of the clock'
