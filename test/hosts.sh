@@ -48,6 +48,15 @@ rejects '2305843009213693953 end' 'line 5: a time is negative or past the end of
   rejects '2305843009213693952 end' 'line 5: the total energy might no longer fit in 64 bits'
 )
 
+# Wherever ten bytes of a workload are zeroed, it's refused and not replayed in part.
+for at in $(seq 0 5 "$(wc -c < hosts/c/morning.txt)"); do
+  cp hosts/c/morning.txt dist/damaged.txt
+  dd if=/dev/zero of=dist/damaged.txt bs=1 seek="$at" count=10 conv=notrunc 2> /dev/null
+  status=0
+  dist/replay -q < dist/damaged.txt > /dev/null 2>&1 || status=$?
+  test "$status" = 1 || { echo "zeros at byte $at weren't refused" >&2; exit 1; }
+done
+
 # Prints the summary for the lines in $1.
 summary() { printf '%s\n%b\n' "$phone" "$1" | dist/replay -q; }
 
