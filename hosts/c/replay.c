@@ -37,8 +37,10 @@ static const char *next_line(void) {
   static char *line;
   static size_t capacity;
   if (line && strtok(NULL, blanks)) give_up("too many words");
-  while (getline(&line, &capacity, stdin) >= 0) {
+  ssize_t size;
+  while ((size = getline(&line, &capacity, stdin)) >= 0) {
     line_number++;
+    if (memchr(line, '\0', size)) give_up("the line has a zero byte");
     line[strcspn(line, "#")] = '\0';
     const char *word = strtok(line, blanks);
     if (word) return word;
