@@ -9,6 +9,18 @@ The spec is a brief, so each of these was decided here. The owner may want anoth
   at the end of one span may come in the next, where the program may already have booked its whole
   ration. Those deadlines are still kept, so that span gets one more. The late wake-up counts there
   when new timers are set.
+- **Should timers that repeat less often than the span be rationed more exactly?** No. Each holds a
+  wake-up in every span, so at 4 an hour a program's fifth daily alarm is refused, even if the five
+  are hours apart. To accept it, the library would have to work out when their deadlines can meet.
+- **Does the ration limit anything but timers that wake the phone?** No. A program can wake it by
+  interrupts as often as it likes, or start the radio at others' wake-ups with chores that are due at
+  once. It pays for those, but isn't stopped.
+- **Should an early wake-up for the radio come out of a program's ration?** Yes, or a chain of them
+  could keep the phone awake. But the program didn't ask for them, and they can use up its ration and
+  get its next timer refused.
+- **Does the schedule have to be the cheapest possible?** No. An early wake-up is judged only as far
+  as the next wake-up, so it can shift later ones and lose a little overall. And a chore doesn't
+  start the radio at a local timer's wake-up, even if it will then need a wake-up of its own.
 - **Who pays for energy that no program asked for?** The charges have to add up to the total, so
   the phone itself is program 0, and pays for sleep and for wake-ups that serve nobody.
 - **Does energy from the charger count?** No. Only what the battery gives is counted and charged.
@@ -57,3 +69,7 @@ Energy
 - Plugging in is a free wake-up, and unplugging is one on battery.
 - Units that can't be divided go to the payers that have paid the fewest of them, and then to the
   lowest program numbers.
+
+The simulator
+- A `set` or a `cancel` while the phone is asleep is played as an interrupt for that program first,
+  which uses its ration and fires what's open.

@@ -94,7 +94,8 @@ There are also tests of:
 - Which reason a refusal gives, and the order of a report's charges.
 - That one-shot local timers which are set in advance take the fewest wake-ups possible. A mix of
   local timers and network chores may take more than the fewest.
-- The C programs, including on a week of 2,000 repeating timers.
+- The C programs, including on a week of 2,000 repeating timers, and that calls stay quick with
+  thousands of timers, however they're spread among programs and spans.
 
 ## What's checked at run time
 The total is checked on every call that can add to it. A call that might take it past 64 bits is
