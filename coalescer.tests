@@ -509,3 +509,67 @@ test "a late wake-up doesn't cost the next span the deadlines that it has accept
   expect phone.wake(1500).wake_at == 1600
   expect phone.wake(1600).ids() == [2]
 }
+
+const day = 86_400
+const week = 7 * day
+
+// The phone of hosts/c/morning.txt, whose span is an hour in seconds.
+fn morning_phone(wake_ups: u32 = 4) -> Phone {
+  depths = [
+    Depth { power: 30, wake_energy: 50, min_sleep: 0 },
+    Depth { power: 8, wake_energy: 300, min_sleep: 2 },
+    Depth { power: 2, wake_energy: 1500, min_sleep: 30 },
+  ]
+  radio = Radio { start_energy: 2000, power: 400, tail: 12 }
+  Phone.new(Device { depths, radio }, Ration { wake_ups, span: 3600 })
+}
+
+// Its id is its time.
+fn alarm(time: Int, period: Int = 0) -> Timer { once(u64(time), time, time).repeating(period) }
+
+test "an alarm for each day of the week is accepted, and rings" {
+  var phone = morning_phone()
+  times = List.filled_by(7, days => 25_200 + days * day)
+  for time in times { expect phone.set_timer(alarm(time, week)).wake_at == 25_200 }
+  for time in times {
+    plan = phone.wake(time)
+    expect plan.ids() == [u64(time)] and plan.wake_at == time + day
+  }
+
+  expect phone.charges(week) == [(0, 1_209_600), (1, 10_500)]
+  expect phone.report(week).total == 1_220_100
+}
+
+test "daily reminders that are hours apart leave room for a one-shot timer" {
+  var phone = morning_phone()
+  for time in [25_200, 43_200, 64_800, 79_200] { _ = phone.set_timer(alarm(time, day)) }
+  _ = phone.set_timer(alarm(100_000))
+}
+
+test "daily timers add up if their deadlines are in the same hour of the day" {
+  var phone = morning_phone()
+  for time in [25_200, 25_800, 26_400, 27_000] { _ = phone.set_timer(alarm(time, day)) }
+  expect phone.set_timer(alarm(28_799, day)) fails :over_ration
+  expect phone.set_timer(alarm(115_199, day)) fails :over_ration
+  _ = phone.set_timer(once(1, 28_000, 28_800).repeating(day))
+}
+
+test "a group holds its largest set of timers that coincide, until one of those is canceled" {
+  var phone = morning_phone()
+  for time in [25_200, 25_800, 26_400, 27_000, 43_200] { _ = phone.set_timer(alarm(time, day)) }
+  expect phone.set_timer(alarm(112_000)) fails :over_ration
+  _ = phone.cancel(1, 25_200)
+  _ = phone.set_timer(alarm(112_000))
+}
+
+test "groups add up, even if they could never meet" {
+  var phone = morning_phone(1)
+  for time in [25_200, 43_200] { _ = phone.set_timer(alarm(time, day)) }
+  expect phone.set_timer(alarm(64_800, week)) fails :over_ration
+}
+
+test "timers whose period isn't a whole number of spans each hold their own" {
+  var phone = morning_phone(1)
+  _ = phone.set_timer(alarm(100, 9000))
+  expect phone.set_timer(alarm(3700, 9000)) fails :over_ration
+}

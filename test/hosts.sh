@@ -72,6 +72,19 @@ for time in 0 1 60000; do
   done
 done
 
+# On the morning's phone, an alarm for each day of the week rings once a day.
+{
+  grep -E '^(depth|radio|ration) ' hosts/c/morning.txt
+  for time in $(seq 25200 86400 604800); do echo "0 set 1 $time $time $time 604800 local"; done
+  echo '604800 end'
+} | dist/replay -q > dist/alarms.txt
+diff - dist/alarms.txt <<'END'
+wake-ups 7, firings 7, refusals 0
+program 0 pays 1209600
+program 1 pays 10500
+total 1220100
+END
+
 # A week in milliseconds, with 2,000 repeating timers. Every period divides a week and the last
 # windows close within it, so awk knows how many firings there have to be.
 week=604800000
