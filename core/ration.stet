@@ -127,6 +127,25 @@ pub spec fn can_be_due_in(timer: Waiting, span: Span) -> Bool {
   if timer.period == 0 { span.has(timer.latest()) } else { timer.latest() < span.end }
 }
 
+// Says that the spans of two timers' deadlines are the same, or a whole number of periods apart.
+spec fn Ration.coincide(self, a: Waiting, b: Waiting) -> Bool {
+  @span > 0 and a.period > 0 and (a.latest() / @span - b.latest() / @span) * @span % a.period == 0
+}
+
+// Says that a program's timers all repeat after the same whole number of spans, and that no more of
+// them coincide than it has wake-ups left in the spans that the new one can be due in.
+spec fn Rationer.is_spread_out(self, timer: Waiting, waiting: [Waiting]) -> Bool {
+  own = timers_of(timer.program, waiting + [timer])
+  timer.period > 0 and timer.period % @ration.span == 0 and every one in own {
+    one.period == timer.period and every span: Span {
+      if @ration.has_span(span) and can_be_due_in(timer, span) {
+        own.count(other => @ration.coincide(one, other))
+          <= @ration.wake_ups - @counted(timer.program, span)
+      }
+    }
+  }
+}
+
 pub fn Rationer.new(ration: Ration) -> Rationer {
   require ration.is_valid()
 
@@ -166,6 +185,9 @@ pub fn Rationer.count(edit self, now: Time, programs: Set<Program>) {
 pub fn Rationer.allows(self, timer: Waiting, waiting: [Waiting]) -> Bool {
   proved require @counted_span <= timer.latest()
   claim result == @can_afford(timer, waiting)
+
+  // However many timers there are with one such period, only those that coincide add up.
+  claim if @is_spread_out(timer, waiting) { result }
 
   own = waiting.filter(other => other.program == timer.program) + [timer]
   prove own == timers_of(timer.program, waiting + [timer])

@@ -45,10 +45,27 @@ data Promise { timer: Timer, rounds: Int }
 fn Promise.earliest(self) -> Int { @timer.earliest + @rounds * @timer.period }
 fn Promise.latest(self) -> Int { @timer.latest + @rounds * @timer.period }
 
-// Returns the most wake-ups that a program's timers could cause from `start` until `end`.
+// Returns the size of the largest set of a group's timers that coincide.
+fn most_that_coincide(group: [Promise], span: Int) -> Int {
+  var most = 0
+  for one in group {
+    spans_apart = group.map(other => other.latest() / span - one.latest() / span)
+    most = max(most, spans_apart.count(spans => spans * span % one.timer.period == 0))
+  }
+
+  most
+}
+
+// Returns the wake-ups that a program's timers hold in the span from `start` until `end`.
 fn wake_ups_held(promises: [Promise], start: Int, end: Int) -> Int {
   var held = 0
-  for promise in promises.filter(each => each.timer.period > 0) {
+  span = end - start
+  repeating = promises.filter(each => each.timer.period > 0 and each.latest() < end)
+  for period, group in repeating.group_by(each => each.timer.period) {
+    if period % span == 0 { held += most_that_coincide(group, span) }
+  }
+
+  for promise in repeating.filter(each => each.timer.period % span != 0) {
     var deadline = max(promise.latest(), start)
     while deadline < end {
       (held, deadline) = (held + 1, deadline + promise.timer.period)
@@ -428,6 +445,25 @@ fn busy_workload(edit rng: random.Rng) -> List<Step> {
   steps
 }
 
+// The same, but two programs set all the timers, and most repeat after a whole number of spans.
+fn grouped_workload(edit rng: random.Rng, span: Int) -> List<Step> {
+  var steps = busy_workload(edit rng)
+  for edit step in steps {
+    match step {
+      :set(request) if rng.below(4) > 0 => {
+        period = span * (2 + rng.below(2))
+        (who, width) = (Who(request.who % 2), Ticks(request.width % period))
+        step = :set(Request { ..request, who, width, period: Ticks(period) })
+      }
+      :set(request) => step = :set(Request { ..request, who: Who(request.who % 2) })
+      :cancel(who, id) => step = :cancel(Who(who % 2), id)
+      else => {}
+    }
+  }
+
+  steps
+}
+
 // Its costs are close enough to each other that depths and rides are real choices.
 fn small_device(edit rng: random.Rng) -> Device {
   var depths = List<Depth>()
@@ -466,4 +502,11 @@ test "a long, busy workload keeps every rule on other devices and rations" (seed
   hardware = small_device(edit rng)
   limit = Ration { wake_ups: u32(rng.below(7)), span: 1 + rng.below(100) }
   play_all(hardware, limit, busy_workload(edit rng))
+}
+
+test "a long, busy workload keeps every rule when its timers form groups" (seed: u64) {
+  var rng = random.new(seed)
+  hardware = small_device(edit rng)
+  limit = Ration { wake_ups: u32(1 + rng.below(4)), span: 1 + rng.below(20) }
+  play_all(hardware, limit, grouped_workload(edit rng, limit.span))
 }

@@ -79,6 +79,47 @@ test "one-shot timers are refused only if they can't fit the ration" (
   if needed > 0 { expect run(windows, uses_radio, needed - 1).refused > 0 }
 }
 
+// Sets one program's timers with room to spare, and follows the plans until `end`. Returns the most
+// wake-ups that any span had.
+fn busiest_span(timers: [Timer], span: Int, end: Int) -> Int {
+  var phone = free_phone(Ration { wake_ups: 99, span })
+  var plan = phone.wake(0), wake_ups = Map<Int, Int>()
+  for timer in timers { plan = phone.set_timer(timer) }
+  while plan.wake_at is some(time) and time < end {
+    wake_ups.increment(time / span)
+    plan = phone.wake(time)
+  }
+
+  wake_ups.values().max() else 0
+}
+
+fn free_phone(limit: Ration) -> Phone {
+  depth = Depth { power: 0, wake_energy: 0, min_sleep: 0 }
+  Phone.new(Device { depths: [depth], radio: Radio { start_energy: 0, power: 0, tail: 0 } }, limit)
+}
+
+test "alarms with one period of whole spans are refused only if they'd exceed the ration" (
+  seed: u64,
+) {
+  var rng = random.new(seed)
+  limit = Ration { wake_ups: u32(rng.below(4)), span: 1 + rng.below(10) }
+  period = limit.span * (1 + rng.below(7))
+  var phone = free_phone(limit), accepted = List<Timer>()
+  for id in 0..20 {
+    time = 1 + rng.below(3 * period)
+
+    // Two alarms that ring at the same tick share a wake-up, which the ration doesn't allow for.
+    if accepted.any(other => (other.latest - time) % period == 0) { continue }
+    timer = Timer { ..exactly_at(time, id, rng.below(2) == 0), period }
+    if busiest_span(accepted + [timer], limit.span, 5 * period) <= limit.wake_ups {
+      _ = phone.set_timer(timer)
+      accepted.push(timer)
+    } else {
+      expect phone.set_timer(timer) fails :over_ration
+    }
+  }
+}
+
 // Uses the radio at time 0, sets the timers and follows the plans. Returns the energy that's spent
 // by `end`.
 fn energy_spent(hardware: Device, timers: [Timer], end: Int) -> Int {
