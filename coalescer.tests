@@ -543,7 +543,7 @@ test "an alarm for each day of the week is accepted, and rings" {
 test "daily reminders that are hours apart leave room for a one-shot timer" {
   var phone = morning_phone()
   for time in [25_200, 43_200, 64_800, 79_200] { _ = phone.set_timer(alarm(time, day)) }
-  _ = phone.set_timer(alarm(100_000))
+  expect phone.set_timer(alarm(100_000)).wake_at == 25_200
 }
 
 test "daily timers add up if their deadlines are in the same hour of the day" {

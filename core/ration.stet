@@ -3,6 +3,7 @@
 
 part ration_proofs
 
+import ./groups { Groups, Slot, held_by_groups }
 import ./timers { Program, Time, Waiting, has_due_chore, left_after, max_time }
 
 // Each program may cause `wake_ups` wake-ups in each span of `span` ticks, counting from time 0.
@@ -14,6 +15,8 @@ pub fn Ration.is_valid(self) -> Bool { 1 <= @span <= max_time }
 pub spec data Span { start: Int, end: Int }
 
 pub spec fn Span.has(self, time: Int) -> Bool { @start <= time < @end }
+
+spec fn Span.ticks(self) -> Int { @end - @start }
 
 pub spec fn Ration.has_span(self, span: Span) -> Bool {
   @span > 0 and span.start >= 0 and span.start % @span == 0 and span.end == span.start + @span
@@ -30,15 +33,42 @@ pub spec fn has_due_timer(waiting: [Waiting], program: Program, span: Span, now:
   }
 }
 
-// The most wake-ups that one program's timers could cause in a span.
+// The wake-ups that one program's timers hold in a span. They can't cause more.
 pub spec fn held_by(own: [Waiting], span: Span) -> Int {
+  held_by_groups(slots_held(own, span)) + held_outside_groups(own, span)
+}
+
+// The slots of the timers that are in a group, and whose next deadlines aren't after the span.
+spec fn slots_held(own: [Waiting], span: Span) -> [Slot] {
+  own.filter_map(timer => slot_held(timer, span))
+}
+
+spec fn slot_held(timer: Waiting, span: Span) -> Slot? {
+  if timer.latest() < span.end { slot_of(timer, span.ticks()) } else { none }
+}
+
+spec fn slot_of(timer: Waiting, span_ticks: Int) -> Slot? {
+  if not is_in_group(timer, span_ticks) { return none }
+  Slot { period: timer.period, offset: timer.latest() / span_ticks * span_ticks % timer.period }
+}
+
+spec fn is_in_group(timer: Waiting, span_ticks: Int) -> Bool {
+  span_ticks > 0 and timer.period > 0 and timer.period % span_ticks == 0
+}
+
+spec fn held_outside_groups(own: [Waiting], span: Span) -> Int {
   own.sum(timer => repeats_held(timer, span))
     + fewest_wake_ups(one_shots(own, span, false))
     + fewest_wake_ups(one_shots(own, span, true))
 }
 
 spec fn repeats_held(timer: Waiting, span: Span) -> Int {
-  deadlines_in(span.end - max(timer.latest(), span.start), timer.period)
+  lone_repeats(timer, span.end - max(timer.latest(), span.start), span.ticks())
+}
+
+// What a repeating timer that's in no group holds in the last `ticks` of a span.
+spec fn lone_repeats(timer: Waiting, ticks: Int, span_ticks: Int) -> Int {
+  if is_in_group(timer, span_ticks) { 0 } else { deadlines_in(ticks, timer.period) }
 }
 
 // Counts the deadlines in so many ticks, if one comes at the first of them.
@@ -136,7 +166,7 @@ spec fn Ration.coincide(self, a: Waiting, b: Waiting) -> Bool {
 // them coincide than it has wake-ups left in the spans that the new one can be due in.
 spec fn Rationer.is_spread_out(self, timer: Waiting, waiting: [Waiting]) -> Bool {
   own = timers_of(timer.program, waiting + [timer])
-  timer.period > 0 and timer.period % @ration.span == 0 and every one in own {
+  is_in_group(timer, @ration.span) and every one in own {
     one.period == timer.period and every span: Span {
       if @ration.has_span(span) and can_be_due_in(timer, span) {
         own.count(other => @ration.coincide(one, other))
@@ -192,11 +222,11 @@ pub fn Rationer.allows(self, timer: Waiting, waiting: [Waiting]) -> Bool {
   own = waiting.filter(other => other.program == timer.program) + [timer]
   prove own == timers_of(timer.program, waiting + [timer])
   first_span = @span_of(timer.latest())
-  if timer.period == 0 { return @spare(timer.program, own, first_span) >= 0 }
+  if timer.period == 0 { return @leaves(0, timer.program, own, first_span) }
 
   // A repeating timer has to fit in each later span that has a deadline now, and in all the others,
   // which hold only repeats.
-  repeats = own.sum(other => repeats_in(other, @ration.span))
+  repeats = own.sum(other => @repeats_in(other, @ration.span))
   prove repeats == most_repeats(own, @ration.span)
   by_span = own.group_by(other => @span_of(other.latest()))
   starts = by_span.keys().sorted()
@@ -205,8 +235,8 @@ pub fn Rationer.allows(self, timer: Waiting, waiting: [Waiting]) -> Bool {
   proof these_spans_decide(self, timer, waiting, starts)
   if repeats > @ration.wake_ups { return false }
 
-  // The spans are taken in order, so that each needs only its own timers and a running total.
-  var earlier_repeats: i128 = 0
+  // The spans are taken in order, so that each needs only its own timers and running totals.
+  var earlier_repeats: i128 = 0, begun = Groups()
   for at, start in starts {
     invariant earlier_repeats == most_repeats(@due_in(own, starts[..at]), @ration.span)
     invariant 0 <= earlier_repeats <= repeats
@@ -217,12 +247,17 @@ pub fn Rationer.allows(self, timer: Waiting, waiting: [Waiting]) -> Bool {
     due = by_span.get(start) else panic("each key has a group")
     prove due == own.filter(other => @span_of(other.latest()) == start)
     proof next_span_adds_its_own(self, own, starts, at)
-    if start >= first_span and @spare(timer.program, due, start) < earlier_repeats { return false }
+    begun.add(@slots_in(due, start))
+    if start >= first_span {
+      room = @room_for_groups(timer.program, due, start) - earlier_repeats
+      if not begun.fit_in(room) { return false }
+    }
+
     prove 0 <= most_repeats(due, @ration.span) <= repeats
-    earlier_repeats += due.sum(other => repeats_in(other, @ration.span))
+    earlier_repeats += due.sum(other => @repeats_in(other, @ration.span))
   }
 
-  true
+  begun.fit_in(@ration.wake_ups - repeats)
 }
 
 // Returns whether a program can cause a wake-up at `time`, and still afford its waiting timers.
@@ -234,7 +269,7 @@ pub fn Rationer.has_spare(self, program: Program, waiting: [Waiting], time: Int)
     }
   }
 
-  @spare(program, waiting.filter(timer => timer.program == program), @span_of(time)) > 0
+  @leaves(1, program, waiting.filter(timer => timer.program == program), @span_of(time))
 }
 
 // Returns the start of the span that `time` is in.
@@ -250,21 +285,44 @@ fn Rationer.span_of(self, time: Int) -> Int {
   time - time % @ration.span
 }
 
+// Returns whether a program's own timers leave it `spare` wake-ups in the span that begins at
+// `start`.
+fn Rationer.leaves(self, spare: u32, program: Program, own: [Waiting], start: Int) -> Bool {
+  spec span = @span_from(start)
+  claim result == (@ration.wake_ups - @counted(program, span) - held_by(own, span) >= spare)
+
+  var begun = Groups(@slots_in(own, start))
+  begun.fit_in(@room_for_groups(program, own, start) - spare)
+}
+
+// Returns the slots that timers hold in the span that begins at `start`.
+fn Rationer.slots_in(self, own: [Waiting], start: Int) -> List<Slot> {
+  claim result == slots_held(own, @span_from(start))
+
+  own.filter_map(timer => {
+    if not @is_grouped(timer) or @span_of(timer.latest()) > start { return none }
+    Slot { period: timer.period, offset: @span_of(timer.latest()) % timer.period }
+  })
+}
+
+fn Rationer.is_grouped(self, timer: Waiting) -> Bool {
+  timer.period > 0 and timer.period % @ration.span == 0
+}
+
 // Returns how many wake-ups a program would have left in the span that begins at `start`, once its
-// own timers had caused all that they could.
-fn Rationer.spare(self, program: Program, own: [Waiting], start: Int) -> i128 {
-  claim result
-    == @ration.wake_ups - @counted(program, @span_from(start)) - held_by(own, @span_from(start))
+// timers that are in no group had caused all that they could.
+fn Rationer.room_for_groups(self, program: Program, own: [Waiting], start: Int) -> i128 {
+  spec span = @span_from(start)
+  claim result == @ration.wake_ups - @counted(program, span) - held_outside_groups(own, span)
 
   end = i128(start) + @ration.span
   caused = if start == @counted_span { @caused.get(program) else 0 } else { 0 }
-  repeats = own.sum(timer => repeats_in(timer, end - max(timer.latest(), start)))
+  repeats = own.sum(timer => @repeats_in(timer, end - max(timer.latest(), start)))
 
   // A wake-up for a local timer doesn't serve a network chore, so the two kinds are counted apart.
   due = own.filter(timer => timer.period == 0 and start <= timer.latest() < end)
   local = wake_ups_for(due.filter(timer => not timer.uses_radio))
   network = wake_ups_for(due.filter(timer => timer.uses_radio))
-  spec span = @span_from(start)
   prove repeats == own.sum(timer => repeats_held(timer, span))
   proof same_timers_need_the_same(
     due.filter(timer => not timer.uses_radio),
@@ -274,12 +332,14 @@ fn Rationer.spare(self, program: Program, own: [Waiting], start: Int) -> i128 {
   i128(@ration.wake_ups) - caused - repeats - local - network
 }
 
-// Returns the most deadlines that a repeating timer can have in `ticks`, and 0 for any other timer.
-fn repeats_in(timer: Waiting, ticks: i128) -> i128 {
-  claim result == deadlines_in(ticks, timer.period)
+// Returns the most deadlines that a repeating timer can have in `ticks`. It's 0 for a timer that's
+// in a group, or doesn't repeat.
+fn Rationer.repeats_in(self, timer: Waiting, ticks: i128) -> i128 {
+  claim result == lone_repeats(timer, ticks, @ration.span)
 
   proof deadlines_by_division(ticks, timer.period)
-  if timer.period == 0 or ticks <= 0 { 0 } else { (ticks - 1) / timer.period + 1 }
+  if timer.period == 0 or ticks <= 0 or @is_grouped(timer) { return 0 }
+  (ticks - 1) / timer.period + 1
 }
 
 // Returns the fewest wake-ups that serve all of these windows.

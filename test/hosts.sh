@@ -125,6 +125,20 @@ is_quick() {
   }'
 } | is_quick 'a calendar'
 
+# A program has 4,000 timers, which come in one group or in thousands. The ration only has room for
+# them if those that don't coincide share. Then it sets and cancels a one-shot timer 2,000 times.
+for groups in 1 2000; do
+  awk -v groups=$groups 'BEGIN {
+    print "depth 1 1 0\nradio 100 1 50\nration", groups + 1, 10
+    for (n = 0; n < 4000; n++) {
+      time = 1 + n * 7919 % 4000 * 10
+      print 0, "set", 1, n, time, time, 40000 + n % groups * 10, "local"
+    }
+    for (n = 0; n < 2000; n++) print "0 set 1 4000 50000 50000 0 local\n0 cancel 1 4000"
+    print "0 end"
+  }' | is_quick "$groups groups"
+done
+
 # 3,000 timers are set in a scrambled order while the radio is on. Half are canceled, and the clock
 # runs past the rest. That's tried with few and many programs and spans, for each kind of timer.
 for programs in 1 3000; do
