@@ -51,7 +51,7 @@ proof fn wake_up_was_held(phone: Phone, now: Time, has_radio: Bool, program: Pro
     Int(phone.as_woken_at(now).is_for(program, span)),
   )
 
-  ration.waking_releases(phone.waiting, now, has_radio, program, span)
+  ration.waking_releases(phone.rationer.ration, phone.waiting, now, has_radio, program, span)
 }
 
 // What's left of an accepted timer fits in the spans that it can be due in, and leaves the others
@@ -85,7 +85,14 @@ proof fn new_timer_fits(
     // both.
     prove left_after(phone.waiting + [timer], now, has_radio)
       == left_after(phone.waiting + [rest], now, has_radio)
-    ration.waking_releases(phone.waiting + [rest], now, has_radio, program, span)
+    ration.waking_releases(
+      phone.rationer.ration,
+      phone.waiting + [rest],
+      now,
+      has_radio,
+      program,
+      span,
+    )
     if rest.program == program and can_be_due_in(rest, span) {
       prove phone.rationer.left_for(program, phone.waiting + [rest], span) >= 0
     } else {
@@ -94,6 +101,6 @@ proof fn new_timer_fits(
 
     prove phone.has_room(program, span, phone.waiting + [rest], 0)
   } else {
-    ration.waking_releases(phone.waiting, now, has_radio, program, span)
+    ration.waking_releases(phone.rationer.ration, phone.waiting, now, has_radio, program, span)
   }
 }

@@ -9,6 +9,8 @@ pub data Slot { period: Int, offset: Int }
 
 // The wake-ups that groups hold, given the slot of each of their timers.
 pub spec fn held_by_groups(slots: [Slot]) -> Int {
+  opaque
+
   claim result >= 0
   decreases slots.size
 
@@ -57,6 +59,7 @@ pub fn Groups.add(edit self, slots: [Slot]) { @slots.extend(slots) }
 // Returns whether the groups hold no more than `room` wake-ups.
 pub fn Groups.fit_in(edit self, room: i128) -> Bool {
   claim result == (held_by_groups(@slots) <= room)
+  claim @slots == old @slots
 
   // Tallying is the slow part, and isn't needed if there's a wake-up for every timer.
   proof each_holds_at_most_one(@slots)

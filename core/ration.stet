@@ -35,11 +35,16 @@ pub spec fn has_due_timer(waiting: [Waiting], program: Program, span: Span, now:
 
 // The wake-ups that one program's timers hold in a span. They can't cause more.
 pub spec fn held_by(own: [Waiting], span: Span) -> Int {
+  opaque
+
+  claim result >= 0
+
   held_by_groups(slots_held(own, span)) + held_outside_groups(own, span)
 }
 
 // The slots of the timers that are in a group, and whose next deadlines aren't after the span.
 spec fn slots_held(own: [Waiting], span: Span) -> [Slot] {
+  opaque
   own.filter_map(timer => slot_held(timer, span))
 }
 
@@ -48,6 +53,10 @@ spec fn slot_held(timer: Waiting, span: Span) -> Slot? {
 }
 
 spec fn slot_of(timer: Waiting, span_ticks: Int) -> Slot? {
+  opaque
+
+  claim (result is not none) == is_in_group(timer, span_ticks)
+
   if not is_in_group(timer, span_ticks) { return none }
   Slot { period: timer.period, offset: timer.latest() / span_ticks * span_ticks % timer.period }
 }
@@ -68,6 +77,8 @@ spec fn repeats_held(timer: Waiting, span: Span) -> Int {
 
 // What a repeating timer that's in no group holds in the last `ticks` of a span.
 spec fn lone_repeats(timer: Waiting, ticks: Int, span_ticks: Int) -> Int {
+  claim result >= 0
+
   if is_in_group(timer, span_ticks) { 0 } else { deadlines_in(ticks, timer.period) }
 }
 
@@ -165,6 +176,7 @@ spec fn Ration.coincide(self, a: Waiting, b: Waiting) -> Bool {
 // Says that a program's timers all repeat after the same whole number of spans, and that no more of
 // them coincide than it has wake-ups left in the spans that the new one can be due in.
 spec fn Rationer.is_spread_out(self, timer: Waiting, waiting: [Waiting]) -> Bool {
+  opaque
   own = timers_of(timer.program, waiting + [timer])
   is_in_group(timer, @ration.span) and every one in own {
     one.period == timer.period and every span: Span {
@@ -219,6 +231,7 @@ pub fn Rationer.allows(self, timer: Waiting, waiting: [Waiting]) -> Bool {
   // However many timers there are with one such period, only those that coincide add up.
   claim if @is_spread_out(timer, waiting) { result }
 
+  proof spread_out_timers_fit(self, timer, waiting)
   own = waiting.filter(other => other.program == timer.program) + [timer]
   prove own == timers_of(timer.program, waiting + [timer])
   first_span = @span_of(timer.latest())
@@ -240,6 +253,7 @@ pub fn Rationer.allows(self, timer: Waiting, waiting: [Waiting]) -> Bool {
   for at, start in starts {
     invariant earlier_repeats == most_repeats(@due_in(own, starts[..at]), @ration.span)
     invariant 0 <= earlier_repeats <= repeats
+    invariant @are_slots_due_in(begun.slots, own, starts[..at])
     invariant every done in starts[..at] {
       done < first_span or @left_for(timer.program, waiting + [timer], @span_from(done)) >= 0
     }
@@ -247,16 +261,17 @@ pub fn Rationer.allows(self, timer: Waiting, waiting: [Waiting]) -> Bool {
     due = by_span.get(start) else panic("each key has a group")
     prove due == own.filter(other => @span_of(other.latest()) == start)
     proof next_span_adds_its_own(self, own, starts, at)
+    proof next_span_adds_its_slots(self, own, starts, at, begun.slots)
     begun.add(@slots_in(due, start))
     if start >= first_span {
       room = @room_for_groups(timer.program, due, start) - earlier_repeats
       if not begun.fit_in(room) { return false }
     }
 
-    prove 0 <= most_repeats(due, @ration.span) <= repeats
     earlier_repeats += due.sum(other => @repeats_in(other, @ration.span))
   }
 
+  proof every_span_adds_every_slot(self, own, starts, begun.slots)
   begun.fit_in(@ration.wake_ups - repeats)
 }
 
@@ -299,8 +314,9 @@ fn Rationer.leaves(self, spare: u32, program: Program, own: [Waiting], start: In
 fn Rationer.slots_in(self, own: [Waiting], start: Int) -> List<Slot> {
   claim result == slots_held(own, @span_from(start))
 
+  end = i128(start) + @ration.span
   own.filter_map(timer => {
-    if not @is_grouped(timer) or @span_of(timer.latest()) > start { return none }
+    if timer.latest() >= end or not @is_grouped(timer) { return none }
     Slot { period: timer.period, offset: @span_of(timer.latest()) % timer.period }
   })
 }
@@ -314,6 +330,7 @@ fn Rationer.is_grouped(self, timer: Waiting) -> Bool {
 fn Rationer.room_for_groups(self, program: Program, own: [Waiting], start: Int) -> i128 {
   spec span = @span_from(start)
   claim result == @ration.wake_ups - @counted(program, span) - held_outside_groups(own, span)
+  claim result > -(1 << 126)  // So a caller can take more from it.
 
   end = i128(start) + @ration.span
   caused = if start == @counted_span { @caused.get(program) else 0 } else { 0 }
