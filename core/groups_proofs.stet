@@ -17,7 +17,6 @@ proof fn either_group_can_go_first(slots: [Slot], a: Int, b: Int) {
 
   if slots.last() is some(last) {
     rest = slots[..slots.size - 1]
-    prove slots == rest + [last]
     either_group_can_go_first(rest, a, b)
   }
 }
@@ -32,7 +31,6 @@ proof fn any_group_can_be_first(slots: [Slot], period: Int) {
     rest = other_groups(slots, period)
     any_group_can_be_first(other_groups(slots, first.period), period)
     other_groups_are_as_full(slots, first.period, period)
-    other_groups_are_as_full(slots, period, first.period)
     prove rest.first() == first
     either_group_can_go_first(slots, period, first.period)
   }
@@ -43,7 +41,6 @@ proof fn each_holds_at_most_one(slots: [Slot]) {
 
   if slots.last() is some(last) {
     rest = slots[..slots.size - 1]
-    prove slots == rest + [last]
     each_holds_at_most_one(rest)
     one_more(rest, last)
   }
@@ -60,17 +57,10 @@ proof fn one_more(slots: [Slot], slot: Slot) {
 
   any_group_can_be_first(slots, slot.period)
   any_group_can_be_first(slots + [slot], slot.period)
-  prove other_groups(slots + [slot], slot.period) == other_groups(slots, slot.period)
 }
 
 pub spec fn is_within(part: [Slot], whole: [Slot]) -> Bool {
   every slot: Slot { part.count_of(slot) <= whole.count_of(slot) }
-}
-
-proof fn other_groups_stay_within(part: [Slot], whole: [Slot], period: Int) {
-  require is_within(part, whole)
-  claim is_within(other_groups(part, period), other_groups(whole, period))
-  claim fullest(part, period) <= fullest(whole, period)
 }
 
 pub proof fn emptier_slots_hold_no_more(part: [Slot], whole: [Slot]) {
@@ -80,7 +70,6 @@ pub proof fn emptier_slots_hold_no_more(part: [Slot], whole: [Slot]) {
 
   if part.first() is some(first) {
     any_group_can_be_first(whole, first.period)
-    other_groups_stay_within(part, whole, first.period)
     emptier_slots_hold_no_more(other_groups(part, first.period), other_groups(whole, first.period))
   }
 }
@@ -92,8 +81,6 @@ pub proof fn last_slot_releases(part: [Slot], whole: [Slot], last: Slot) {
   claim held_by_groups(part) < held_by_groups(whole)
 
   any_group_can_be_first(part, last.period)
-  any_group_can_be_first(whole, last.period)
-  other_groups_stay_within(part, whole, last.period)
   emptier_slots_hold_no_more(other_groups(part, last.period), other_groups(whole, last.period))
 }
 

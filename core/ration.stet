@@ -268,6 +268,7 @@ pub fn Rationer.allows(self, timer: Waiting, waiting: [Waiting]) -> Bool {
       if not begun.fit_in(room) { return false }
     }
 
+    prove due.sum(other => @repeats_in(other, @ration.span)) == most_repeats(due, @ration.span)
     earlier_repeats += due.sum(other => @repeats_in(other, @ration.span))
   }
 

@@ -92,7 +92,6 @@ proof fn slots_by_timer(own: [Waiting], span: Span) {
 
   if own.last() is some(last) {
     rest = own[..own.size - 1]
-    prove own == rest + [last]
     slots_by_timer(rest, span)
   }
 }
@@ -295,10 +294,7 @@ proof fn whole_periods_keep_the_offset(time: Int, periods: Int, period: Int, spa
     == time / span_ticks * span_ticks % period
 
   spans = period / span_ticks
-  prove periods * period == periods * spans * span_ticks
   prove (time + periods * spans * span_ticks) / span_ticks == time / span_ticks + periods * spans
-  prove (time + periods * period) / span_ticks * span_ticks
-    == time / span_ticks * span_ticks + periods * period
 }
 
 proof fn span_decides_the_slot(ration: Ration, timer: Waiting, span: Span) {
@@ -306,8 +302,6 @@ proof fn span_decides_the_slot(ration: Ration, timer: Waiting, span: Span) {
   claim if slot_held(timer, span) is some(slot) {
     slot.period == timer.period and slot.offset == span.start % timer.period
   }
-
-  prove timer.latest() / ration.span * ration.span == span.start
 }
 
 proof fn firing_releases_slot(timer: Waiting, now: Time, has_radio: Bool, span: Span, slot: Slot) {
@@ -387,8 +381,6 @@ proof fn waking_releases_groups(
     prove every timer in left { timer.latest() > now }
     prove every timer in left {
       if slot_held(timer, span) is some(slot) { slot.period != last.period or slot == last }
-    } by {
-      if span.has(timer.latest()) { span_decides_the_slot(ration, timer, span) }
     }
 
     groups.last_slot_releases(after, before, last)
@@ -523,7 +515,6 @@ proof fn same_slot_coincides(ration: Ration, a: Waiting, b: Waiting) {
 
   x = a.latest() / ration.span * ration.span
   y = b.latest() / ration.span * ration.span
-  prove (a.latest() / ration.span - b.latest() / ration.span) * ration.span == x - y
   same_remainders(x, y, a.period)
 }
 
@@ -567,7 +558,6 @@ proof fn spread_out_timers_fit(rationer: Rationer, timer: Waiting, waiting: [Wai
 
   if rationer.is_spread_out(timer, waiting) {
     own = timers_of(timer.program, waiting + [timer])
-    prove own.has(timer)
     prove every span: Span {
       if rationer.ration.has_span(span) and can_be_due_in(timer, span) {
         rationer.left_for(timer.program, waiting + [timer], span) >= 0
