@@ -30,7 +30,7 @@ and `coalescer_drop_Phone`, and don't change a phone while another thread uses i
 
 Times go from 0 to 2^61, and the total energy has to fit in an `int64_t`. A call's work grows with
 the number of timers that are waiting: about 1 µs for 200, and 10 µs for 2,000. If one program owns
-all 2,000, setting another of its timers can take 300 µs.
+all 2,000, setting another of its timers can take 300 µs, however many periods they have.
 
 ## How it decides
 - **Timers.** It sleeps until the first deadline, and then fires every timer whose window is open.
@@ -42,10 +42,25 @@ all 2,000, setting another of its timers can take 300 µs.
   that's the one that draws the least, and of those the cheapest to wake from.
 - **Rations.** A program may cause so many wake-ups in each span of time. A timer that could take it
   over is refused as `over_ration`, and may be accepted with a later deadline or a longer period.
+  Timers that repeat with the same whole number of spans form a group, and only add up if they
+  coincide. With a span of an hour, daily timers do if they're due in the same hour of the day.
 - **Charges.** The programs that a wake-up serves share its cost equally. Those that use the radio
   share its start, and its tail until the next use. Program 0 is the phone itself, and pays for sleep.
 
 NOTES.md has the finer rules.
+
+### What the ration refuses needlessly
+Some timers that would never really exceed the ration are still refused. With a span of an hour:
+- **A group holds its busiest hour's wake-ups in every hour.** At 4 an hour, four daily alarms
+  between 7:00 and 7:59 leave no room for a one-shot timer at noon.
+- **Different groups add up, even if they could never meet.** At 1 an hour, a daily alarm at 7:00
+  leaves no room for a weekly one at 18:00.
+- **A timer whose period isn't a whole number of spans holds at least one wake-up in every span,**
+  from its next deadline on. At 1 an hour, only one timer can repeat every two and a half hours.
+- **A repeating timer is counted even if it would share a wake-up.** At 4 an hour, a fifth daily
+  alarm for 7:00 sharp is refused. Nor are local and network one-shot timers counted as sharing one.
+- **Timers are counted as if they'll wake the phone on battery,** though they may turn out to ride
+  along with another program's, or fire on the charger.
 
 ## What's proved
 These hold for every device, every ration and every call that the library can be given.
@@ -69,6 +84,8 @@ Rations
   it fits in every span that it can be due in, beside what's been counted and what its program's
   other timers hold there. NOTES.md says what they hold. A window that fires as it's set holds
   nothing, but which windows do is only tested.
+- So a program whose timers are all in one group isn't refused another of that group for the ration,
+  as long as no more of them coincide than it has wake-ups left.
 
 Energy
 - A report's total is what the device has spent on battery: the planned depth's power for each tick,
@@ -94,8 +111,10 @@ There are also tests of:
 - Which reason a refusal gives, and the order of a report's charges.
 - That one-shot local timers which are set in advance take the fewest wake-ups possible. A mix of
   local timers and network chores may take more than the fewest.
+- That alarms in one group, which ring at different ticks, are refused just when a replay of them
+  would exceed the ration.
 - The C programs, including on a week of 2,000 repeating timers, and that calls stay quick with
-  thousands of timers, however they're spread among programs and spans.
+  thousands of timers, however they're spread among programs, spans and periods.
 
 ## What's checked at run time
 The total is checked on every call that can add to it. A call that might take it past 64 bits is
