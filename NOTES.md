@@ -1,18 +1,24 @@
 # Notes
 
 ## Open questions about the spec
-None.
+- When a call sets a timer, does that timer already hold its part of the ration as the call judges
+  which standby timers are due? Here it does, since it's accepted and nothing has fired yet. So a
+  program that cancels a timer and sets it again doesn't have its standby chore start the radio in
+  between.
 
 ## Rules that must always hold
 1. No timer fires before its window opens.
 2. No sleep is planned past an accepted timer's deadline.
-3. An accepted timer is never lost or fired twice. It waits until it's fired or canceled.
+3. A timer that's accepted or on standby is never lost or fired twice. It waits until it's fired or
+   canceled.
 4. A repeating timer keeps its original rhythm, however its firings are shifted.
 5. The programs' charges add up exactly to the total energy spent.
-6. On battery, no program's timers wake the phone more often than its ration allows.
+6. On battery, a program's accepted and standby timers together never wake the phone more often than
+   its ration allows.
 7. Of a program's timers that repeat with the same whole number of spans, only those that coincide
    add up against its ration.
 8. A call that's refused changes nothing.
+9. No plan sleeps through a tick at which a standby timer is due.
 
 ## Other rules
 Timers
@@ -26,11 +32,12 @@ Timers
 - A repeating timer's next deadline may be past 2^61. It's planned, but the clock can't reach it.
 
 Rations
-- A program is rationed by refusing a timer when it's set. An accepted timer is never delayed for
-  the ration.
+- A program is rationed by refusing a timer when it's set, or putting it on standby when it's
+  offered. An accepted timer is never delayed for the ration.
 - Spans are fixed, and count from time 0. Every program has the same ration, including program 0.
-- A wake-up on battery counts against each program whose deadline has come, and the program that an
-  interrupt is for. Riding along is free, and so is a later call at the same time.
+- A wake-up on battery counts once against each program whose deadline has come or whose standby
+  timer is due, and the program that an interrupt is for. Riding along is free, and so is a later
+  call at the same time.
 - A late caller can give the next span one more wake-up by the clock, since the deadlines that were
   accepted there are still kept. The late wake-up counts there when new timers are set.
 - Interrupts, and chores that are due at once, are charged but not stopped. Interrupts can take a
@@ -39,7 +46,7 @@ Rations
 - An early wake-up to catch the radio counts against the program whose chore is due first, and is
   only planned if that program has one to spare in the span that it would come in. It isn't counted
   until its time has come. The program didn't ask for it, but it can get its next timer refused.
-- Waiting timers hold part of the ration, until they're fired or canceled. One-shot timers hold the
+- Accepted timers hold part of the ration, until they're fired or canceled. One-shot timers hold the
   fewest wake-ups that would serve them, in the span of their deadlines, with local and network
   ones counted apart. A repeating timer holds nothing in the spans before that of its next deadline.
 - A program's repeating timers form a group if they have the same period, and it's a whole number of
@@ -52,6 +59,29 @@ Rations
   every later one.
 - The ration applies to timers that are set on the charger too, since it may be pulled out before
   they're due.
+
+Standby
+- An offer is refused for every reason that setting the timer would be, apart from the ration.
+- A standby timer holds none of the ration, and its latest time is no promise. It stays on standby,
+  with all of its repeats and with its id in use, until it's done or canceled.
+- It rides along and pays its share as any open timer does, even after its latest time. A chore
+  still needs the radio, and on the charger it fires as soon as it opens.
+- A repeating one that's behind fires once, and `merged` counts its other windows that have opened.
+  Firings come in the order that the timers were set or offered.
+- It's due at any time, from its latest time on, at which its program has a wake-up to spare in that
+  time's span, beside what's been counted and what its accepted timers hold. A call judges that at
+  its own time, before anything fires or is counted, even if the caller is late.
+- A due timer acts as a deadline does. One that isn't due never starts the radio or counts against
+  anyone.
+- On battery, a plan is made for the accepted timers alone, and then brought forward to the first
+  later tick at which a standby timer would be due. If that comes before an early wake-up for the
+  radio, it takes its place, and the early one isn't counted.
+- A cancel fires nothing, even if it leaves a standby timer due. The next tick's wake-up fires that,
+  or another call at the same time. If such a call starts the radio for it, an open chore that the
+  call sets fires at once, and needs no ration.
+- A report has an entry for each program that has ever had a timer on standby, by rising number. A
+  firing is late if it comes after the latest time of the window that it's for, and a waiting timer
+  is overdue if its latest time is before the report's. The longest delay covers both.
 
 Energy
 - Program 0 is the phone itself, and pays for sleep and for wake-ups that serve nobody.
@@ -68,5 +98,6 @@ Energy
   lowest program numbers.
 
 The simulator
-- A `set` or a `cancel` while the phone is asleep is played as an interrupt for that program first,
-  which uses its ration and fires what's open.
+- A `set`, an `offer` or a `cancel` while the phone is asleep is played as an interrupt for that
+  program first, which uses its ration and fires what's open.
+- The log calls an offer `standby` if the timer was put there, which isn't counted as a refusal.
