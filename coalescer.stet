@@ -390,9 +390,10 @@ fn Phone.step(edit self, now: Time, event: Event) -> Plan {
     :new_timer(timer) => @waiting.push(timer)
   }
 
+  due = @waiting.filter(timer => timer.latest() <= now)
   is_radio_ready = is_charging or @meter.is_radio_on(now) or not radio_users.is_empty()
-  spec has_radio = is_radio_ready or has_due_chore(@waiting, now)
-  fired = timers.fire_open(edit @waiting, now, is_radio_ready)
+  has_radio = is_radio_ready or due.any(timer => timer.uses_radio)
+  fired = timers.fire_open(edit @waiting, now, has_radio)
   proof step_leaves_room(before, now, event, has_radio, @waiting)
 
   for at, firing in fired {
@@ -405,7 +406,7 @@ fn Phone.step(edit self, now: Time, event: Event) -> Plan {
   }
 
   if now > @meter.now and not is_charging {
-    @rationer.count(now, culprits(now, event, fired, last_plan))
+    @rationer.count(now, culprits(now, event, due, last_plan))
     @past = proof_only(@past + [before.as_woken_at(now)])
   }
 
@@ -415,19 +416,16 @@ fn Phone.step(edit self, now: Time, event: Event) -> Plan {
 }
 
 // Returns the programs that made the phone wake up, and not those that only rode along.
-fn culprits(now: Time, event: Event, fired: [Firing], planned: WakeUp?) -> Set<Program> {
+fn culprits(now: Time, event: Event, due: [Waiting], planned: WakeUp?) -> Set<Program> {
   claim every program: Program {
     result.has(program)
       == (event.program() == program
-        or (any firing in fired { firing.program == program and firing.latest <= now })
+        or (any timer in due { timer.program == program })
         or (planned is some(next) and next.rider == program and next.time <= now))
   }
 
   var programs = Set<Program>()
-  for firing in fired {
-    if firing.latest <= now { programs.add(firing.program) }
-  }
-
+  for timer in due { programs.add(timer.program) }
   if event is :interrupt(cause) { programs.add(cause.program) }
   if planned is some(WakeUp { time, rider: some(program) }) and time <= now {
     programs.add(program)

@@ -158,22 +158,17 @@ pub spec fn has_due_chore(waiting: [Waiting], now: Time) -> Bool {
 }
 
 // Fires every timer whose window is open, since the phone is awake anyway. Network chores stay
-// behind, unless the radio is there to be used or one of them has reached its deadline.
-pub fn fire_open(edit waiting: List<Waiting>, now: Time, is_radio_ready: Bool) -> List<Firing> {
+// behind, unless the radio is there to be used.
+pub fn fire_open(edit waiting: List<Waiting>, now: Time, has_radio: Bool) -> List<Firing> {
+  proved require has_radio or not has_due_chore(waiting, now)
   claim is_served(old waiting, waiting, result, now)
-  claim waiting == left_after(old waiting, now, is_radio_ready or has_due_chore(old waiting, now))
+  claim waiting == left_after(old waiting, now, has_radio)
   claim every firing in result { firing.earliest <= now }
   claim every timer in waiting { timer.latest() > now }
-  claim every program: Program {
-    (any firing in result { firing.program == program and firing.latest <= now })
-      == (any timer in old waiting { timer.program == program and timer.latest() <= now })
-  }
-
-  claim if is_radio_ready {
+  claim if has_radio {
     every timer in waiting { timer.earliest > now }
   }
 
-  has_radio = is_radio_ready or waiting.any(timer => timer.uses_radio and timer.latest() <= now)
   fired = waiting.filter_map(timer => timer.firing(now, has_radio))
   waiting = waiting.filter_map(timer => timer.remainder(now, has_radio))
   fired
