@@ -17,12 +17,19 @@ import ./core/timers {
 
 // What to do now. It replaces every earlier plan.
 pub data Plan {
-  // The timers to fire, in the order that they were set.
+  // The timers to fire, in the order that they were set or offered.
   fire: List<Firing>,
   // How deeply to sleep, as a position in the device's `depths`.
   depth: Size,
-  // When to be awake again, or none if no timer is waiting.
+  // When to be awake again, or none if no timer will be due.
   wake_at: Int?,
+}
+
+// What became of a timer that was offered.
+pub data Offer {
+  plan: Plan,
+  // If it's false, the timer was accepted.
+  is_on_standby: Bool,
 }
 
 // Why a call was refused. A call that's refused changes nothing, so the last plan still stands.
@@ -89,7 +96,7 @@ pub type Phone {
   }
 
   // Every deadline is still ahead, so there's always some time to sleep.
-  claim every timer in @waiting { timer.latest() > @meter.now }
+  claim every timer in @waiting { timer.is_on_standby or timer.latest() > @meter.now }
   claim if @meter.is_charging {
     every timer in @waiting { timer.earliest > @meter.now }
   }
@@ -279,18 +286,20 @@ export fn Phone.set_timer(edit self, timer: Timer) -> Plan fails Problem {
   claim if fails { identical(self, old self) }
   claim fails == not (old self).accepts_timer(timer)
 
-  if not (is_time(timer.earliest) and is_time(timer.latest) and is_time(timer.period)) {
-    fail :time_out_of_range
-  }
-
-  if timer.latest < timer.earliest { fail :empty_window }
-  if timer.has_overlapping_windows() { fail :windows_overlap }
-  if timer.latest < @meter.now { fail :deadline_passed }
-  if @waiting.any(other => other.is_named(timer.program, timer.id)) { fail :id_in_use }
-
-  accepted = Waiting.new(timer)
+  accepted = @checked_timer(timer)
   if not @is_within_ration(accepted) { fail :over_ration }
   @step(@checked_wake_time(@meter.now), :new_timer(accepted))
+}
+
+// Does what `set_timer` does, but puts a timer that doesn't fit the ration on standby. There it
+// rides along with other wake-ups, even after its latest time, and uses any that its program has to
+// spare.
+export fn Phone.offer_timer(edit self, timer: Timer) -> Offer fails Problem {
+  offered = @checked_timer(timer)
+  now = @checked_wake_time(@meter.now)
+  is_on_standby = not @is_within_ration(offered)
+  plan = @step(now, :new_timer(if is_on_standby { offered.on_standby() } else { offered }))
+  Offer { plan, is_on_standby }
 }
 
 // Removes a timer and all of its repeats, at the time of the last wake-up.
@@ -338,6 +347,18 @@ export fn Phone.report(self, now: Int) -> Report fails Problem {
   time = @checked_time(now)
   if not @meter.can_sleep_to(time) { fail :meter_full }
   @meter.report(time)
+}
+
+fn Phone.checked_timer(self, timer: Timer) -> Waiting fails Problem {
+  if not (is_time(timer.earliest) and is_time(timer.latest) and is_time(timer.period)) {
+    fail :time_out_of_range
+  }
+
+  if timer.latest < timer.earliest { fail :empty_window }
+  if timer.has_overlapping_windows() { fail :windows_overlap }
+  if timer.latest < @meter.now { fail :deadline_passed }
+  if @waiting.any(other => other.is_named(timer.program, timer.id)) { fail :id_in_use }
+  Waiting.new(timer)
 }
 
 fn Phone.checked_time(self, now: Int) -> Time fails Problem {
@@ -390,7 +411,7 @@ fn Phone.step(edit self, now: Time, event: Event) -> Plan {
     :new_timer(timer) => @waiting.push(timer)
   }
 
-  due = @waiting.filter(timer => timer.latest() <= now)
+  due = @waiting.filter(timer => timer.latest() <= now and not timer.is_on_standby)
   is_radio_ready = is_charging or @meter.is_radio_on(now) or not radio_users.is_empty()
   has_radio = is_radio_ready or due.any(timer => timer.uses_radio)
   fired = timers.fire_open(edit @waiting, now, has_radio)

@@ -573,3 +573,60 @@ test "timers whose period isn't a whole number of spans each hold their own" {
   _ = phone.set_timer(alarm(100, 9000))
   expect phone.set_timer(alarm(3700, 9000)) fails :over_ration
 }
+
+// Offers a timer that has to go on standby, and returns the plan.
+fn Phone.stand_by(edit self, timer: Timer) -> Plan {
+  offer = @offer_timer(timer)
+  expect offer.is_on_standby
+  offer.plan
+}
+
+fn Plan.names(self) -> List<(Program, u64)> { @fire.map(firing => (firing.program, firing.id)) }
+
+test "a standby timer rides along after its latest time, and pays its share" {
+  var phone = morning_phone(1)
+  expect not phone.offer_timer(once(1, 100, 100)).is_on_standby
+  _ = phone.stand_by(once(2, 200, 300))
+  expect phone.set_timer(once(1, 1000, 1000, program: 2)).wake_at == 100
+  expect phone.wake(100).wake_at == 1000
+  expect phone.wake(1000).names() == [(1, 2), (2, 1)]
+  expect phone.charges(1000) == [(0, 2600), (1, 1050), (2, 750)]
+}
+
+test "with no ration, standby chores wait for the radio or the charger" {
+  var phone = morning_phone(0)
+  _ = phone.stand_by(chore(1, 100, 200))
+  expect phone.stand_by(chore(2, 2000, 2100)) == Plan { fire: [], depth: 2, wake_at: none }
+  expect phone.interrupt(900, 2, true).ids() == [1]
+  expect phone.set_charging(1000, true).wake_at == 2000
+  expect phone.wake(2000).ids() == [2]
+}
+
+test "a standby timer's id is in use until it's canceled, and other refusals still apply" {
+  var phone = morning_phone(0)
+  _ = phone.stand_by(once(1, 100, 200))
+  expect phone.offer_timer(once(1, 100, 200)) fails :id_in_use
+  expect phone.set_timer(once(1, 100, 200)) fails :id_in_use
+  expect phone.offer_timer(once(2, 300, 299)) fails :empty_window
+  _ = phone.cancel(1, 1)
+  _ = phone.stand_by(once(1, 100, 200))
+}
+
+test "an offer that's refused puts nothing on standby" {
+  depths = [Depth { power: 4, wake_energy: 1, min_sleep: 0 }]
+  radio = Radio { start_energy: 2, power: 0, tail: 0 }
+  var phone = Phone.new(Device { depths, radio }, Ration { wake_ups: 0, span: 10 })
+  _ = phone.interrupt(max_time - 1, 1, true)
+  before = copy phone
+  expect phone.offer_timer(once(1, -1, max_time)) fails :time_out_of_range
+  expect phone.offer_timer(once(1, 0, max_time).repeating(5)) fails :windows_overlap
+  expect phone.offer_timer(once(1, 0, 5)) fails :deadline_passed
+  expect phone.offer_timer(once(1, max_time, max_time)) fails :meter_full
+  expect is_unchanged(phone, before)
+}
+
+test "a standby timer holds none of the ration" {
+  var phone = rationed_phone()
+  _ = phone.stand_by(once(1, 500, 500).repeating(10))
+  expect phone.room_from(100) == 2
+}

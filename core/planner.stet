@@ -22,10 +22,11 @@ pub spec fn is_answered_for(next: WakeUp, waiting: [Waiting], meter: Meter) -> B
   }
 }
 
-// On battery, sleeping until the first deadline lets as many windows open as possible.
 pub fn next_wake_up(waiting: [Waiting], meter: Meter, rationer: Rationer) -> WakeUp? {
-  claim (result is none) == waiting.is_empty()
-  claim every timer in waiting { result is some(next) and next.time <= timer.latest() }
+  claim every timer in waiting {
+    timer.is_on_standby or (result is some(next) and next.time <= timer.latest())
+  }
+
   claim if result is some(next) { is_answered_for(next, waiting, meter) }
   claim if result is some(WakeUp { time, rider: some(program) }) {
     time > meter.now and every span: Span {
@@ -39,6 +40,12 @@ pub fn next_wake_up(waiting: [Waiting], meter: Meter, rationer: Rationer) -> Wak
     return WakeUp { time: (try waiting.min_by(timer => timer.earliest)).earliest }
   }
 
+  if not waiting.any(timer => timer.is_on_standby) { return for_accepted(waiting, meter, rationer) }
+  for_accepted(waiting.filter(timer => not timer.is_on_standby), meter, rationer)
+}
+
+// On battery, sleeping until the first deadline lets as many windows open as possible.
+fn for_accepted(waiting: [Waiting], meter: Meter, rationer: Rationer) -> WakeUp? {
   deadline = (try waiting.min_by(timer => timer.latest())).latest()
   if meter.is_radio_on(meter.now) and not meter.is_radio_on(deadline) {
     if ride(waiting, meter, rationer, deadline) is some(early) { return early }

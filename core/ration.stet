@@ -22,14 +22,15 @@ pub spec fn Ration.has_span(self, span: Span) -> Bool {
   @span > 0 and span.start >= 0 and span.start % @span == 0 and span.end == span.start + @span
 }
 
+// A program's accepted timers. Those on standby hold none of its ration.
 pub spec fn timers_of(program: Program, waiting: [Waiting]) -> [Waiting] {
-  waiting.filter(timer => timer.program == program)
+  waiting.filter(timer => timer.is_accepted_for(program))
 }
 
 // Says that one of a program's deadlines in a span has come.
 pub spec fn has_due_timer(waiting: [Waiting], program: Program, span: Span, now: Int) -> Bool {
   any timer in waiting {
-    timer.program == program and timer.latest() <= now and span.has(timer.latest())
+    timer.is_accepted_for(program) and timer.latest() <= now and span.has(timer.latest())
   }
 }
 
@@ -225,14 +226,14 @@ pub fn Rationer.count(edit self, now: Time, programs: Set<Program>) {
 
 // Returns whether a timer fits in its program's ration, beside the timers that are waiting.
 pub fn Rationer.allows(self, timer: Waiting, waiting: [Waiting]) -> Bool {
-  proved require @counted_span <= timer.latest()
+  proved require @counted_span <= timer.latest(), not timer.is_on_standby
   claim result == @can_afford(timer, waiting)
 
   // However many timers there are with one such period, only those that coincide add up.
   claim if @is_spread_out(timer, waiting) { result }
 
   proof spread_out_timers_fit(self, timer, waiting)
-  own = waiting.filter(other => other.program == timer.program) + [timer]
+  own = waiting.filter(other => other.is_accepted_for(timer.program)) + [timer]
   prove own == timers_of(timer.program, waiting + [timer])
   first_span = @span_of(timer.latest())
   if timer.period == 0 { return @leaves(0, timer.program, own, first_span) }
@@ -285,7 +286,7 @@ pub fn Rationer.has_spare(self, program: Program, waiting: [Waiting], time: Int)
     }
   }
 
-  @leaves(1, program, waiting.filter(timer => timer.program == program), @span_of(time))
+  @leaves(1, program, waiting.filter(timer => timer.is_accepted_for(program)), @span_of(time))
 }
 
 // Returns the start of the span that `time` is in.

@@ -30,12 +30,12 @@ pub data Firing {
   earliest: Int,
   latest: Int,
   // How many more of a repeating timer's windows have opened, which this firing stands for too.
-  // It's 0 unless the caller woke up later than planned.
+  // It's 0 unless the caller woke up later than planned, or the timer is on standby.
   merged: Int,
   uses_radio: Bool,
 }
 
-// An accepted timer, with the next window that it hasn't been fired for.
+// A timer that's accepted or on standby, with the next window that it hasn't been fired for.
 pub type Waiting {
   pub readonly program: Program,
   pub readonly id: u64,
@@ -43,6 +43,8 @@ pub type Waiting {
   pub readonly width: Time,
   pub readonly period: Time,
   pub readonly uses_radio: Bool,
+  // It didn't fit the ration, so it holds none of it, and its latest time is no promise.
+  pub readonly is_on_standby: Bool = false,
 } where 0 <= earliest <= 2 * max_time, period == 0 or width < period
 
 // A repeating timer's windows can't overlap, or one wake-up would use up two of them.
@@ -64,16 +66,22 @@ pub spec fn Waiting.is_first_window_of(self, timer: Timer) -> Bool {
 pub fn Waiting.new(timer: Timer) -> Waiting {
   require 0 <= timer.earliest <= timer.latest <= max_time, 0 <= timer.period <= max_time
   require not timer.has_overlapping_windows()
-  claim result.is_first_window_of(timer)
+  claim result.is_first_window_of(timer) and not result.is_on_standby
 
   Timer { program, id, earliest, latest, period, uses_radio } = timer
   Waiting { program, id, earliest, width: latest - earliest, period, uses_radio }
 }
 
+pub fn Waiting.on_standby(self) -> Waiting { Waiting { ..self, is_on_standby: true } }
+
 pub fn Waiting.latest(self) -> Int { @earliest + @width }
 
 pub fn Waiting.is_named(self, program: Program, id: u64) -> Bool {
   @program == program and @id == id
+}
+
+pub fn Waiting.is_accepted_for(self, program: Program) -> Bool {
+  @program == program and not @is_on_standby
 }
 
 fn Waiting.can_fire(self, now: Time, has_radio: Bool) -> Bool {
@@ -124,6 +132,7 @@ pub fn Waiting.remainder(self, now: Time, has_radio: Bool) -> Waiting? {
       and next.uses_radio == @uses_radio
       and next.width == @width
       and next.period == @period
+      and next.is_on_standby == @is_on_standby
   }
 
   if not @can_fire(now, has_radio) { return self }
@@ -153,8 +162,11 @@ pub spec fn left_after(waiting: [Waiting], now: Time, has_radio: Bool) -> [Waiti
   waiting.filter_map(timer => timer.remainder(now, has_radio))
 }
 
+// Says that an accepted chore's deadline has come.
 pub spec fn has_due_chore(waiting: [Waiting], now: Time) -> Bool {
-  any timer in waiting { timer.uses_radio and timer.latest() <= now }
+  any timer in waiting {
+    timer.uses_radio and not timer.is_on_standby and timer.latest() <= now
+  }
 }
 
 // Fires every timer whose window is open, since the phone is awake anyway. Network chores stay
@@ -164,7 +176,7 @@ pub fn fire_open(edit waiting: List<Waiting>, now: Time, has_radio: Bool) -> Lis
   claim is_served(old waiting, waiting, result, now)
   claim waiting == left_after(old waiting, now, has_radio)
   claim every firing in result { firing.earliest <= now }
-  claim every timer in waiting { timer.latest() > now }
+  claim every timer in waiting { timer.is_on_standby or timer.latest() > now }
   claim if has_radio {
     every timer in waiting { timer.earliest > now }
   }
