@@ -11,6 +11,7 @@ import ./core/history { PastWakeUp, is_ride_for }
 import ./core/meter { Meter, Report }
 import ./core/planner { WakeUp }
 import ./core/ration { Ration, Rationer, Span, can_be_due_in, held_by, timers_of }
+import ./core/standby
 import ./core/timers {
   Firing, Program, Time, Timer, Waiting, has_due_chore, is_served, left_after, max_time,
 }
@@ -379,12 +380,20 @@ fn Phone.is_within_ration(self, timer: Waiting) -> Bool {
   claim result == @can_afford(timer)
 
   now = @meter.now
-  has_radio = @meter.is_charging or @meter.is_radio_on(now) or timer.latest() <= now
+  is_radio_ready = @meter.is_charging or @meter.is_radio_on(now)
+  has_radio =
+    is_radio_ready or (timer.uses_radio and timer.earliest <= now and @starts_radio(timer))
   if timer.remainder(now, has_radio) is some(rest) {
     @rationer.allows(rest, @waiting)
   } else {
     true
   }
+}
+
+// Returns whether a chore would be due in the call that accepted this timer. That may be a standby
+// chore, if an earlier call at this time left its program a wake-up to spare.
+fn Phone.starts_radio(self, timer: Waiting) -> Bool {
+  standby.due_at(@waiting + [timer], @rationer, @meter.now).any(due => due.uses_radio)
 }
 
 // Wakes up, fires what's open, and divides the cost among the programs that were served.
@@ -411,7 +420,7 @@ fn Phone.step(edit self, now: Time, event: Event) -> Plan {
     :new_timer(timer) => @waiting.push(timer)
   }
 
-  due = @waiting.filter(timer => timer.latest() <= now and not timer.is_on_standby)
+  due = standby.due_at(@waiting, @rationer, now)
   is_radio_ready = is_charging or @meter.is_radio_on(now) or not radio_users.is_empty()
   has_radio = is_radio_ready or due.any(timer => timer.uses_radio)
   fired = timers.fire_open(edit @waiting, now, has_radio)

@@ -630,3 +630,102 @@ test "a standby timer holds none of the ration" {
   _ = phone.stand_by(once(1, 500, 500).repeating(10))
   expect phone.room_from(100) == 2
 }
+
+test "a repeating standby timer uses up each span's ration, and keeps its rhythm" {
+  var phone = morning_phone()
+  var plan = phone.stand_by(once(1, 60, 70, program: 4).repeating(60))
+  for time in [70, 130, 190, 250] {
+    expect plan.wake_at == time
+    plan = phone.wake(time)
+    expect plan.ids() == [1]
+  }
+
+  expect plan.depth == 2 and plan.wake_at == 3600
+  plan = phone.wake(3600)
+  expect plan.fire
+    == [Firing { program: 4, id: 1, earliest: 300, latest: 310, merged: 55, uses_radio: false }]
+  expect plan.wake_at == 3670
+}
+
+test "a standby chore starts the radio once its program has a wake-up to spare, and uses that up" {
+  var phone = morning_phone(1)
+  for time in [3000, 5000] { _ = phone.set_timer(alarm(time)) }
+  expect phone.stand_by(chore(1, 100, 200)).wake_at == 3000
+  for (time, id, next) in [(3000, 3000, 5000), (5000, 5000, 7200)] {
+    plan = phone.wake(time)
+    expect plan.ids() == [u64(id)] and plan.wake_at == next
+  }
+
+  expect phone.wake(7200).ids() == [1]
+  expect phone.set_timer(alarm(9000)) fails :over_ration
+  expect phone.charges(7212).has((1, 11_300))
+}
+
+// Its standby chore is due, since a cancel at time 500 has just left it a wake-up to spare.
+fn phone_after_cancel() -> Phone {
+  var phone = morning_phone(1)
+  _ = phone.set_timer(alarm(3000))
+  _ = phone.stand_by(chore(1, 100, 200))
+  expect phone.interrupt(500, 2, false).fire == []
+  expect phone.cancel(1, 3000) == Plan { fire: [], depth: 0, wake_at: 501 }
+  phone
+}
+
+test "a cancel that leaves a standby timer due fires nothing, and plans the next tick" {
+  var phone = phone_after_cancel()
+  expect phone.wake(501).ids() == [1]
+}
+
+test "a timer that's set again takes back the wake-up that its cancel left to spare" {
+  var phone = phone_after_cancel()
+  expect phone.set_timer(alarm(3100)) == Plan { fire: [], depth: 2, wake_at: 3100 }
+}
+
+test "a chore needs no ration if it fires at once, with the radio that a standby chore starts" {
+  var phone = phone_after_cancel()
+  expect phone.set_timer(chore(7, 501, 600, program: 2)) fails :over_ration
+  expect phone.set_timer(chore(7, 500, 600, program: 2)).names() == [(1, 1), (2, 7)]
+}
+
+test "a wake-up counts against each program whose standby timer is due" {
+  var phone = morning_phone(1)
+  for program in [Program(1), 2] {
+    _ = phone.stand_by(once(1, 100, 100, program).repeating(1000))
+  }
+
+  plan = phone.wake(100)
+  expect plan.names() == [(1, 1), (2, 1)] and plan.wake_at == 3600
+  expect phone.wake(3600).fire.map(firing => (firing.program, firing.latest, firing.merged))
+    == [(1, 1100, 2), (2, 1100, 2)]
+}
+
+test "a standby chore gets no early wake-up for the radio" {
+  (wake_ups, is_on_standby, wake_at) = each((4, true, 50), (100, false, 10))
+  var phone = morning_phone(u32(wake_ups))
+  expect phone.offer_timer(chore(1, 10, 50).repeating(60)).is_on_standby == is_on_standby
+  expect phone.interrupt(5, 2, true).wake_at == wake_at
+}
+
+test "a standby timer that's due sooner takes the place of an early wake-up, which isn't counted" {
+  (due_at, room) = each((39, 2), (40, 1))
+  var phone = rationed_phone()
+  _ = phone.interrupt(0, 9, true)
+  expect phone.set_timer(chore(1, 40, 5000)).wake_at == 40
+  expect phone.stand_by(once(1, due_at, due_at, program: 2).repeating(100)).wake_at == due_at
+  expect phone.wake(40).names() == [(1, 1), (2, 1)]
+  expect phone.room_from(600) == room
+}
+
+test "a late caller finds a standby timer due only if the span that it wakes in has room" {
+  var phone = morning_phone(1)
+  _ = phone.set_timer(alarm(5000))
+  expect phone.stand_by(chore(1, 100, 200).repeating(1000)).wake_at == 200
+  expect phone.wake(3600) == Plan { fire: [], depth: 2, wake_at: 5000 }
+}
+
+test "a standby timer can be due past the end of the clock" {
+  var phone = Phone.new(test_device(), Ration { wake_ups: 1, span: max_time })
+  _ = phone.set_timer(once(1, max_time, max_time))
+  expect phone.stand_by(once(2, 1, max_time).repeating(max_time)).wake_at == max_time
+  expect phone.wake(max_time).wake_at == 2 * max_time
+}

@@ -2,6 +2,7 @@
 
 import ./meter { Meter }
 import ./ration { Rationer, Span }
+import ./standby
 import ./timers { Program, Time, Waiting }
 
 pub data WakeUp {
@@ -41,7 +42,9 @@ pub fn next_wake_up(waiting: [Waiting], meter: Meter, rationer: Rationer) -> Wak
   }
 
   if not waiting.any(timer => timer.is_on_standby) { return for_accepted(waiting, meter, rationer) }
-  for_accepted(waiting.filter(timer => not timer.is_on_standby), meter, rationer)
+  planned = for_accepted(waiting.filter(timer => not timer.is_on_standby), meter, rationer)
+  time = standby.first_due(waiting, rationer, meter.now) else return planned
+  if planned is some(next) and next.time <= time { planned } else { WakeUp { time } }
 }
 
 // On battery, sleeping until the first deadline lets as many windows open as possible.

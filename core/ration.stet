@@ -289,6 +289,28 @@ pub fn Rationer.has_spare(self, program: Program, waiting: [Waiting], time: Int)
   @leaves(1, program, waiting.filter(timer => timer.is_accepted_for(program)), @span_of(time))
 }
 
+// Returns those of the programs that have a wake-up to spare at `time`. Unlike asking `has_spare`
+// about each, it goes through the waiting timers just once.
+pub fn Rationer.with_spare(
+  self,
+  programs: Set<Program>,
+  waiting: [Waiting],
+  time: Int,
+) -> Set<Program> {
+  require time >= 0
+
+  accepted = waiting.filter(timer => not timer.is_on_standby and programs.has(timer.program))
+  by_program = accepted.group_by(timer => timer.program)
+  programs.filter(program => @leaves(1, program, by_program.get(program) else [], @span_of(time)))
+}
+
+// Returns the last tick of the span that `time` is in.
+pub fn Rationer.last_tick_of(self, time: Int) -> Int {
+  require 0 <= time <= 3 * max_time
+
+  @span_of(time) + (@ration.span - 1)
+}
+
 // Returns the start of the span that `time` is in.
 fn Rationer.span_of(self, time: Int) -> Int {
   require time >= 0
