@@ -32,6 +32,7 @@ type Surprise = interrupt(Who, Bool) | charging(Bool)
 
 type Step =
   | set(Request)
+  | offer(Request)
   | cancel(Who, Id)
   | wait(Ticks)
   | surprise(Surprise)
@@ -40,7 +41,7 @@ type Step =
   | oversleep(Ticks)
 
 // A timer as it was set, and how many of its windows have been fired.
-data Promise { timer: Timer, rounds: Int }
+data Promise { timer: Timer, rounds: Int, is_on_standby: Bool = false }
 
 fn Promise.earliest(self) -> Int { @timer.earliest + @rounds * @timer.period }
 fn Promise.latest(self) -> Int { @timer.latest + @rounds * @timer.period }
@@ -139,8 +140,9 @@ fn Referee.follow(edit self, plan: Plan, cause: u32? = none, cause_uses_radio: B
     if cause_uses_radio { radio_users.add(program) }
   }
 
-  if @clock > @woke_at and not @is_charging { @count_wake_up(cause) }
-  @check_firings(plan, cause_uses_radio)
+  due = @due(@promises, @clock)
+  if @clock > @woke_at and not @is_charging { @count_wake_up(due, cause) }
+  @check_firings(plan, cause_uses_radio or due.any(promise => promise.timer.uses_radio))
   for firing in plan.fire {
     users.add(firing.program)
     if firing.uses_radio { radio_users.add(firing.program) }
@@ -159,9 +161,19 @@ fn Referee.follow(edit self, plan: Plan, cause: u32? = none, cause_uses_radio: B
   @check_sleep()
 }
 
-fn Referee.count_wake_up(edit self, cause: u32?) {
+fn Referee.accepted(self) -> List<Promise> { @promises.filter(each => not each.is_on_standby) }
+
+// Returns those that would be due at `tick`, if these timers were waiting.
+fn Referee.due(self, promises: [Promise], tick: Int) -> List<Promise> {
+  promises.filter(each => {
+    each.latest() <= tick
+      and (not each.is_on_standby or @spare(each.timer.program, promises, tick / @limit.span) > 0)
+  })
+}
+
+fn Referee.count_wake_up(edit self, due: [Promise], cause: u32?) {
   for who in [u32(0), 1, 2, 3] {
-    is_due = @promises.any(promise => promise.timer.program == who and promise.latest() <= @clock)
+    is_due = due.any(promise => promise.timer.program == who)
     is_riding = @rider == who and @plan.wake_at is some(time) and time <= @clock
     if is_due or is_riding or cause == who { @caused.increment((who, @clock / @limit.span)) }
   }
@@ -169,14 +181,15 @@ fn Referee.count_wake_up(edit self, cause: u32?) {
 
 // Returns how many wake-ups a program would have left in a span, if these timers were waiting.
 fn Referee.spare(self, who: u32, promises: [Promise], span: Int) -> Int {
-  own = promises.filter(promise => promise.timer.program == who)
+  own = promises.filter(promise => promise.timer.program == who and not promise.is_on_standby)
   held = wake_ups_held(own, span * @limit.span, (span + 1) * @limit.span)
   @limit.wake_ups - (@caused.get((who, span)) else 0) - held
 }
 
 fn Referee.fits_ration(self, timer: Timer) -> Bool {
   var promise = Promise { timer, rounds: 0 }
-  has_radio = @is_charging or @is_radio_on() or timer.latest == @clock
+  is_chore_due = @due(@promises + [promise], @clock).any(each => each.timer.uses_radio)
+  has_radio = @is_charging or @is_radio_on() or is_chore_due
   if timer.earliest <= @clock and (has_radio or not timer.uses_radio) {
     if timer.period == 0 { return true }
     promise.rounds = 1
@@ -204,9 +217,8 @@ fn Referee.refusal(self, timer: Timer) -> Problem? {
   if @fits_ration(timer) { none } else { :over_ration }
 }
 
-fn Referee.check_firings(edit self, plan: Plan, cause_uses_radio: Bool) {
-  is_chore_due = @promises.any(promise => promise.timer.uses_radio and promise.latest() <= @clock)
-  has_radio = @is_charging or cause_uses_radio or @is_radio_on() or is_chore_due
+fn Referee.check_firings(edit self, plan: Plan, needs_radio: Bool) {
+  has_radio = @is_charging or @is_radio_on() or needs_radio
 
   var kept = List<Promise>(), fired = 0
   for promise in @promises {
@@ -218,7 +230,7 @@ fn Referee.check_firings(edit self, plan: Plan, cause_uses_radio: Bool) {
       expect (firing.program, firing.id) == (timer.program, timer.id)
       expect firing.uses_radio == timer.uses_radio
       expect (firing.earliest, firing.latest) == (promise.earliest(), promise.latest())
-      expect @clock <= firing.latest or @has_overslept
+      expect @clock <= firing.latest or @has_overslept or promise.is_on_standby
 
       next.rounds += 1
       while timer.period > 0 and next.earliest() <= @clock { next.rounds += 1 }
@@ -239,11 +251,11 @@ fn Referee.cheapest_sleep(self, ticks: Int) -> Int {
 
 // Returns when to wake up early to catch the radio, and for which program, if it should.
 fn Referee.ride(self) -> (Int, u32)? {
-  if @is_charging or @promises.any(promise => promise.latest() <= @radio_off_after()) {
+  if @is_charging or @accepted().any(promise => promise.latest() <= @radio_off_after()) {
     return none
   }
 
-  chores = @promises.filter(promise => promise.timer.uses_radio)
+  chores = @accepted().filter(promise => promise.timer.uses_radio)
   first_due = try chores.min_by(chore => chore.latest())
   batch = chores.filter(chore => chore.earliest() <= first_due.latest())
   time = try batch.map(chore => chore.earliest()).max()
@@ -257,8 +269,8 @@ fn Referee.ride(self) -> (Int, u32)? {
 
 // Compares the wake-ups with and without a ride, as far as the first one after it.
 fn Referee.ride_cost(self, time: Int) -> Int {
-  deadline = @promises.map(promise => promise.latest()).min() else panic("there's a chore")
-  var left = copy @promises
+  deadline = @accepted().map(promise => promise.latest()).min() else panic("there's a chore")
+  var left = @accepted()
   left.retain(promise => promise.timer.period > 0 or promise.earliest() > time)
   for edit promise in left {
     while promise.earliest() <= time { promise.rounds += 1 }
@@ -282,15 +294,29 @@ fn Referee.cost_of_sleeps(self, wake_ups: [Int], end: Int) -> Int {
   cost + least_power * (end - from)
 }
 
+// Returns the first tick after this one, and before `end`, at which a standby timer would be due.
+fn Referee.first_due(self, end: Int?) -> Int? {
+  last = try @promises.filter(each => each.is_on_standby).map(each => each.latest()).max()
+
+  // With no accepted timers, the spans after this one are all alike.
+  for tick in @clock + 1..(end else max(last, @clock) + 2 * @limit.span) {
+    if not @due(@promises, tick).is_empty() { return tick }
+  }
+
+  none
+}
+
 fn Referee.check_sleep(edit self) {
   @rider = none
-  if @ride() is some((time, who)) {
-    expect @plan.wake_at == time
-    @rider = who
-  } else if @is_charging {
+  ride = @ride()
+  planned = ride?.0 else @accepted().map(promise => promise.latest()).min()
+  if @is_charging {
     expect @plan.wake_at == @promises.map(promise => promise.earliest()).min()
+  } else if @first_due(planned) is some(tick) {
+    expect @plan.wake_at == tick
   } else {
-    expect @plan.wake_at == @promises.map(promise => promise.latest()).min()
+    expect @plan.wake_at == planned
+    @rider = ride?.1
   }
 
   chosen = @hardware.depths[@plan.depth]
@@ -301,20 +327,20 @@ fn Referee.check_sleep(edit self) {
     return
   }
 
-  expect wake_at > @clock and @promises.all(promise => wake_at <= promise.latest())
+  expect wake_at > @clock and @accepted().all(promise => wake_at <= promise.latest())
 
   ticks = wake_at - @clock
   expect chosen.min_sleep <= ticks
   expect chosen.power * ticks + chosen.wake_energy == @cheapest_sleep(ticks)
 }
 
-// Counts a planned wake-up against the programs whose deadline it is. If it's nobody's, it has to
+// Counts a planned wake-up against the programs whose timers are due. If none is, it has to
 // be one that catches the radio, for the chore that's due first.
 fn Referee.count_alarm(edit self) {
-  var due = @promises.filter(promise => promise.latest() <= @clock)
+  var due = @due(@promises, @clock)
   if due.is_empty() {
     expect @is_radio_on()
-    chores = @promises.filter(promise => promise.timer.uses_radio)
+    chores = @accepted().filter(promise => promise.timer.uses_radio)
     due.push(chores.min_by(chore => chore.latest()) else panic("a wake-up for nothing"))
     expect chores.all(chore => chore.earliest() <= @clock or chore.earliest() > due[0].latest())
   }
@@ -337,9 +363,9 @@ fn Referee.wait(edit self, ticks: Int) {
   }
 }
 
-fn Referee.set(edit self, request: Request) {
+fn Referee.timer_for(self, request: Request) -> Timer {
   earliest = max(@clock + request.delay - 5, 0)
-  timer = Timer {
+  Timer {
     program: request.who,
     id: request.id,
     earliest,
@@ -347,7 +373,9 @@ fn Referee.set(edit self, request: Request) {
     period: request.period else 0,
     uses_radio: request.uses_radio,
   }
+}
 
+fn Referee.set(edit self, timer: Timer) {
   before = copy @phone
   plan = @phone.set_timer(timer) catch problem {
     expect @refusal(timer) == problem and is_unchanged(@phone, before)
@@ -359,10 +387,24 @@ fn Referee.set(edit self, request: Request) {
   @follow(plan)
 }
 
+fn Referee.offer(edit self, timer: Timer) {
+  before = copy @phone
+  offer = @phone.offer_timer(timer) catch problem {
+    expect problem != :over_ration and @refusal(timer) == problem and is_unchanged(@phone, before)
+    return
+  }
+
+  expect @refusal(timer) == if offer.is_on_standby { Problem.over_ration } else { none }
+  @promises.push(Promise { timer, rounds: 0, is_on_standby: offer.is_on_standby })
+  @follow(offer.plan)
+}
+
 fn Referee.cancel(edit self, who: Who, id: Id) {
   if @promises.find_where(each => (each.timer.program, each.timer.id) == (who, id)) is some(at) {
     _ = @promises.remove(at)
-    @follow(@phone.cancel(who, id))
+    @plan = @phone.cancel(who, id)
+    expect @plan.fire.is_empty()
+    @check_sleep()
   } else {
     expect @phone.cancel(who, id) fails :no_such_timer
   }
@@ -381,10 +423,13 @@ fn Referee.surprise(edit self, surprise: Surprise) {
 
 fn Referee.play(edit self, step: Step) {
   // A program can only run once the phone is awake.
-  if step is :set(_) | :cancel(_, _) and @woke_at < @clock { @follow(@phone.wake(@clock)) }
+  if step is :set(_) | :offer(_) | :cancel(_, _) and @woke_at < @clock {
+    @follow(@phone.wake(@clock))
+  }
 
   match step {
-    :set(request) => @set(request)
+    :set(request) => @set(@timer_for(request))
+    :offer(request) => @offer(@timer_for(request))
     :cancel(who, id) => @cancel(who, id)
     :wait(ticks) => @wait(ticks)
     :surprise(surprise) => @surprise(surprise)
@@ -464,6 +509,19 @@ fn grouped_workload(edit rng: random.Rng, span: Int) -> List<Step> {
   steps
 }
 
+// Offers most of the timers that a workload sets, and now and then oversleeps.
+fn with_offers(edit rng: random.Rng, take steps: List<Step>) -> List<Step> {
+  for edit step in steps {
+    match step {
+      :set(request) if rng.below(4) > 0 => step = :offer(request)
+      :wait(ticks) if rng.below(10) == 0 => step = :oversleep(ticks)
+      else => {}
+    }
+  }
+
+  steps
+}
+
 // Its costs are close enough to each other that depths and rides are real choices.
 fn small_device(edit rng: random.Rng) -> Device {
   var depths = List<Depth>()
@@ -509,4 +567,20 @@ test "a long, busy workload keeps every rule when its timers form groups" (seed:
   hardware = small_device(edit rng)
   limit = Ration { wake_ups: u32(1 + rng.below(4)), span: 1 + rng.below(20) }
   play_all(hardware, limit, grouped_workload(edit rng, limit.span))
+}
+
+test "a long, busy workload keeps every rule when its timers are offered" (seed: u64) {
+  var rng = random.new(seed)
+  hardware = small_device(edit rng)
+  limit = Ration { wake_ups: u32(rng.below(5)), span: 1 + rng.below(100) }
+  steps = busy_workload(edit rng)
+  play_all(hardware, limit, with_offers(edit rng, steps))
+}
+
+test "a long, busy workload keeps every rule when its timers are offered in groups" (seed: u64) {
+  var rng = random.new(seed)
+  hardware = small_device(edit rng)
+  limit = Ration { wake_ups: u32(1 + rng.below(3)), span: 1 + rng.below(20) }
+  steps = grouped_workload(edit rng, limit.span)
+  play_all(hardware, limit, with_offers(edit rng, steps))
 }
