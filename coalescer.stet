@@ -6,9 +6,11 @@ must only panic explicitly
 
 part coalescer_proofs
 
+import ./core/delays { DelayLog, Delays }
 import ./core/device { Device }
 import ./core/history { PastWakeUp, is_ride_for }
-import ./core/meter { Meter, Report }
+import ./core/ledger { Charge }
+import ./core/meter { Meter }
 import ./core/planner { WakeUp }
 import ./core/ration { Ration, Rationer, Span, can_be_due_in, held_by, timers_of }
 import ./core/standby
@@ -31,6 +33,15 @@ pub data Offer {
   plan: Plan,
   // If it's false, the timer was accepted.
   is_on_standby: Bool,
+}
+
+// The energy that has been taken from the battery, who it's charged to, and whose work was delayed.
+pub data Report {
+  total: Int,
+  // One for each program that has paid anything, by rising program number.
+  charges: List<Charge>,
+  // One for each program that has ever had a timer on standby, by rising program number.
+  delays: List<Delays> = [],
 }
 
 // Why a call was refused. A call that's refused changes nothing, so the last plan still stands.
@@ -67,6 +78,7 @@ pub type Phone {
   rationer: Rationer,
   waiting: List<Waiting> = [],
   planned: WakeUp? = none,
+  delays: DelayLog = DelayLog.new(),
   // Every wake-up on battery so far.
   past: ProofOnly<List<PastWakeUp>> = proof_only([]),
 }
@@ -299,6 +311,7 @@ export fn Phone.offer_timer(edit self, timer: Timer) -> Offer fails Problem {
   offered = @checked_timer(timer)
   now = @checked_wake_time(@meter.now)
   is_on_standby = not @is_within_ration(offered)
+  if is_on_standby { @delays.count_standby(timer.program) }
   plan = @step(now, :new_timer(if is_on_standby { offered.on_standby() } else { offered }))
   Offer { plan, is_on_standby }
 }
@@ -330,8 +343,8 @@ export fn Phone.cancel(edit self, program: Program, id: u64) -> Plan fails Probl
   @plan([])
 }
 
-// Returns the energy that has been spent up to `now`, and each program's share. This isn't a
-// wake-up, so it costs nothing.
+// Returns the energy that has been spent up to `now`, each program's share, and how standby has
+// delayed its work. This isn't a wake-up, so it costs nothing.
 export fn Phone.report(self, now: Int) -> Report fails Problem {
   claim if succeeds { result.charges.sum(charge => charge.energy) == result.total }
   claim if succeeds {
@@ -347,7 +360,8 @@ export fn Phone.report(self, now: Int) -> Report fails Problem {
 
   time = @checked_time(now)
   if not @meter.can_sleep_to(time) { fail :meter_full }
-  @meter.report(time)
+  ledger = @meter.ledger_at(time)
+  Report { total: ledger.total, charges: ledger.charges(), delays: @delays.report(@waiting, time) }
 }
 
 fn Phone.checked_timer(self, timer: Timer) -> Waiting fails Problem {
@@ -423,6 +437,7 @@ fn Phone.step(edit self, now: Time, event: Event) -> Plan {
   due = standby.due_at(@waiting, @rationer, now)
   is_radio_ready = is_charging or @meter.is_radio_on(now) or not radio_users.is_empty()
   has_radio = is_radio_ready or due.any(timer => timer.uses_radio)
+  @delays.count_late(@waiting, now, has_radio)
   fired = timers.fire_open(edit @waiting, now, has_radio)
   proof step_leaves_room(before, now, event, has_radio, @waiting)
 

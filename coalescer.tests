@@ -591,6 +591,8 @@ test "a standby timer rides along after its latest time, and pays its share" {
   expect phone.wake(100).wake_at == 1000
   expect phone.wake(1000).names() == [(1, 2), (2, 1)]
   expect phone.charges(1000) == [(0, 2600), (1, 1050), (2, 750)]
+  expect phone.report(1000).delays
+    == [Delays { program: 1, standby: 1, late: 1, overdue: 0, longest_delay: 700 }]
 }
 
 test "with no ration, standby chores wait for the radio or the charger" {
@@ -600,6 +602,8 @@ test "with no ration, standby chores wait for the radio or the charger" {
   expect phone.interrupt(900, 2, true).ids() == [1]
   expect phone.set_charging(1000, true).wake_at == 2000
   expect phone.wake(2000).ids() == [2]
+  expect phone.report(2000).delays
+    == [Delays { program: 1, standby: 2, late: 1, overdue: 0, longest_delay: 700 }]
 }
 
 test "a standby timer's id is in use until it's canceled, and other refusals still apply" {
@@ -641,6 +645,8 @@ test "a repeating standby timer uses up each span's ration, and keeps its rhythm
   }
 
   expect plan.depth == 2 and plan.wake_at == 3600
+  expect phone.report(3599).delays
+    == [Delays { program: 4, standby: 1, late: 0, overdue: 1, longest_delay: 3289 }]
   plan = phone.wake(3600)
   expect plan.fire
     == [Firing { program: 4, id: 1, earliest: 300, latest: 310, merged: 55, uses_radio: false }]
@@ -728,4 +734,23 @@ test "a standby timer can be due past the end of the clock" {
   _ = phone.set_timer(once(1, max_time, max_time))
   expect phone.stand_by(once(2, 1, max_time).repeating(max_time)).wake_at == max_time
   expect phone.wake(max_time).wake_at == 2 * max_time
+}
+
+test "a standby timer is overdue from the tick after its latest time, until it's canceled" {
+  var phone = morning_phone(0)
+  _ = phone.stand_by(once(1, 100, 200))
+  on_time = Delays { program: 1, standby: 1, late: 0, overdue: 0, longest_delay: 0 }
+  expect phone.report(200).delays == [on_time]
+  expect phone.report(201).delays == [Delays { ..on_time, overdue: 1, longest_delay: 1 }]
+  _ = phone.cancel(1, 1)
+  expect phone.report(201).delays == [on_time]
+}
+
+test "an accepted timer that the caller is late for isn't counted among the delays" {
+  var phone = morning_phone(1)
+  _ = phone.set_timer(alarm(100))
+  _ = phone.stand_by(once(1, 200, 300))
+  expect phone.report(300).delays == [Delays { program: 1, standby: 1 }]
+  expect phone.wake(300).ids() == [100, 1]
+  expect phone.report(300).delays == [Delays { program: 1, standby: 1 }]
 }

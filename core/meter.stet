@@ -1,15 +1,8 @@
 // Follows the state of the hardware, and charges programs for the energy that it uses.
 
 import ./device { Device }
-import ./ledger { Charge, Ledger }
+import ./ledger { Ledger }
 import ./timers { Program, Time }
-
-// The energy that has been taken from the battery, and who it's charged to.
-pub data Report {
-  total: Int,
-  // One for each program that has paid anything, by rising program number.
-  charges: List<Charge>,
-}
 
 // The radio's latest use. Its users pay for the tail, until another use takes over.
 type RadioUse { time: Time, users: Set<Program> }
@@ -170,11 +163,11 @@ pub fn Meter.sleep(edit self, wake_at: Int?) {
   @depth = if wake_at is some(time) { @device.depth_for(time - @now) } else { @device.deepest() }
 }
 
-// Returns the charges as they'll be at `time`, if nothing wakes the phone before then.
-pub fn Meter.report(self, time: Time) -> Report {
+// Returns the ledger as it will be at `time`, if nothing wakes the phone before then.
+pub fn Meter.ledger_at(self, time: Time) -> Ledger {
   require @now <= time, @can_sleep_to(time)
 
   var later = copy self
   later.pass_time(time)
-  Report { total: later.ledger.total, charges: later.ledger.charges() }
+  later.ledger
 }

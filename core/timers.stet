@@ -84,7 +84,7 @@ pub fn Waiting.is_accepted_for(self, program: Program) -> Bool {
   @program == program and not @is_on_standby
 }
 
-fn Waiting.can_fire(self, now: Time, has_radio: Bool) -> Bool {
+pub fn Waiting.can_fire(self, now: Time, has_radio: Bool) -> Bool {
   @earliest <= now and (has_radio or not @uses_radio)
 }
 

@@ -3,6 +3,7 @@
 
 import random
 import /coalescer { Phone, Plan, Problem, is_unchanged }
+import /core/delays { Delays }
 import /core/device { Depth, Device, Radio }
 import /core/ration { Ration }
 import /core/timers { Timer }
@@ -109,6 +110,10 @@ type Referee {
   caused: Map<(u32, Int), Int> = Map(),
   // The planned wake-ups on battery, by the program that they were for and the ration's span.
   alarms: Map<(u32, Int), Int> = Map(),
+  // The program of each timer that has been put on standby.
+  put_on_standby: List<u32> = [],
+  // Each firing of a standby timer, with its program and how long after its latest time it came.
+  standby_firings: List<(u32, Int)> = [],
 }
 
 fn Referee.spend(edit self, energy: u32, payers: Set<u32>) {
@@ -231,6 +236,9 @@ fn Referee.check_firings(edit self, plan: Plan, needs_radio: Bool) {
       expect firing.uses_radio == timer.uses_radio
       expect (firing.earliest, firing.latest) == (promise.earliest(), promise.latest())
       expect @clock <= firing.latest or @has_overslept or promise.is_on_standby
+      if promise.is_on_standby {
+        @standby_firings.push((timer.program, @clock - promise.latest()))
+      }
 
       next.rounds += 1
       while timer.period > 0 and next.earliest() <= @clock { next.rounds += 1 }
@@ -396,6 +404,7 @@ fn Referee.offer(edit self, timer: Timer) {
 
   expect @refusal(timer) == if offer.is_on_standby { Problem.over_ration } else { none }
   @promises.push(Promise { timer, rounds: 0, is_on_standby: offer.is_on_standby })
+  if offer.is_on_standby { @put_on_standby.push(timer.program) }
   @follow(offer.plan)
 }
 
@@ -455,6 +464,18 @@ fn Referee.check_report(self) {
   var charged = [0; 4]
   for charge in report.charges { charged[charge.program] = charge.energy }
   expect charged == bill.owed and report.total == @spent and charged.sum() == @spent
+  expect report.delays == [u32(0), 1, 2, 3].filter_map(who => @delays_of(who))
+}
+
+fn Referee.delays_of(self, who: u32) -> Delays? {
+  standby = @put_on_standby.count(program => program == who)
+  if standby == 0 { return none }
+  late = @standby_firings.filter(((program, delay)) => program == who and delay > 0)
+  own = @promises.filter(each => each.timer.program == who and each.is_on_standby)
+  overdue = own.filter(each => each.latest() < @clock)
+  delays = late.map(((_, delay)) => delay) + overdue.map(each => @clock - each.latest())
+  longest_delay = delays.max() else 0
+  Delays { program: who, standby, late: late.size, overdue: overdue.size, longest_delay }
 }
 
 fn play_all(hardware: Device, limit: Ration, steps: [Step]) {
