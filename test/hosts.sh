@@ -72,9 +72,11 @@ for time in 0 1 60000; do
   done
 done
 
+morning_phone=$(grep -E '^(depth|radio|ration) ' hosts/c/morning.txt)
+
 # On the morning's phone, an alarm for each day of the week rings once a day.
 {
-  grep -E '^(depth|radio|ration) ' hosts/c/morning.txt
+  echo "$morning_phone"
   for time in $(seq 25200 86400 604800); do echo "0 set 1 $time $time $time 604800 local"; done
   echo '604800 end'
 } | dist/replay -q > dist/alarms.txt
@@ -83,6 +85,47 @@ wake-ups 7, firings 7, refusals 0
 program 0 pays 1209600
 program 1 pays 10500
 total 1220100
+END
+
+# The morning's game is put on standby if it's offered, and is delayed for most of the hour.
+printf '%s\n0 offer 4 1 60 70 60 local\n3600 end\n' "$morning_phone" | dist/replay -q > dist/game.txt
+diff - dist/game.txt <<'END'
+wake-ups 5, firings 5, refusals 0
+program 4 standby 1, late 1, overdue 0, longest delay 3290
+program 0 pays 8700
+program 4 pays 2700
+total 11400
+END
+
+# An offer is accepted, put on standby or refused, and wakes the phone first if it has to.
+dist/replay > dist/offers.txt <<END
+$morning_phone
+0 offer 7 1 3000 3000 0 local
+0 offer 7 2 10 20 60 local
+0 offer 7 2 10 20 60 local
+15 offer 5 1 100 100 10 network
+100 cancel 5 1
+900 end
+END
+diff - dist/offers.txt <<'END'
+     0 start     sleep at depth 2
+     0 offer     sleep at depth 2 until 3000
+     0 standby   sleep at depth 1 until 20
+     0 offer     refused: the program already has a timer with this id
+    15 interrupt fire 7/2, sleep at depth 1 until 80
+    15 standby   sleep at depth 1 until 80
+    80 alarm     fire 7/2, sleep at depth 1 until 100
+   100 alarm     fire 5/1, sleep at depth 0 until 110
+   100 cancel    sleep at depth 1 until 140
+   140 alarm     fire 7/2, sleep at depth 1 until 200
+   200 alarm     fire 7/2, sleep at depth 2 until 3000
+wake-ups 5, firings 5, refusals 1
+program 5 standby 1, late 0, overdue 0, longest delay 0
+program 7 standby 1, late 0, overdue 1, longest delay 640
+program 0 pays 3000
+program 5 pays 7250
+program 7 pays 1050
+total 11300
 END
 
 # A week in milliseconds, with 2,000 repeating timers. Every period divides a week and the last

@@ -10,6 +10,7 @@ radio 2000 400 12
 ration 4 3600
 
 # TIME set PROGRAM ID EARLIEST LATEST PERIOD local|network
+# With offer in place of set, a timer that's over the ration is put on standby and not refused.
 0 set 1 1 600 1100 1200 network   # Mail checks every 20 minutes.
 0 set 2 1 500 900 1800 local      # A step counter saves every half hour.
 0 set 3 1 300 3000 0 network      # Photos are backed up when it suits.

@@ -72,6 +72,17 @@ static bool next_uses_radio(void) {
   return is(word, "network");
 }
 
+static coalescer_Timer next_timer(void) {
+  coalescer_Timer timer;
+  timer.program = next_u32();
+  timer.id = next_u64();
+  timer.earliest = next_time();
+  timer.latest = next_time();
+  timer.period = next_time();
+  timer.uses_radio = next_uses_radio();
+  return timer;
+}
+
 static coalescer_Phone read_phone(void) {
   coalescer_Device device = {0};
   coalescer_DepthList *depths = &device.depths;
@@ -103,9 +114,7 @@ static coalescer_Phone read_phone(void) {
 
 // ---- Keeping the clock ----
 
-static void follow(Replay *replay, int64_t now, const char *what, coalescer_PlanOrProblem answer) {
-  if (answer.kind == coalescer_PlanOrProblem_failed) give_up_on(answer.failed);
-  coalescer_Plan plan = answer.ok;
+static void follow_plan(Replay *replay, int64_t now, const char *what, coalescer_Plan plan) {
   replay->wake_ups += now > replay->woke_at;
   replay->firings += plan.fire.size;
   replay->woke_at = now;
@@ -124,16 +133,34 @@ static void follow(Replay *replay, int64_t now, const char *what, coalescer_Plan
   coalescer_drop_Plan(&plan);
 }
 
-// A program's request may be refused, which is part of the replay and not a fault in the workload.
-static void request(Replay *replay, int64_t now, const char *what, coalescer_PlanOrProblem answer) {
-  if (answer.kind == coalescer_PlanOrProblem_ok || answer.failed == coalescer_Problem_meter_full) {
-    follow(replay, now, what, answer);
-    return;
-  }
+static void follow(Replay *replay, int64_t now, const char *what, coalescer_PlanOrProblem answer) {
+  if (answer.kind == coalescer_PlanOrProblem_failed) give_up_on(answer.failed);
+  follow_plan(replay, now, what, answer.ok);
+}
 
+// A program's request may be refused, which is part of the replay and not a fault in the workload.
+static void refuse(Replay *replay, int64_t now, const char *what, coalescer_Problem problem) {
+  if (problem == coalescer_Problem_meter_full) give_up_on(problem);
   replay->refusals++;
-  coalescer_Str why = coalescer_explain(answer.failed);
+  coalescer_Str why = coalescer_explain(problem);
   if (!replay->is_quiet) printf("%6" PRId64 " %-9s refused: %.*s\n", now, what, (int)why.size, why.data);
+}
+
+static void request(Replay *replay, int64_t now, const char *what, coalescer_PlanOrProblem answer) {
+  if (answer.kind == coalescer_PlanOrProblem_failed) {
+    refuse(replay, now, what, answer.failed);
+  } else {
+    follow_plan(replay, now, what, answer.ok);
+  }
+}
+
+static void offer(Replay *replay, int64_t now, const coalescer_Timer *timer) {
+  coalescer_OfferOrProblem answer = coalescer_Phone_offer_timer(&replay->phone, timer);
+  if (answer.kind == coalescer_OfferOrProblem_failed) {
+    refuse(replay, now, "offer", answer.failed);
+  } else {
+    follow_plan(replay, now, answer.ok.is_on_standby ? "standby" : "offer", answer.ok.plan);
+  }
 }
 
 static void sleep_until(Replay *replay, int64_t now) {
@@ -156,15 +183,13 @@ static void run_program(Replay *replay, int64_t now, uint32_t program) {
 
 static void play(Replay *replay, int64_t now, const char *event) {
   if (is(event, "set")) {
-    coalescer_Timer timer;
-    timer.program = next_u32();
-    timer.id = next_u64();
-    timer.earliest = next_time();
-    timer.latest = next_time();
-    timer.period = next_time();
-    timer.uses_radio = next_uses_radio();
+    coalescer_Timer timer = next_timer();
     run_program(replay, now, timer.program);
     request(replay, now, event, coalescer_Phone_set_timer(&replay->phone, &timer));
+  } else if (is(event, "offer")) {
+    coalescer_Timer timer = next_timer();
+    run_program(replay, now, timer.program);
+    offer(replay, now, &timer);
   } else if (is(event, "cancel")) {
     uint32_t program = next_u32();
     uint64_t id = next_u64();
@@ -176,7 +201,7 @@ static void play(Replay *replay, int64_t now, const char *event) {
   } else if (is(event, "plug") || is(event, "unplug")) {
     follow(replay, now, event, coalescer_Phone_set_charging(&replay->phone, now, is(event, "plug")));
   } else {
-    give_up("expected set, cancel, interrupt, plug, unplug or end");
+    give_up("expected set, offer, cancel, interrupt, plug, unplug or end");
   }
 }
 
@@ -185,6 +210,13 @@ static void summarize(const Replay *replay, int64_t now) {
   if (report.kind == coalescer_ReportOrProblem_failed) give_up_on(report.failed);
   printf("wake-ups %" PRId64 ", firings %" PRId64 ", refusals %" PRId64 "\n", replay->wake_ups,
          replay->firings, replay->refusals);
+  for (size_t i = 0; i < report.ok.delays.size; i++) {
+    coalescer_Delays delays = report.ok.delays.data[i];
+    printf("program %" PRIu32 " standby %" PRId64 ", late %" PRId64 ", overdue %" PRId64
+           ", longest delay %" PRId64 "\n",
+           delays.program, delays.standby, delays.late, delays.overdue, delays.longest_delay);
+  }
+
   for (size_t i = 0; i < report.ok.charges.size; i++) {
     coalescer_Charge charge = report.ok.charges.data[i];
     printf("program %" PRIu32 " pays %" PRId64 "\n", charge.program, charge.energy);
