@@ -43,8 +43,10 @@ pub fn next_wake_up(waiting: [Waiting], meter: Meter, rationer: Rationer) -> Wak
 
   if not waiting.any(timer => timer.is_on_standby) { return for_accepted(waiting, meter, rationer) }
   planned = for_accepted(waiting.filter(timer => not timer.is_on_standby), meter, rationer)
-  time = standby.first_due(waiting, rationer, meter.now) else return planned
-  if planned is some(next) and next.time <= time { planned } else { WakeUp { time } }
+  limit = if planned is some(next) { next.time - 1 } else { Int.max_value() }
+  if standby.first_due(waiting, rationer, meter.now, limit) is some(time) { return WakeUp { time } }
+
+  planned
 }
 
 // On battery, sleeping until the first deadline lets as many windows open as possible.

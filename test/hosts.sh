@@ -201,3 +201,34 @@ for programs in 1 3000; do
     done
   done
 done
+
+# Each program has booked all of its ration, with 1,500 alarms in all, when 1,500 more timers are
+# offered. Half of those are canceled while they're overdue, and the clock runs past the rest.
+for programs in 1 50 1500; do
+  for period in 0 70; do
+    for kind in local network; do
+      awk -v programs=$programs -v period=$period -v kind=$kind 'BEGIN {
+        print "depth 1 1 0\nradio 100 1 50\nration 1 1000"
+        for (n = 0; n < 1500; n++) {
+          time = 900 + int(n / programs) * 1000
+          print 0, "set", n % programs, n, time, time, 0, "local"
+        }
+        for (n = 1500; n < 3000; n++) {
+          time = 1 + n * 7919 % 60
+          print 0, "offer", n % programs, n, time, time, period, kind
+        }
+        for (n = 1500; n < 3000; n += 2) {
+          if (period || kind == "network") print 100, "cancel", n % programs, n
+        }
+        print "1600000 end"
+      }' | is_quick "$programs programs on standby, period $period, $kind"
+    done
+  done
+done
+
+# A plan is made at once, however many spans go by before a standby timer is due, if it ever is.
+for wake_ups in 0 1; do
+  printf '%s\n' 'depth 1 1 0' 'radio 100 1 50' "ration $wake_ups 2" \
+      '0 offer 1 1 2000000000000000000 2000000000000000000 1 network' '9 end' |
+    is_quick "a distant standby timer, with a ration of $wake_ups"
+done
