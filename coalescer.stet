@@ -13,7 +13,7 @@ import ./core/ledger { Charge }
 import ./core/meter { Meter }
 import ./core/planner { WakeUp }
 import ./core/ration { Ration, Rationer, Span, can_be_due_in, held_by, timers_of }
-import ./core/standby
+import ./core/standby { is_any_due, is_due }
 import ./core/timers {
   Firing, Program, Time, Timer, Waiting, has_due_chore, is_served, left_after, max_time,
 }
@@ -82,7 +82,7 @@ pub type Phone {
   // Every wake-up on battery so far.
   past: ProofOnly<List<PastWakeUp>> = proof_only([]),
 }
-  // No program's timers wake the phone more often than its ration allows.
+  // No program's timers, accepted or on standby, wake the phone more often than its ration allows.
   claim every program: Program {
     every span: Span {
       if @rationer.ration.has_span(span) {
@@ -108,7 +108,7 @@ pub type Phone {
     }
   }
 
-  // Every deadline is still ahead, so there's always some time to sleep.
+  // Every accepted deadline is still ahead, so there's always some time to sleep.
   claim every timer in @waiting { timer.is_on_standby or timer.latest() > @meter.now }
   claim if @meter.is_charging {
     every timer in @waiting { timer.earliest > @meter.now }
@@ -120,23 +120,56 @@ spec fn Phone.wake_ups_for(self, program: Program, span: Span) -> Int {
 }
 
 spec fn Phone.as_woken_at(self, time: Int) -> PastWakeUp {
-  PastWakeUp { time, waiting: @waiting, planned: @planned }
+  PastWakeUp { time, waiting: @waiting, planned: @planned, rationer: @rationer }
 }
 
 // Says that the caller is told the planned time, and that some program answers for it.
 spec fn Phone.is_rationed(self, plan: Plan) -> Bool {
   plan.wake_at == @planned?.time
-    and if @planned is some(next) { planner.is_answered_for(next, @waiting, @meter) } else { true }
+    and if @planned is some(next) {
+      planner.is_answered_for(next, @waiting, @meter, @rationer)
+    } else {
+      true
+    }
 }
 
-// Says that a plan fires nothing before its window opens, and plans no sleep past a deadline, nor
-// one so deep that the phone couldn't be back in time.
+// Says that a plan fires nothing before its window opens, and plans no sleep past a deadline or a
+// due standby timer, nor one so deep that the phone couldn't be back in time.
 spec fn Phone.is_safe(self, plan: Plan) -> Bool {
   (every firing in plan.fire { firing.earliest <= @meter.now })
-    and (every timer in @waiting {
-      plan.wake_at is some(time) and @meter.now < time <= timer.earliest + timer.width
-    })
+    and @misses_nothing_due(plan)
     and @can_be_back_in_time(plan)
+}
+
+spec fn Phone.misses_nothing_due(self, plan: Plan) -> Bool {
+  (every timer in @waiting {
+    timer.is_on_standby
+      or (plan.wake_at is some(time) and @meter.now < time <= timer.earliest + timer.width)
+  })
+    and every tick: Int {
+      if tick > @meter.now and is_any_due(@waiting, @rationer, tick) {
+        plan.wake_at is some(time) and @meter.now < time <= tick
+      }
+    }
+}
+
+// Says that a call fired just the open timers among `waiting`. Chores are only among them if the
+// radio could be used anyway, or one of them was due before anything fired.
+spec fn Phone.has_served(
+  self,
+  before: Phone,
+  waiting: [Waiting],
+  plan: Plan,
+  caller_used_radio: Bool,
+) -> Bool {
+  now = @meter.now
+  has_radio = @meter.is_charging or caller_used_radio or before.has_radio_for(waiting, now)
+  is_served(waiting, @waiting, plan.fire, now, has_radio)
+}
+
+spec fn Phone.has_radio_for(self, waiting: [Waiting], now: Int) -> Bool {
+  @meter.has_radio_at(now)
+    or any timer in waiting { timer.uses_radio and is_due(timer, waiting, @rationer, now) }
 }
 
 spec fn Phone.can_be_back_in_time(self, plan: Plan) -> Bool {
@@ -181,25 +214,29 @@ spec fn Phone.has_counted_wake_up(self, before: Phone, cause: Program?) -> Bool 
     }
 }
 
-// Says that a program's deadline has come, or an early wake-up that was planned for it.
+// Says that one of a program's timers is due, or an early wake-up that was planned for it.
 spec fn Phone.is_due_for(self, program: Program, now: Int) -> Bool {
-  (any timer in @waiting { timer.program == program and timer.latest() <= now })
-    or (@planned is some(next) and next.rider == program and next.time <= now)
+  (any timer in @waiting {
+    timer.program == program and is_due(timer, @waiting, @rationer, now)
+  }) or (@planned is some(next) and next.rider == program and next.time <= now)
 }
 
 spec fn Phone.accepts_timer(self, timer: Timer) -> Bool {
+  @accepts_offer(timer) and @can_afford(Waiting.new(timer))
+}
+
+spec fn Phone.accepts_offer(self, timer: Timer) -> Bool {
   0 <= timer.earliest <= timer.latest <= max_time
     and timer.latest >= @meter.now
     and (timer.period == 0 or timer.latest - timer.earliest < timer.period <= max_time)
     and (every other in @waiting { other.program != timer.program or other.id != timer.id })
-    and @can_afford(Waiting.new(timer))
     and @accepts_time(@meter.now)
 }
 
 // Only what's left of a timer after the call that sets it has to fit in the ration.
 spec fn Phone.can_afford(self, timer: Waiting) -> Bool {
   now = @meter.now
-  has_radio = @meter.is_charging or @meter.has_radio_at(now) or timer.latest() == now
+  has_radio = @meter.is_charging or @has_radio_for(@waiting + [timer], now)
   if timer.remainder(now, has_radio) is some(rest) {
     @rationer.can_afford(rest, @waiting)
   } else {
@@ -242,7 +279,7 @@ export fn Phone.new(device: Device, ration: Ration) -> Phone fails Problem {
 // Reports that the phone has woken up, normally at the last plan's `wake_at`.
 export fn Phone.wake(edit self, now: Int) -> Plan fails Problem {
   claim if succeeds { @meter.now == now and @is_safe(result) }
-  claim if succeeds { is_served(old @waiting, @waiting, result.fire, @meter.now) }
+  claim if succeeds { @has_served(old self, old @waiting, result, false) }
   claim if succeeds { @has_counted_energy(old self, result, false) }
   claim if succeeds { @has_counted_wake_up(old self, none) }
   claim if succeeds { @is_rationed(result) and @is_cheapest(result) }
@@ -258,7 +295,7 @@ export fn Phone.wake(edit self, now: Int) -> Plan fails Problem {
 export fn Phone.interrupt(edit self, now: Int, program: Program, uses_radio: Bool) -> Plan
     fails Problem {
   claim if succeeds { @meter.now == now and @is_safe(result) }
-  claim if succeeds { is_served(old @waiting, @waiting, result.fire, @meter.now) }
+  claim if succeeds { @has_served(old self, old @waiting, result, uses_radio) }
   claim if succeeds { @has_counted_energy(old self, result, uses_radio) }
   claim if succeeds { @has_counted_wake_up(old self, program) }
   claim if succeeds { @is_rationed(result) and @is_cheapest(result) }
@@ -273,7 +310,7 @@ export fn Phone.interrupt(edit self, now: Int, program: Program, uses_radio: Boo
 // there's nothing to save, so each timer fires as soon as its window opens.
 export fn Phone.set_charging(edit self, now: Int, is_charging: Bool) -> Plan fails Problem {
   claim if succeeds { @meter.now == now and @is_safe(result) }
-  claim if succeeds { is_served(old @waiting, @waiting, result.fire, @meter.now) }
+  claim if succeeds { @has_served(old self, old @waiting, result, false) }
   claim if succeeds { @has_counted_energy(old self, result, false) }
   claim if succeeds { @has_counted_wake_up(old self, none) }
   claim if succeeds { @is_rationed(result) and @is_cheapest(result) }
@@ -289,7 +326,7 @@ export fn Phone.set_charging(edit self, now: Int, is_charging: Bool) -> Plan fai
 export fn Phone.set_timer(edit self, timer: Timer) -> Plan fails Problem {
   claim if succeeds { @meter.now == old @meter.now and @is_safe(result) }
   claim if succeeds {
-    is_served(old @waiting + [Waiting.new(timer)], @waiting, result.fire, @meter.now)
+    @has_served(old self, old @waiting + [Waiting.new(timer)], result, false)
   }
 
   claim if succeeds { @has_counted_energy(old self, result, false) }
@@ -308,6 +345,20 @@ export fn Phone.set_timer(edit self, timer: Timer) -> Plan fails Problem {
 // rides along with other wake-ups, even after its latest time, and uses any that its program has to
 // spare.
 export fn Phone.offer_timer(edit self, timer: Timer) -> Offer fails Problem {
+  claim if succeeds { result.is_on_standby == not (old self).accepts_timer(timer) }
+  claim if succeeds { @meter.now == old @meter.now and @is_safe(result.plan) }
+  claim if succeeds {
+    added = if result.is_on_standby { Waiting.new(timer).on_standby() } else { Waiting.new(timer) }
+    @has_served(old self, old @waiting + [added], result.plan, false)
+  }
+
+  claim if succeeds { @has_counted_energy(old self, result.plan, false) }
+  claim if succeeds { @has_counted_wake_up(old self, none) }
+  claim if succeeds { @is_rationed(result.plan) and @is_cheapest(result.plan) }
+  claim if succeeds { @meter.is_charging == old @meter.is_charging }
+  claim if fails { identical(self, old self) }
+  claim fails == not (old self).accepts_offer(timer)
+
   offered = @checked_timer(timer)
   now = @checked_wake_time(@meter.now)
   is_on_standby = not @is_within_ration(offered)
@@ -390,7 +441,7 @@ fn Phone.checked_wake_time(self, now: Int) -> Time fails Problem {
 
 // A window that fires as it's set needs no wake-up, so only what's left after that is rationed.
 fn Phone.is_within_ration(self, timer: Waiting) -> Bool {
-  require timer.latest() >= @meter.now
+  require timer.latest() >= @meter.now, not timer.is_on_standby
   claim result == @can_afford(timer)
 
   now = @meter.now
@@ -414,7 +465,7 @@ fn Phone.starts_radio(self, timer: Waiting) -> Bool {
 fn Phone.step(edit self, now: Time, event: Event) -> Plan {
   require @meter.now <= now, @meter.can_count_to(now)
   proved require if event is :new_timer(timer) {
-    now == @meter.now and timer.latest() >= now and @can_afford(timer)
+    now == @meter.now and timer.latest() >= now and (timer.is_on_standby or @can_afford(timer))
   }
 
   claim @meter.now == now and @is_safe(result) and @is_cheapest(result)
@@ -482,9 +533,7 @@ fn culprits(now: Time, event: Event, due: [Waiting], planned: WakeUp?) -> Set<Pr
 fn Phone.plan(edit self, take fire: List<Firing>) -> Plan {
   claim result.fire == old fire and result.depth == @meter.depth and @is_rationed(result)
   claim @can_be_back_in_time(result) and @is_cheapest(result)
-  claim every timer in @waiting {
-    result.wake_at is some(time) and @meter.now < time <= timer.latest()
-  }
+  claim @misses_nothing_due(result)
 
   @planned = planner.next_wake_up(@waiting, @meter, @rationer)
   wake_at = @planned?.time

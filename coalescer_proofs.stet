@@ -10,14 +10,13 @@ spec fn Phone.has_room(self, program: Program, span: Span, waiting: [Waiting], e
 
 // What's still waiting after a call fits in every ration, beside the wake-up that the call reports.
 proof fn step_leaves_room(phone: Phone, now: Time, event: Event, has_radio: Bool, left: [Waiting]) {
+  require now >= phone.meter.now
   require if event is :new_timer(timer) {
     now == phone.meter.now
       and timer.latest() >= now
-      and phone.can_afford(timer)
+      and (timer.is_on_standby or phone.can_afford(timer))
       and has_radio
-        == (phone.meter.is_charging
-          or phone.meter.has_radio_at(now)
-          or has_due_chore(phone.waiting + [timer], now))
+        == (phone.meter.is_charging or phone.has_radio_for(phone.waiting + [timer], now))
       and left == left_after(phone.waiting + [timer], now, has_radio)
   } else {
     (has_radio or not has_due_chore(phone.waiting, now))
@@ -32,7 +31,19 @@ proof fn step_leaves_room(phone: Phone, now: Time, event: Event, has_radio: Bool
   } by {
     if phone.rationer.ration.has_span(span) {
       if event is :new_timer(timer) {
-        new_timer_fits(phone, timer, has_radio, program, span)
+        if timer.is_on_standby {
+          ration.other_spans_hold_no_more(phone.waiting, timer, program, span)
+          ration.waking_releases(
+            phone.rationer.ration,
+            phone.waiting + [timer],
+            now,
+            has_radio,
+            program,
+            span,
+          )
+        } else {
+          new_timer_fits(phone, timer, has_radio, program, span)
+        }
       } else {
         wake_up_was_held(phone, now, has_radio, program, span)
       }
@@ -40,10 +51,11 @@ proof fn step_leaves_room(phone: Phone, now: Time, event: Event, has_radio: Bool
   }
 }
 
-// A wake-up for a program uses up one that its timers held, or that its plan had set aside.
+// A wake-up for a program uses up one that its timers held, that its plan had set aside, or that
+// it had to spare.
 proof fn wake_up_was_held(phone: Phone, now: Time, has_radio: Bool, program: Program, span: Span) {
   require phone.rationer.ration.has_span(span)
-  require has_radio or not has_due_chore(phone.waiting, now)
+  require now >= phone.meter.now, has_radio or not has_due_chore(phone.waiting, now)
   claim phone.has_room(
     program,
     span,
@@ -64,12 +76,11 @@ proof fn new_timer_fits(
   span: Span,
 ) {
   require phone.rationer.ration.has_span(span),
+    not timer.is_on_standby,
     phone.can_afford(timer),
     timer.latest() >= phone.meter.now
   require has_radio
-    == (phone.meter.is_charging
-      or phone.meter.has_radio_at(phone.meter.now)
-      or has_due_chore(phone.waiting + [timer], phone.meter.now))
+    == (phone.meter.is_charging or phone.has_radio_for(phone.waiting + [timer], phone.meter.now))
   claim phone.has_room(
     program,
     span,

@@ -1,18 +1,22 @@
 // The wake-ups on battery that have happened, for claims about the ration. No build stores them.
 
 import ./planner { WakeUp }
-import ./ration { Span, has_due_timer }
+import ./ration { Rationer, Span, has_due_timer }
+import ./standby { is_due }
 import ./timers { Program, Waiting }
 
-// One wake-up, with the timers that were waiting and the plan that was in force when it came.
-pub spec data PastWakeUp { time: Int, waiting: List<Waiting>, planned: WakeUp? }
+// One wake-up, with the timers, the plan and the rations as they were when it came.
+pub spec data PastWakeUp { time: Int, waiting: List<Waiting>, planned: WakeUp?, rationer: Rationer }
 
-// Says that it met one of the program's deadlines in the span, or that it was planned in the span
-// to catch the radio for the program. So it belongs to the span that it was due in, even if the
-// caller was late.
+// Says that it met one of the program's deadlines in the span, that it was planned in the span to
+// catch the radio for the program, or that one of its standby timers was due as it came in the
+// span. So it belongs to the span that it was due in, even if the caller was late.
 pub spec fn PastWakeUp.is_for(self, program: Program, span: Span) -> Bool {
   has_due_timer(@waiting, program, span, @time)
     or (is_ride_for(@planned, program, span) and @planned is some(ride) and ride.time <= @time)
+    or (span.has(@time) and any timer in @waiting {
+      timer.program == program and timer.is_on_standby and is_due(timer, @waiting, @rationer, @time)
+    })
 }
 
 pub spec fn is_ride_for(planned: WakeUp?, program: Program, span: Span) -> Bool {

@@ -1,8 +1,8 @@
 // Decides when to wake up next.
 
 import ./meter { Meter }
-import ./ration { Rationer, Span }
-import ./standby
+import ./ration { Rationer, timers_of }
+import ./standby { is_any_due }
 import ./timers { Program, Time, Waiting }
 
 pub data WakeUp {
@@ -11,30 +11,48 @@ pub data WakeUp {
   rider: Program? = none,
 }
 
-// Says that a wake-up on battery is some program's doing, so that it comes out of a ration. It's at
-// a timer's deadline, or else its rider has a chore that's open by then.
-pub spec fn is_answered_for(next: WakeUp, waiting: [Waiting], meter: Meter) -> Bool {
+// Says that a wake-up on battery is some program's doing, so that it comes out of a ration. A timer
+// is due then, or else its rider has an accepted chore that's open by then.
+pub spec fn is_answered_for(
+  next: WakeUp,
+  waiting: [Waiting],
+  meter: Meter,
+  rationer: Rationer,
+) -> Bool {
   if next.rider is some(program) {
     any timer in waiting {
-      timer.program == program and timer.uses_radio and timer.earliest <= next.time
+      timer.is_accepted_for(program) and timer.uses_radio and timer.earliest <= next.time
     }
   } else {
-    meter.is_charging or any timer in waiting { timer.latest() == next.time }
+    meter.is_charging or is_any_due(waiting, rationer, next.time)
   }
 }
 
+// On battery, the plan for the accepted timers is brought forward if a standby timer is due sooner.
 pub fn next_wake_up(waiting: [Waiting], meter: Meter, rationer: Rationer) -> WakeUp? {
+  proved require rationer.counted_span <= meter.now
+  proved require every timer in waiting { timer.is_on_standby or timer.latest() > meter.now }
+  proved require if meter.is_charging {
+    every timer in waiting { timer.earliest > meter.now }
+  }
+
+  claim if waiting.is_empty() { result is none }
+  claim every tick: Int {
+    if tick > meter.now and is_any_due(waiting, rationer, tick) {
+      result is some(next) and next.time <= tick
+    }
+  }
+
   claim every timer in waiting {
     timer.is_on_standby or (result is some(next) and next.time <= timer.latest())
   }
 
-  claim if result is some(next) { is_answered_for(next, waiting, meter) }
+  claim if result is some(next) {
+    next.time > meter.now and is_answered_for(next, waiting, meter, rationer)
+  }
+
   claim if result is some(WakeUp { time, rider: some(program) }) {
-    time > meter.now and every span: Span {
-      if rationer.ration.has_span(span) and span.has(time) {
-        rationer.left_for(program, waiting, span) > 0
-      }
-    }
+    rationer.can_spare(program, waiting, time)
   }
 
   if meter.is_charging {
@@ -42,7 +60,12 @@ pub fn next_wake_up(waiting: [Waiting], meter: Meter, rationer: Rationer) -> Wak
   }
 
   if not waiting.any(timer => timer.is_on_standby) { return for_accepted(waiting, meter, rationer) }
-  planned = for_accepted(waiting.filter(timer => not timer.is_on_standby), meter, rationer)
+  accepted = waiting.filter(timer => not timer.is_on_standby)
+  prove every program: Program { timers_of(program, accepted) == timers_of(program, waiting) } by {
+    ration.standby_timers_hold_nothing(waiting, program)
+  }
+
+  planned = for_accepted(accepted, meter, rationer)
   limit = if planned is some(next) { next.time - 1 } else { Int.max_value() }
   if standby.first_due(waiting, rationer, meter.now, limit) is some(time) { return WakeUp { time } }
 
@@ -51,6 +74,17 @@ pub fn next_wake_up(waiting: [Waiting], meter: Meter, rationer: Rationer) -> Wak
 
 // On battery, sleeping until the first deadline lets as many windows open as possible.
 fn for_accepted(waiting: [Waiting], meter: Meter, rationer: Rationer) -> WakeUp? {
+  proved require every timer in waiting { not timer.is_on_standby and timer.latest() > meter.now }
+  claim (result is none) == waiting.is_empty()
+  claim every timer in waiting { result is some(next) and next.time <= timer.latest() }
+  claim if result is some(next) {
+    next.time > meter.now and is_answered_for(next, waiting, meter, rationer)
+  }
+
+  claim if result is some(WakeUp { time, rider: some(program) }) {
+    rationer.can_spare(program, waiting, time)
+  }
+
   deadline = (try waiting.min_by(timer => timer.latest())).latest()
   if meter.is_radio_on(meter.now) and not meter.is_radio_on(deadline) {
     if ride(waiting, meter, rationer, deadline) is some(early) { return early }

@@ -22,6 +22,18 @@ pub spec fn Ration.has_span(self, span: Span) -> Bool {
   @span > 0 and span.start >= 0 and span.start % @span == 0 and span.end == span.start + @span
 }
 
+pub spec fn Ration.span_at(self, time: Int) -> Span {
+  opaque
+
+  claim if @span > 0 and time >= 0 { @has_span(result) and result.has(time) }
+  claim every span: Span {
+    if @has_span(span) and span.has(time) { result == span }
+  }
+
+  start = if @span > 0 { time - time % @span } else { 0 }
+  Span { start, end: start + @span }
+}
+
 // A program's accepted timers. Those on standby hold none of its ration.
 pub spec fn timers_of(program: Program, waiting: [Waiting]) -> [Waiting] {
   waiting.filter(timer => timer.is_accepted_for(program))
@@ -154,6 +166,11 @@ pub spec fn Rationer.counted(self, program: Program, span: Span) -> Int {
 
 pub spec fn Rationer.left_for(self, program: Program, waiting: [Waiting], span: Span) -> Int {
   @ration.wake_ups - @counted(program, span) - held_by(timers_of(program, waiting), span)
+}
+
+// Says that a program has a wake-up to spare in the span that `time` is in.
+pub spec fn Rationer.can_spare(self, program: Program, waiting: [Waiting], time: Int) -> Bool {
+  @left_for(program, waiting, @ration.span_at(time)) > 0
 }
 
 // Says that a timer overdraws none of the spans that it could be due in.
@@ -298,15 +315,32 @@ pub fn Rationer.with_spare(
   time: Int,
 ) -> Set<Program> {
   require time >= 0
+  claim every program: Program {
+    result.has(program) == (programs.has(program) and @can_spare(program, waiting, time))
+  }
 
   accepted = waiting.filter(timer => not timer.is_on_standby and programs.has(timer.program))
   by_program = accepted.group_by(timer => timer.program)
-  programs.filter(program => @leaves(1, program, by_program.get(program) else [], @span_of(time)))
+  start = @span_of(time)
+  prove @span_from(start) == @ration.span_at(time)
+  var sparing = Set<Program>()
+  for program in programs {
+    invariant every other: Program {
+      sparing.has(other)
+        == (programs.has(other) and not _rest.has(other) and @can_spare(other, waiting, time))
+    }
+
+    proof grouping_keeps_own_timers(waiting, programs, program)
+    if @leaves(1, program, by_program.get(program) else [], start) { sparing.add(program) }
+  }
+
+  sparing
 }
 
 // Returns the last tick of the span that `time` is in.
 pub fn Rationer.last_tick_of(self, time: Int) -> Int {
   require 0 <= time <= 3 * max_time
+  claim result == @ration.span_at(time).end - 1
 
   @span_of(time) + (@ration.span - 1)
 }

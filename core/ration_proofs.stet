@@ -113,7 +113,7 @@ proof fn these_spans_decide(rationer: Rationer, timer: Waiting, waiting: [Waitin
   spec own = timers_of(timer.program, waiting + [timer])
   spec repeats = most_repeats(own, ration.span) + held_by_groups(slots_of(own, ration.span))
 
-  require timer.period > 0, rationer.counted_span <= timer.latest()
+  require timer.period > 0, rationer.counted_span <= timer.latest(), not timer.is_on_standby
   require every other in own { starts.has(rationer.span_of(other.latest())) }
   require every start in starts { ration.has_span(rationer.span_from(start)) }
 
@@ -326,7 +326,7 @@ proof fn waking_releases_slot(
         .count(timer => slot_held(timer, span) == slot)
       + Int(any timer in waiting {
         slot_held(timer, span) == slot
-          and timer.program == program
+          and timer.is_accepted_for(program)
           and timer.latest() <= now
           and span.has(timer.latest())
       })
@@ -336,7 +336,7 @@ proof fn waking_releases_slot(
     rest = waiting[..waiting.size - 1]
     prove waiting == rest + [last]
     waking_releases_slot(rest, now, has_radio, program, span, slot)
-    firing_releases_slot(last, now, has_radio, span, slot)
+    if not last.is_on_standby { firing_releases_slot(last, now, has_radio, span, slot) }
   }
 }
 
@@ -358,7 +358,7 @@ proof fn waking_releases_groups(
   spec after = slots_held(left, span)
   claim held_by_groups(after) + Int(any timer in waiting {
     is_in_group(timer, span.ticks())
-      and timer.program == program
+      and timer.is_accepted_for(program)
       and timer.latest() <= now
       and span.has(timer.latest())
   }) <= held_by_groups(before)
@@ -372,7 +372,7 @@ proof fn waking_releases_groups(
   groups.emptier_slots_hold_no_more(after, before)
   if waiting.first_where(
     timer => is_in_group(timer, span.ticks())
-      and timer.program == program
+      and timer.is_accepted_for(program)
       and timer.latest() <= now
       and span.has(timer.latest())
   ) is some(due) and slot_held(due, span) is some(last) {
@@ -417,7 +417,7 @@ proof fn waking_releases_repeats(
       + Int(any timer in waiting {
         timer.period > 0
           and not is_in_group(timer, span.ticks())
-          and timer.program == program
+          and timer.is_accepted_for(program)
           and timer.latest() <= now
           and span.has(timer.latest())
       })
@@ -427,7 +427,7 @@ proof fn waking_releases_repeats(
     rest = waiting[..waiting.size - 1]
     prove waiting == rest + [last]
     waking_releases_repeats(rest, now, has_radio, program, span)
-    firing_releases_repeats(last, now, has_radio, span)
+    if not last.is_on_standby { firing_releases_repeats(last, now, has_radio, span) }
   }
 }
 
@@ -483,7 +483,7 @@ pub proof fn other_spans_hold_no_more(
   program: Program,
   span: Span,
 ) {
-  require timer.program != program or not can_be_due_in(timer, span)
+  require not timer.is_accepted_for(program) or not can_be_due_in(timer, span)
   claim held_by(timers_of(program, waiting + [timer]), span)
     == held_by(timers_of(program, waiting), span)
 
@@ -554,6 +554,7 @@ proof fn one_group_holds_those_that_coincide(
 }
 
 proof fn spread_out_timers_fit(rationer: Rationer, timer: Waiting, waiting: [Waiting]) {
+  require not timer.is_on_standby
   claim if rationer.is_spread_out(timer, waiting) { rationer.can_afford(timer, waiting) }
 
   if rationer.is_spread_out(timer, waiting) {
@@ -565,5 +566,38 @@ proof fn spread_out_timers_fit(rationer: Rationer, timer: Waiting, waiting: [Wai
     } by {
       one_group_holds_those_that_coincide(rationer.ration, own, timer, span)
     }
+  }
+}
+
+// Timers hold nothing in a span that ends before their deadlines.
+pub proof fn later_timers_hold_nothing(own: [Waiting], span: Span) {
+  require every timer in own { timer.latest() >= span.end }
+  claim held_by(own, span) == 0
+
+  prove slots_held(own, span).is_empty()
+}
+
+proof fn grouping_keeps_own_timers(waiting: [Waiting], programs: Set<Program>, program: Program) {
+  require programs.has(program)
+  claim waiting
+      .filter(timer => not timer.is_on_standby and programs.has(timer.program))
+      .filter(timer => timer.program == program)
+    == timers_of(program, waiting)
+
+  if waiting.last() is some(last) {
+    rest = waiting[..waiting.size - 1]
+    prove waiting == rest + [last]
+    grouping_keeps_own_timers(rest, programs, program)
+  }
+}
+
+pub proof fn standby_timers_hold_nothing(waiting: [Waiting], program: Program) {
+  claim timers_of(program, waiting.filter(timer => not timer.is_on_standby))
+    == timers_of(program, waiting)
+
+  if waiting.last() is some(last) {
+    rest = waiting[..waiting.size - 1]
+    prove waiting == rest + [last]
+    standby_timers_hold_nothing(rest, program)
   }
 }

@@ -1,11 +1,25 @@
 // When timers are due. One that's on standby has to wait until its program has a wake-up to spare.
 
-import ./ration { Rationer }
+import ./ration { Rationer, timers_of }
 import ./timers { Time, Waiting, max_time }
+
+pub spec fn is_due(timer: Waiting, waiting: [Waiting], rationer: Rationer, time: Int) -> Bool {
+  timer.latest() <= time
+    and (not timer.is_on_standby or rationer.can_spare(timer.program, waiting, time))
+}
+
+pub spec fn is_any_due(waiting: [Waiting], rationer: Rationer, time: Int) -> Bool {
+  any timer in waiting { is_due(timer, waiting, rationer, time) }
+}
 
 // Returns the timers that are due at `time`, whether they're accepted or on standby.
 pub fn due_at(waiting: [Waiting], rationer: Rationer, time: Int) -> List<Waiting> {
   require time >= 0
+  claim every timer in result {
+    waiting.has(timer) and is_due(timer, waiting, rationer, time)
+  }
+
+  claim every timer in waiting { result.has(timer) == is_due(timer, waiting, rationer, time) }
 
   reached = waiting.filter(timer => timer.latest() <= time)
   asking = Set.of(reached.filter(timer => timer.is_on_standby).map(timer => timer.program))
@@ -20,9 +34,27 @@ pub fn due_at(waiting: [Waiting], rationer: Rationer, time: Int) -> List<Waiting
 // Only two spans need to be tried. Nothing has been counted after the present span, so if a later
 // one has nothing to spare, either the ration is 0 or an accepted timer is due by its end.
 pub fn first_due(waiting: [Waiting], rationer: Rationer, now: Time, limit: Int) -> Int? {
+  proved require rationer.counted_span <= now
+  proved require every timer in waiting { timer.is_on_standby or timer.latest() > limit }
+  claim if result is some(time) { now < time <= limit and is_any_due(waiting, rationer, time) }
+  claim every tick: Int {
+    if now < tick <= limit and is_any_due(waiting, rationer, tick) {
+      result is some(time) and time <= tick
+    }
+  }
+
   on_standby = waiting.filter(timer => timer.is_on_standby)
   latest = (try on_standby.min_by(timer => timer.latest())).latest()
   next_span = rationer.last_tick_of(now) + 1
+  spec later = max(latest, next_span)
+  prove every tick: Int {
+    if rationer.ration.span_at(later).end <= tick <= limit and is_any_due(waiting, rationer, tick) {
+      is_any_due(waiting, rationer, later)
+    }
+  } by {
+    later_spans_have_no_more(waiting, rationer, later, tick)
+  }
+
   first_due_in_span(waiting, rationer, max(latest, now + 1), limit)
     else first_due_in_span(waiting, rationer, max(latest, next_span), limit)
 }
@@ -30,8 +62,38 @@ pub fn first_due(waiting: [Waiting], rationer: Rationer, now: Time, limit: Int) 
 // The same, but it only looks from `start` to the end of its span.
 fn first_due_in_span(waiting: [Waiting], rationer: Rationer, start: Int, limit: Int) -> Int? {
   require 0 <= start <= 3 * max_time
+  claim if result is some(time) {
+    start <= time <= limit
+      and time < rationer.ration.span_at(start).end
+      and is_any_due(waiting, rationer, time)
+  }
+
+  claim every tick: Int {
+    if start <= tick <= limit
+        and tick < rationer.ration.span_at(start).end
+        and is_any_due(waiting, rationer, tick) {
+      result is some(time) and time <= tick
+    }
+  }
 
   if start > limit { return none }
   due = due_at(waiting, rationer, min(rationer.last_tick_of(start), limit))
   max((try due.min_by(timer => timer.latest())).latest(), start)
+}
+
+// If nothing is counted or held in a span, no later one has more to spare.
+proof fn later_spans_have_no_more(waiting: [Waiting], rationer: Rationer, time: Int, tick: Int) {
+  spec span = rationer.ration.span_at(time)
+
+  require time >= 0, rationer.counted_span < span.start, span.end <= tick
+  require every timer in waiting { timer.is_on_standby or timer.latest() > tick }
+  require any timer in waiting { timer.is_on_standby and timer.latest() <= time }
+
+  claim if is_any_due(waiting, rationer, tick) { is_any_due(waiting, rationer, time) }
+
+  prove every timer in waiting {
+    rationer.left_for(timer.program, waiting, span) == rationer.ration.wake_ups
+  } by {
+    ration.later_timers_hold_nothing(timers_of(timer.program, waiting), span)
+  }
 }

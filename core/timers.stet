@@ -142,12 +142,7 @@ pub fn Waiting.remainder(self, now: Time, has_radio: Bool) -> Waiting? {
 
 // Says that a wake-up dealt with each timer once, as `firing` and `remainder` claim, and that it
 // made nothing up.
-pub spec fn is_served(before: [Waiting], after: [Waiting], fired: [Firing], now: Time) -> Bool {
-  is_served_with(before, after, fired, now, true)
-    or is_served_with(before, after, fired, now, false)
-}
-
-spec fn is_served_with(
+pub spec fn is_served(
   before: [Waiting],
   after: [Waiting],
   fired: [Firing],
@@ -173,8 +168,7 @@ pub spec fn has_due_chore(waiting: [Waiting], now: Time) -> Bool {
 // behind, unless the radio is there to be used.
 pub fn fire_open(edit waiting: List<Waiting>, now: Time, has_radio: Bool) -> List<Firing> {
   proved require has_radio or not has_due_chore(waiting, now)
-  claim is_served(old waiting, waiting, result, now)
-  claim waiting == left_after(old waiting, now, has_radio)
+  claim is_served(old waiting, waiting, result, now, has_radio)
   claim every firing in result { firing.earliest <= now }
   claim every timer in waiting { timer.is_on_standby or timer.latest() > now }
   claim if has_radio {
