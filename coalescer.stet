@@ -138,6 +138,7 @@ spec fn Phone.is_rationed(self, plan: Plan) -> Bool {
 spec fn Phone.is_safe(self, plan: Plan) -> Bool {
   (every firing in plan.fire { firing.earliest <= @meter.now })
     and @misses_nothing_due(plan)
+    and @strands_no_timer(plan)
     and @can_be_back_in_time(plan)
 }
 
@@ -151,6 +152,11 @@ spec fn Phone.misses_nothing_due(self, plan: Plan) -> Bool {
         plan.wake_at is some(time) and @meter.now < time <= tick
       }
     }
+}
+
+// Unless the ration is 0, the phone never goes to sleep for good on work that's waiting.
+spec fn Phone.strands_no_timer(self, plan: Plan) -> Bool {
+  plan.wake_at is not none or @waiting.is_empty() or @rationer.ration.wake_ups == 0
 }
 
 // Says that a call fired just the open timers among `waiting`. Chores are only among them if the
@@ -533,7 +539,7 @@ fn culprits(now: Time, event: Event, due: [Waiting], planned: WakeUp?) -> Set<Pr
 fn Phone.plan(edit self, take fire: List<Firing>) -> Plan {
   claim result.fire == old fire and result.depth == @meter.depth and @is_rationed(result)
   claim @can_be_back_in_time(result) and @is_cheapest(result)
-  claim @misses_nothing_due(result)
+  claim @misses_nothing_due(result) and @strands_no_timer(result)
 
   @planned = planner.next_wake_up(@waiting, @meter, @rationer)
   wake_at = @planned?.time

@@ -37,6 +37,7 @@ pub fn next_wake_up(waiting: [Waiting], meter: Meter, rationer: Rationer) -> Wak
   }
 
   claim if waiting.is_empty() { result is none }
+  claim if not waiting.is_empty() and rationer.ration.wake_ups > 0 { result is not none }
   claim every tick: Int {
     if tick > meter.now and is_any_due(waiting, rationer, tick) {
       result is some(next) and next.time <= tick
@@ -66,6 +67,7 @@ pub fn next_wake_up(waiting: [Waiting], meter: Meter, rationer: Rationer) -> Wak
   }
 
   planned = for_accepted(accepted, meter, rationer)
+  proof standby.is_due_in_the_end(waiting, rationer, meter.now)
   limit = if planned is some(next) { next.time - 1 } else { Int.max_value() }
   if standby.first_due(waiting, rationer, meter.now, limit) is some(time) { return WakeUp { time } }
 

@@ -97,3 +97,18 @@ proof fn later_spans_have_no_more(waiting: [Waiting], rationer: Rationer, time: 
     ration.later_timers_hold_nothing(timers_of(timer.program, waiting), span)
   }
 }
+
+// With no accepted timers to hold it, the ration is whole again in the next span.
+pub proof fn is_due_in_the_end(waiting: [Waiting], rationer: Rationer, now: Time) {
+  require rationer.counted_span <= now
+  claim if waiting.first() is some(first)
+      and rationer.ration.wake_ups > 0
+      and waiting.all(timer => timer.is_on_standby) {
+    is_any_due(waiting, rationer, max(first.latest(), rationer.ration.span_at(now).end))
+  }
+
+  if waiting.first() is some(first) and waiting.all(timer => timer.is_on_standby) {
+    span = rationer.ration.span_at(max(first.latest(), rationer.ration.span_at(now).end))
+    ration.later_timers_hold_nothing(timers_of(first.program, waiting), span)
+  }
+}
