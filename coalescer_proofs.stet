@@ -32,6 +32,7 @@ proof fn step_leaves_room(phone: Phone, now: Time, event: Event, has_radio: Bool
     if phone.rationer.ration.has_span(span) {
       if event is :new_timer(timer) {
         if timer.is_on_standby {
+          // It holds nothing, so adding it takes no room.
           ration.other_spans_hold_no_more(phone.waiting, timer, program, span)
           ration.waking_releases(
             phone.rationer.ration,

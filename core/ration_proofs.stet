@@ -123,7 +123,6 @@ proof fn these_spans_decide(rationer: Rationer, timer: Waiting, waiting: [Waitin
         or rationer.left_for(timer.program, waiting + [timer], rationer.span_from(start)) >= 0
     })
 
-  prove own.has(timer)
   prove every span: Span {
     if ration.has_span(span) and can_be_due_in(timer, span) and not starts.has(span.start) {
       rationer.counted(timer.program, span) == 0 and held_by(own, span) <= repeats
@@ -139,7 +138,6 @@ proof fn these_spans_decide(rationer: Rationer, timer: Waiting, waiting: [Waitin
   // That span holds every repeat and nothing else, so all the repeats have to fit.
   only_repeats_are_held(own, distant)
   last_span_holds_every_slot(own, distant)
-  prove if rationer.can_afford(timer, waiting) { repeats <= ration.wake_ups }
 }
 
 // The timers whose next deadlines are in the spans that begin at `starts`.
@@ -448,8 +446,6 @@ proof fn waking_releases_one_shots(
 
   prove every timer in after { before.has(timer) }
   if any timer in before { timer.latest() <= now } {
-    prove has_radio or not uses_radio
-    prove every timer in after { timer.earliest > now }
     fewer_timers_need_no_more(after, opening_after(before, first_deadline(before)))
   } else {
     fewer_timers_need_no_more(after, before)
@@ -586,7 +582,6 @@ proof fn grouping_keeps_own_timers(waiting: [Waiting], programs: Set<Program>, p
 
   if waiting.last() is some(last) {
     rest = waiting[..waiting.size - 1]
-    prove waiting == rest + [last]
     grouping_keeps_own_timers(rest, programs, program)
   }
 }
@@ -597,7 +592,6 @@ pub proof fn standby_timers_hold_nothing(waiting: [Waiting], program: Program) {
 
   if waiting.last() is some(last) {
     rest = waiting[..waiting.size - 1]
-    prove waiting == rest + [last]
     standby_timers_hold_nothing(rest, program)
   }
 }

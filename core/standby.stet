@@ -106,9 +106,4 @@ pub proof fn is_due_in_the_end(waiting: [Waiting], rationer: Rationer, now: Time
       and waiting.all(timer => timer.is_on_standby) {
     is_any_due(waiting, rationer, max(first.latest(), rationer.ration.span_at(now).end))
   }
-
-  if waiting.first() is some(first) and waiting.all(timer => timer.is_on_standby) {
-    span = rationer.ration.span_at(max(first.latest(), rationer.ration.span_at(now).end))
-    ration.later_timers_hold_nothing(timers_of(first.program, waiting), span)
-  }
 }
