@@ -461,10 +461,15 @@ fn Phone.is_within_ration(self, timer: Waiting) -> Bool {
   }
 }
 
-// Returns whether a chore would be due in the call that accepted this timer. That may be a standby
-// chore, if an earlier call at this time left its program a wake-up to spare.
-fn Phone.starts_radio(self, timer: Waiting) -> Bool {
-  standby.due_at(@waiting + [timer], @rationer, @meter.now).any(due => due.uses_radio)
+// Returns whether the call that accepted this chore would start the radio. That may be for a
+// standby chore, if an earlier call at this time left its program a wake-up to spare.
+fn Phone.starts_radio(self, chore: Waiting) -> Bool {
+  now = @meter.now
+  if chore.latest() <= now { return true }
+
+  // Copying the timers is the slow part, and is seldom needed.
+  if not @waiting.any(other => other.is_on_standby and other.latest() <= now) { return false }
+  standby.due_at(@waiting + [chore], @rationer, now).any(due => due.uses_radio)
 }
 
 // Wakes up, fires what's open, and divides the cost among the programs that were served.
