@@ -72,7 +72,14 @@ pub fn Waiting.new(timer: Timer) -> Waiting {
   Waiting { program, id, earliest, width: latest - earliest, period, uses_radio }
 }
 
-pub fn Waiting.on_standby(self) -> Waiting { Waiting { ..self, is_on_standby: true } }
+pub fn Waiting.on_standby(self) -> Waiting {
+  claim result.is_on_standby
+  claim every timer: Timer {
+    result.is_first_window_of(timer) == @is_first_window_of(timer)
+  }
+
+  Waiting { ..self, is_on_standby: true }
+}
 
 pub fn Waiting.latest(self) -> Int { @earliest + @width }
 
@@ -90,6 +97,7 @@ pub fn Waiting.can_fire(self, now: Time, has_radio: Bool) -> Bool {
 
 // Returns what to tell the caller at a wake-up, or none if the timer has to go on waiting.
 fn Waiting.firing(self, now: Time, has_radio: Bool) -> Firing? {
+  claim (result is none) == (now < @earliest or (@uses_radio and not has_radio))
   claim if result is some(firing) {
     firing.program == @program
       and firing.id == @id
