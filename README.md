@@ -20,17 +20,19 @@ Start from hosts/c/example.c, which compiles in the same way. dist/c/coalescer.h
 | `wake(phone, now)` | when the planned time comes, and at time 0 for a first plan. Until there is one, sleep is billed at the first depth |
 | `interrupt(phone, now, program, uses_radio)` | for a wake-up that wasn't planned |
 | `set_charging(phone, now, is_charging)` | when the charger is plugged in or pulled out |
-| `set_timer(phone, timer)`, `cancel(phone, program, id)` | while the phone is awake. These act at the time of the last wake-up, so if the clock has moved on, call `interrupt` first |
-| `report(phone, now)` | to read the total and the charges, which wakes nothing |
+| `set_timer(phone, timer)`, `offer_timer(phone, timer)`, `cancel(phone, program, id)` | while the phone is awake. These act at the time of the last wake-up, so if the clock has moved on, call `interrupt` first |
+| `report(phone, now)` | to read the total, the charges and the delays, which wakes nothing |
 
 All but `new` and `report` return a plan: the timers to `fire` now, the `depth` to sleep at, and the
-time to `wake_at`. Each plan replaces the last. A call can be refused instead, and
-`coalescer_explain` says why. Free what you get with `coalescer_drop_Plan`, `coalescer_drop_Report`
-and `coalescer_drop_Phone`, and don't change a phone while another thread uses it.
+time to `wake_at`. An offer's answer has the `plan`, and says whether the timer `is_on_standby`.
+Each plan replaces the last. A call can be refused instead, and `coalescer_explain` says why. Free
+what you get with `coalescer_drop_Plan` (an offer's plan too), `coalescer_drop_Report` and
+`coalescer_drop_Phone`, and don't change a phone while another thread uses it.
 
 Times go from 0 to 2^61, and the total energy has to fit in an `int64_t`. A call's work grows with
 the number of timers that are waiting: about 1 µs for 200, and 10 µs for 2,000. If one program owns
-all 2,000, setting another of its timers can take 300 µs, however many periods they have.
+all 2,000, setting another of its timers can take 300 µs, however many periods they have. If
+they're on standby, any call can take 150 µs, or 600 µs if they belong to a thousand programs.
 
 ## How it decides
 - **Timers.** It sleeps until the first deadline, and then fires every timer whose window is open.
@@ -38,19 +40,24 @@ all 2,000, setting another of its timers can take 300 µs, however many periods 
 - **The radio.** A network chore waits until the radio is on, or until some chore's deadline turns it
   on. If the next batch of chores all open before the radio goes off, the phone wakes early for them,
   when that costs less than it saves, looking as far as the next wake-up after it.
-- **Depth.** It takes the cheapest depth whose `min_sleep` fits the sleep. With no timer waiting,
+- **Depth.** It takes the cheapest depth whose `min_sleep` fits the sleep. With no time to wake,
   that's the one that draws the least, and of those the cheapest to wake from.
 - **Rations.** A program may cause so many wake-ups in each span of time. A timer that could take it
   over is refused as `over_ration`, and may be accepted with a later deadline or a longer period.
   Timers that repeat with the same whole number of spans form a group, and only add up if they
   coincide. With a span of an hour, daily timers do if they're due in the same hour of the day.
+- **Standby.** A timer that's offered, and not set, is put on standby if it's over the ration. Its
+  latest time is then no promise. It rides along as any open timer does, and from its latest time on
+  it's due whenever its program has a wake-up to spare. For each program that has had one, a report
+  says how many were put on standby, fired late or are overdue, and the longest delay.
 - **Charges.** The programs that a wake-up serves share its cost equally. Those that use the radio
   share its start, and its tail until the next use. Program 0 is the phone itself, and pays for sleep.
 
 NOTES.md has the finer rules.
 
 ### What the ration refuses needlessly
-Some timers that would never really exceed the ration are still refused. With a span of an hour:
+Some timers that would never really exceed the ration are still refused, or put on standby. With a
+span of an hour:
 - **A group holds its busiest hour's wake-ups in every hour.** At 4 an hour, four daily alarms
   between 7:00 and 7:59 leave no room for a one-shot timer at noon.
 - **Different groups add up, even if they could never meet.** At 1 an hour, a daily alarm at 7:00
@@ -67,25 +74,34 @@ These hold for every device, every ration and every call that the library can be
 
 Timers
 - No timer fires before its window opens.
-- Every plan wakes the phone by the deadline of each timer that's waiting, from the cheapest depth
-  whose `min_sleep` fits the sleep.
-- An accepted timer waits unchanged until it's fired or canceled, and no window is fired twice.
+- Every plan wakes the phone by the deadline of each accepted timer, and by the first later tick at
+  which a standby timer would be due, from the cheapest depth whose `min_sleep` fits the sleep.
+  Unless the ration is 0, there's a time to wake as long as any timer is waiting.
+- A timer that's accepted or on standby waits unchanged until it's fired or canceled, and no window
+  is fired twice.
+- A cancel fires nothing. Any other call that gives a plan fires every open local timer, and the
+  open chores just if the phone is on the charger, the radio is on, an interrupt uses it or a chore
+  is due. So a standby chore that isn't due never starts the radio.
 - A repeating timer's next window is a whole number of periods after its last, with the same width,
   however its firing was shifted.
 
 Rations
-- In each span, a program's deadlines and the early wake-ups that are planned for it wake the phone
-  on battery no more often than its ration allows. Here a wake-up belongs to the span that it was
-  due in, even if the caller is late for it. Interrupts aren't limited.
+- In each span, a program's deadlines, its due standby timers and the early wake-ups that are
+  planned for it together wake the phone on battery no more often than its ration allows. Here a
+  deadline or an early wake-up belongs to the span that it was due in, even if the caller is late
+  for it. Interrupts aren't limited.
 - Every wake-up that's planned on battery is one of those, for some program.
-- A wake-up on battery counts once against each program whose deadline or early wake-up has come, or
-  that the interrupt is for, and only in the span that it comes in. Nothing else uses up a ration.
+- A wake-up on battery counts once against each program whose deadline or early wake-up has come,
+  whose standby timer is due, or that the interrupt is for, and only in the span that it comes in.
+  Nothing else uses up a ration.
 - A timer is accepted if, and only if, its times are valid, its id is free, the meter isn't full and
   it fits in every span that it can be due in, beside what's been counted and what its program's
-  other timers hold there. NOTES.md says what they hold. A window that fires as it's set holds
-  nothing, but which windows do is only tested.
-- So a program whose timers are all in one group isn't refused another of that group for the ration,
-  as long as no more of them coincide than it has wake-ups left.
+  other accepted timers hold there. NOTES.md says what they hold. A window that fires as it's set
+  holds nothing, but which windows do is only tested.
+- An offered timer is accepted just when setting it would be, and put on standby just when the
+  ration alone stands in its way.
+- A program whose accepted timers are all in one group isn't refused another of that group for the
+  ration, as long as no more of them coincide than it has wake-ups left.
 
 Energy
 - A report's total is what the device has spent on battery: the planned depth's power for each tick,
@@ -105,6 +121,7 @@ rations:
 - Who pays which share, including the units that can't be divided.
 - That timers fire as early as "How it decides" says, and that the phone wakes early for the radio
   just when it says, and for the program whose chore is due first.
+- A report's entries for standby timers.
 
 There are also tests of:
 - That waking early for one chore, among timers with exact times, never costs more than waiting.
@@ -114,7 +131,8 @@ There are also tests of:
 - That alarms in one group, which ring at different ticks, are refused just when a replay of them
   would exceed the ration.
 - The C programs, including on a week of 2,000 repeating timers, and that calls stay quick with
-  thousands of timers, however they're spread among programs, spans and periods.
+  thousands of timers, accepted or on standby, however they're spread among programs, spans and
+  periods.
 
 ## What's checked at run time
 The total is checked on every call that can add to it. A call that might take it past 64 bits is
