@@ -1,10 +1,12 @@
 # Notes
 
 ## Open questions about the spec
-- When a call sets a timer, does that timer already hold its part of the ration as the call judges
-  which standby timers are due? Here it does, since it's accepted and nothing has fired yet. So a
-  program that cancels a timer and sets it again doesn't have its standby chore start the radio in
-  between.
+- What should happen if a program is given a lower ration than its accepted timers need? They can't
+  be delayed or dropped (rules 2 and 3), or fired beyond the ration (rule 6), so here the call is
+  refused as `ration_held`. To rein such a program in, cancel some of its timers first.
+- May a ration go below what the program's timers have already used in the present span? Here it
+  may, if they hold no more there. Those wake-ups were within the ration when they came, and a
+  refusal would only let a greedy program keep its higher one.
 
 ## Rules that must always hold
 1. No timer fires before its window opens.
@@ -14,11 +16,13 @@
 4. A repeating timer keeps its original rhythm, however its firings are shifted.
 5. The programs' charges add up exactly to the total energy spent.
 6. On battery, a program's accepted and standby timers together never wake the phone more often than
-   its ration allows.
+   its ration allows. Each wake-up is judged by the ration that the program has when it comes.
 7. Of a program's timers that repeat with the same whole number of spans, only those that coincide
    add up against its ration.
 8. A call that's refused changes nothing.
 9. No plan sleeps through a tick at which a standby timer is due.
+10. Changing one program's ration changes no other program's, and nothing that has been counted or
+    charged.
 
 ## Other rules
 Timers
@@ -34,7 +38,9 @@ Timers
 Rations
 - A program is rationed by refusing a timer when it's set, or putting it on standby when it's
   offered. An accepted timer is never delayed for the ration.
-- Spans are fixed, and count from time 0. Every program has the same ration, including program 0.
+- Spans are fixed, and count from time 0. Each program, including program 0, has the phone's ration
+  until it's given its own. That applies from the present span on, and what's been counted still
+  counts.
 - A wake-up on battery counts once against each program whose deadline has come or whose standby
   timer is due, and the program that an interrupt is for. Riding along is free, and so is a later
   call at the same time.
@@ -59,11 +65,18 @@ Rations
   every later one.
 - The ration applies to timers that are set on the charger too, since it may be pulled out before
   they're due.
+- A ration that's no lower than the program's last is never refused. A lower one is refused just if
+  there's a span in which its accepted timers hold something, and that doesn't fit beside the
+  wake-ups that have been counted there for its timers, including early and late ones.
+- So wake-ups that were only counted for an interrupt never get a ration refused, and nor do standby
+  timers that are waiting. Nor does an early wake-up that's planned, which is dropped if the program
+  no longer has one to spare.
 
 Standby
 - An offer is refused for every reason that setting the timer would be, apart from the ration.
 - A standby timer holds none of the ration, and its latest time is no promise. It stays on standby,
-  with all of its repeats and with its id in use, until it's done or canceled.
+  with all of its repeats and with its id in use, until it's done or canceled, however high the
+  ration goes.
 - It rides along and pays its share as any open timer does, even after its latest time. A chore
   still needs the radio, and on the charger it fires as soon as it opens.
 - A repeating one that's behind fires once, and `merged` counts its other windows that have opened.
@@ -71,14 +84,16 @@ Standby
 - It's due at any time, from its latest time on, at which its program has a wake-up to spare in that
   time's span, beside what's been counted and what its accepted timers hold. A call judges that at
   its own time, before anything fires or is counted, even if the caller is late.
+- A timer that a call sets already holds its ration when that call judges what's due. So a program
+  that cancels a timer and sets it again doesn't have its standby chore start the radio in between.
 - A due timer acts as a deadline does. One that isn't due never starts the radio or counts against
   anyone.
 - On battery, a plan is made for the accepted timers alone, and then brought forward to the first
   later tick at which a standby timer would be due. If that comes before an early wake-up for the
   radio, it takes its place, and the early one isn't counted.
-- A cancel fires nothing, even if it leaves a standby timer due. The next tick's wake-up fires that,
-  or another call at the same time. If such a call starts the radio for it, an open chore that the
-  call sets fires at once, and needs no ration.
+- A cancel or a change of ration fires nothing, even if it leaves a standby timer due. The next
+  tick's wake-up fires that, or another call at the same time. If such a call starts the radio for
+  it, an open chore that the call sets fires at once, and needs no ration.
 - A report has an entry for each program that has ever had a timer on standby, by rising number. A
   firing is late if it comes after the latest time of the window that it's for, and a waiting timer
   is overdue if its latest time is before the report's. The longest delay covers both.
@@ -100,4 +115,6 @@ Energy
 The simulator
 - A `set`, an `offer` or a `cancel` while the phone is asleep is played as an interrupt for that
   program first, which uses its ration and fires what's open.
+- A `ration` while the phone is asleep is played as a local interrupt for program 0 first, even if
+  it's then refused.
 - The log calls an offer `standby` if the timer was put there, which isn't counted as a refusal.
