@@ -159,6 +159,21 @@ pub type Rationer {
   caused: Map<Program, Int> = Map(),
 } where ration.is_valid()
 
+// The wake-ups that a program may cause in each span, and how many it has used in `counted_span`.
+data Budget { wake_ups: u32, used: Int }
+
+fn Rationer.budget_of(self, program: Program) -> Budget {
+  Budget { wake_ups: @ration.wake_ups, used: @caused.get(program) else 0 }
+}
+
+spec fn Rationer.left_of(self, budget: Budget, own: [Waiting], span: Span) -> Int {
+  @unused(budget, span) - held_by(own, span)
+}
+
+spec fn Rationer.unused(self, budget: Budget, span: Span) -> Int {
+  budget.wake_ups - if span.start == @counted_span { budget.used } else { 0 }
+}
+
 // The wake-ups that have been counted against a program, in a span that isn't over.
 pub spec fn Rationer.counted(self, program: Program, span: Span) -> Int {
   if span.start == @counted_span { @caused.get(program) else 0 } else { 0 }
@@ -254,17 +269,28 @@ pub fn Rationer.allows(self, timer: Waiting, waiting: [Waiting]) -> Bool {
   prove own == timers_of(timer.program, waiting + [timer])
   first_span = @span_of(timer.latest())
   if timer.period == 0 { return @leaves(0, timer.program, own, first_span) }
+  @fits_from(first_span, @budget_of(timer.program), own)
+}
 
-  // A repeating timer has to fit in each later span that has a deadline now, and in all the others,
-  // which hold only repeats.
+// Returns whether a program's own timers fit in a budget, in every span from the one that begins at
+// `first_span`. That has to have one of their deadlines.
+fn Rationer.fits_from(self, first_span: Int, budget: Budget, own: [Waiting]) -> Bool {
+  proved require @counted_span <= first_span
+  proved require any timer in own { @span_of(timer.latest()) == first_span }
+  claim result == every span: Span {
+    if @ration.has_span(span) and span.start >= first_span { @left_of(budget, own, span) >= 0 }
+  }
+
+  // They have to fit in each span that has a deadline now, and in all the others, which hold only
+  // repeats.
   repeats = own.sum(other => @repeats_in(other, @ration.span))
   prove repeats == most_repeats(own, @ration.span)
   by_span = own.group_by(other => @span_of(other.latest()))
   starts = by_span.keys().sorted()
   prove every other in own { starts.has(@span_of(other.latest())) }
   prove every start in starts { by_span.has(start) and @ration.has_span(@span_from(start)) }
-  proof these_spans_decide(self, timer, waiting, starts)
-  if repeats > @ration.wake_ups { return false }
+  proof these_spans_decide(self, first_span, budget, own, starts)
+  if repeats > budget.wake_ups { return false }
 
   // The spans are taken in order, so that each needs only its own timers and running totals.
   var earlier_repeats: i128 = 0, begun = Groups()
@@ -273,7 +299,7 @@ pub fn Rationer.allows(self, timer: Waiting, waiting: [Waiting]) -> Bool {
     invariant 0 <= earlier_repeats <= repeats
     invariant @are_slots_due_in(begun.slots, own, starts[..at])
     invariant every done in starts[..at] {
-      done < first_span or @left_for(timer.program, waiting + [timer], @span_from(done)) >= 0
+      done < first_span or @left_of(budget, own, @span_from(done)) >= 0
     }
 
     due = by_span.get(start) else panic("each key has a group")
@@ -282,7 +308,7 @@ pub fn Rationer.allows(self, timer: Waiting, waiting: [Waiting]) -> Bool {
     proof next_span_adds_its_slots(self, own, starts, at, begun.slots)
     begun.add(@slots_in(due, start))
     if start >= first_span {
-      room = @room_for_groups(timer.program, due, start) - earlier_repeats
+      room = @room_for_groups(budget, due, start) - earlier_repeats
       if not begun.fit_in(room) { return false }
     }
 
@@ -291,7 +317,7 @@ pub fn Rationer.allows(self, timer: Waiting, waiting: [Waiting]) -> Bool {
   }
 
   proof every_span_adds_every_slot(self, own, starts, begun.slots)
-  begun.fit_in(@ration.wake_ups - repeats)
+  begun.fit_in(budget.wake_ups - repeats)
 }
 
 // Returns whether a program can cause a wake-up at `time`, and still afford its waiting timers.
@@ -365,7 +391,7 @@ fn Rationer.leaves(self, spare: u32, program: Program, own: [Waiting], start: In
   claim result == (@ration.wake_ups - @counted(program, span) - held_by(own, span) >= spare)
 
   var begun = Groups(@slots_in(own, start))
-  begun.fit_in(@room_for_groups(program, own, start) - spare)
+  begun.fit_in(@room_for_groups(@budget_of(program), own, start) - spare)
 }
 
 // Returns the slots that timers hold in the span that begins at `start`.
@@ -383,15 +409,15 @@ fn Rationer.is_grouped(self, timer: Waiting) -> Bool {
   timer.period > 0 and timer.period % @ration.span == 0
 }
 
-// Returns how many wake-ups a program would have left in the span that begins at `start`, once its
-// timers that are in no group had caused all that they could.
-fn Rationer.room_for_groups(self, program: Program, own: [Waiting], start: Int) -> i128 {
+// Returns how much of a budget would be left in the span that begins at `start`, once the timers
+// that are in no group had caused all that they could.
+fn Rationer.room_for_groups(self, budget: Budget, own: [Waiting], start: Int) -> i128 {
   spec span = @span_from(start)
-  claim result == @ration.wake_ups - @counted(program, span) - held_outside_groups(own, span)
+  claim result == @unused(budget, span) - held_outside_groups(own, span)
   claim result > -(1 << 126)  // So a caller can take more from it.
 
   end = i128(start) + @ration.span
-  caused = if start == @counted_span { @caused.get(program) else 0 } else { 0 }
+  used = if start == @counted_span { budget.used } else { 0 }
   repeats = own.sum(timer => @repeats_in(timer, end - max(timer.latest(), start)))
 
   // A wake-up for a local timer doesn't serve a network chore, so the two kinds are counted apart.
@@ -404,7 +430,7 @@ fn Rationer.room_for_groups(self, program: Program, own: [Waiting], start: Int) 
     one_shots(own, span, false),
   )
   proof same_timers_need_the_same(due.filter(timer => timer.uses_radio), one_shots(own, span, true))
-  i128(@ration.wake_ups) - caused - repeats - local - network
+  i128(budget.wake_ups) - used - repeats - local - network
 }
 
 // Returns the most deadlines that a repeating timer can have in `ticks`. It's 0 for a timer that's

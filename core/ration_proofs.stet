@@ -108,24 +108,35 @@ proof fn last_span_holds_every_slot(own: [Waiting], span: Span) {
 
 // A repeating timer can be due in endlessly many spans. It's enough to look at those that have a
 // deadline now, and at one that's so distant that it holds every repeat.
-proof fn these_spans_decide(rationer: Rationer, timer: Waiting, waiting: [Waiting], starts: [Int]) {
+proof fn these_spans_decide(
+  rationer: Rationer,
+  first_span: Int,
+  budget: Budget,
+  own: [Waiting],
+  starts: [Int],
+) {
   spec ration = rationer.ration
-  spec own = timers_of(timer.program, waiting + [timer])
   spec repeats = most_repeats(own, ration.span) + held_by_groups(slots_of(own, ration.span))
 
-  require timer.period > 0, rationer.counted_span <= timer.latest(), not timer.is_on_standby
+  require rationer.counted_span <= first_span
+  require any timer in own { rationer.span_of(timer.latest()) == first_span }
   require every other in own { starts.has(rationer.span_of(other.latest())) }
   require every start in starts { ration.has_span(rationer.span_from(start)) }
 
-  claim rationer.can_afford(timer, waiting)
-    == (repeats <= ration.wake_ups and every start in starts {
-      start < rationer.span_of(timer.latest())
-        or rationer.left_for(timer.program, waiting + [timer], rationer.span_from(start)) >= 0
+  spec fits = every span: Span {
+    if ration.has_span(span) and span.start >= first_span {
+      rationer.left_of(budget, own, span) >= 0
+    }
+  }
+
+  claim fits
+    == (repeats <= budget.wake_ups and every start in starts {
+      start < first_span or rationer.left_of(budget, own, rationer.span_from(start)) >= 0
     })
 
   prove every span: Span {
-    if ration.has_span(span) and can_be_due_in(timer, span) and not starts.has(span.start) {
-      rationer.counted(timer.program, span) == 0 and held_by(own, span) <= repeats
+    if ration.has_span(span) and span.start >= first_span and not starts.has(span.start) {
+      span.start != rationer.counted_span and held_by(own, span) <= repeats
     }
   } by {
     only_repeats_are_held(own, span)
@@ -133,7 +144,7 @@ proof fn these_spans_decide(rationer: Rationer, timer: Waiting, waiting: [Waitin
   }
 
   distant = rationer.span_from(4 * max_time * ration.span)
-  prove ration.has_span(distant) and can_be_due_in(timer, distant) and distant.start >= 4 * max_time
+  prove ration.has_span(distant) and distant.start >= 4 * max_time > first_span
 
   // That span holds every repeat and nothing else, so all the repeats have to fit.
   only_repeats_are_held(own, distant)
