@@ -57,6 +57,7 @@ pub table Problem   | message: Str {
   id_in_use         | "the program already has a timer with this id"
   over_ration       | "the timer could wake the phone more often than its program may"
   no_such_timer     | "the program has no timer with this id"
+  ration_held       | "the program's accepted timers need a higher ration than that"
 }
 
 // Says in words why a call was refused.
@@ -397,6 +398,18 @@ export fn Phone.cancel(edit self, program: Program, id: u64) -> Plan fails Probl
     ration.canceling_releases(old @waiting, program, id, other, span)
   }
 
+  @plan([])
+}
+
+// Gives one program its own number of wake-ups in each span, from the present span on. Like a
+// cancel, this happens at the time of the last wake-up, and fires nothing. A lower number is
+// refused if it leaves no room for the timers that the program has had accepted.
+export fn Phone.set_ration(edit self, program: Program, wake_ups: u32) -> Plan fails Problem {
+  if not @rationer.allows_ration(program, wake_ups, @waiting) { fail :ration_held }
+
+  // The program may no longer be able to afford an early wake-up that was planned for it.
+  @planned = none
+  @rationer.set_ration(program, wake_ups)
   @plan([])
 }
 

@@ -754,3 +754,151 @@ test "an accepted timer that the caller is late for isn't counted among the dela
   expect phone.wake(300).ids() == [100, 1]
   expect phone.report(300).delays == [Delays { program: 1, standby: 1 }]
 }
+
+fn game(program: Program = 4) -> Timer { once(1, 60, 70, program).repeating(60) }
+
+test "a higher ration lets one program set a timer that others can't" {
+  var phone = morning_phone()
+  _ = phone.set_ration(4, 59)
+  expect phone.set_timer(game()) fails :over_ration
+  _ = phone.set_ration(4, 60)
+  expect phone.set_timer(game()).wake_at == 70
+  expect phone.set_timer(game(program: 5)) fails :over_ration
+}
+
+test "a program can have a ration when the phone's is 0" {
+  program = Program(each(5, 0))
+  var phone = morning_phone(0)
+  _ = phone.set_ration(program, 1)
+  _ = phone.set_timer(once(1, 3300, 3300, program))
+  expect phone.set_timer(once(2, 3400, 3400, program)) fails :over_ration
+  expect phone.set_timer(once(3, 3600, 3600, program)).wake_at == 3300
+  expect phone.set_timer(once(1, 3300, 3300, program: 6)) fails :over_ration
+  expect phone.wake(3300).wake_at == 3600
+  expect phone.wake(3600).ids() == [3]
+}
+
+test "a lower ration slows a standby timer down" {
+  var phone = morning_phone()
+  _ = phone.set_ration(4, 1)
+  expect phone.stand_by(game()).wake_at == 70
+  first = phone.wake(70)
+  expect first.ids() == [1] and first.wake_at == 3600
+  second = phone.wake(3600)
+  expect second.fire
+    == [Firing { program: 4, id: 1, earliest: 120, latest: 130, merged: 58, uses_radio: false }]
+  expect second.wake_at == 7200
+}
+
+test "a higher ration applies in the present span, where what's been counted still counts" {
+  var phone = morning_phone(1)
+  _ = phone.stand_by(game())
+  expect phone.wake(70).wake_at == 3600
+  expect phone.set_ration(4, 3) == Plan { fire: [], depth: 1, wake_at: 130 }
+  for (time, next) in [(130, 190), (190, 3600)] {
+    plan = phone.wake(time)
+    expect plan.ids() == [1] and plan.wake_at == next
+  }
+
+  expect phone.wake(3600).fire.map(firing => firing.merged) == [56]
+  expect phone.report(3600).delays
+    == [Delays { program: 4, standby: 1, late: 1, overdue: 0, longest_delay: 3350 }]
+}
+
+test "a ration can be lowered and raised again around an accepted timer" {
+  var phone = morning_phone()
+  _ = phone.set_timer(alarm(1000))
+  expect phone.set_ration(1, 2) == Plan { fire: [], depth: 2, wake_at: 1000 }
+  _ = phone.set_timer(alarm(2000))
+  expect phone.set_timer(alarm(3000)) fails :over_ration
+  _ = phone.set_ration(1, 4)
+  _ = phone.set_timer(alarm(3000))
+}
+
+test "an early wake-up for the radio comes and goes with the ration" {
+  var phone = morning_phone(1)
+  _ = phone.set_timer(chore(1, 10, 50))
+  expect phone.interrupt(5, 2, true).wake_at == 50
+  expect phone.set_ration(1, 2) == Plan { fire: [], depth: 0, wake_at: 10 }
+  expect phone.set_ration(1, 1).wake_at == 50
+  _ = phone.set_ration(1, 2)
+  expect phone.wake(10).ids() == [1]
+}
+
+test "a ration that leaves a standby timer due fires nothing, costs nothing and plans the next tick" {
+  var phone = morning_phone(0)
+  _ = phone.stand_by(chore(1, 100, 200))
+  _ = phone.interrupt(500, 0, false)
+  before = phone.report(500)
+  expect phone.set_ration(1, 1) == Plan { fire: [], depth: 0, wake_at: 501 }
+  expect phone.report(500) == before
+  expect phone.wake(501).ids() == [1]
+}
+
+test "a standby timer stays on standby, however high the ration goes" {
+  var phone = morning_phone()
+  _ = phone.stand_by(game())
+  _ = phone.set_ration(4, u32.max_value())
+  expect phone.wake(70).wake_at == 130
+  expect phone.set_ration(4, 0).wake_at is none
+}
+
+test "a standby timer whose ration is 0 doesn't hide another program's, many spans later" {
+  var phone = morning_phone(0)
+  _ = phone.stand_by(once(1, 100, 200))
+  _ = phone.stand_by(once(1, week, week, program: 2))
+  expect phone.set_ration(2, 1).wake_at == week
+}
+
+test "a ration can't go below what accepted timers hold in any span, until they're canceled" {
+  timers: List<Timer> = each(
+    [alarm(1000), alarm(2000)],
+    [alarm(100), alarm(week), alarm(week + 1)],
+    [alarm(100), alarm(3599, 1800)],
+    [alarm(100, day), alarm(week + 200, day)],
+    [alarm(100, day), alarm(week + 7200)],
+  )
+  var phone = morning_phone()
+  for timer in timers { _ = phone.set_timer(timer) }
+  before = copy phone
+  expect phone.set_ration(1, 1) fails :ration_held
+  expect is_unchanged(phone, before)
+  _ = phone.set_ration(1, 2)
+  _ = phone.cancel(1, timers[timers.size - 1].id)
+  _ = phone.set_ration(1, 1)
+}
+
+test "timers that share a wake-up, or never coincide, need a ration of only 1" {
+  timers: List<Timer> =
+    each([once(1, 100, 200), once(2, 150, 300)], [alarm(25_200, day), alarm(43_200, day)])
+  var phone = morning_phone()
+  for timer in timers { _ = phone.set_timer(timer) }
+  _ = phone.set_ration(1, 1)
+  expect phone.set_ration(1, 0) fails :ration_held
+}
+
+test "a lower ration needs room for the timers that have fired in this span, if more are due in it" {
+  var phone = morning_phone()
+  for time in [100, 200, 300, 3600] { _ = phone.set_timer(alarm(time)) }
+  for time in [100, 200] { _ = phone.wake(time) }
+  expect phone.set_ration(1, 2) fails :ration_held
+  _ = phone.set_ration(1, 3)
+  _ = phone.wake(300)
+  expect phone.set_ration(1, 1).wake_at == 3600
+  expect phone.set_timer(alarm(400)) fails :over_ration
+}
+
+test "a program can be reined in after its standby timer has used more than the new ration" {
+  var phone = morning_phone()
+  _ = phone.stand_by(game())
+  for time in [70, 130] { _ = phone.wake(time) }
+  expect phone.set_ration(4, 1).wake_at == 3600
+  expect phone.wake(3600).wake_at == 7200
+}
+
+test "a ration that's no lower is given even if a late caller has overdrawn the span" {
+  var phone = morning_phone(1)
+  for time in [3599, 5000] { _ = phone.set_timer(alarm(time)) }
+  _ = phone.wake(3600)
+  expect phone.set_ration(1, 1).wake_at == 5000
+}

@@ -6,7 +6,8 @@ part ration_proofs
 import ./groups { Groups, Slot, held_by_groups }
 import ./timers { Program, Time, Waiting, has_due_chore, left_after, max_time }
 
-// Each program may cause `wake_ups` wake-ups in each span of `span` ticks, counting from time 0.
+// Each program may cause `wake_ups` wake-ups in each span of `span` ticks, counting from time 0,
+// unless it's given a number of its own.
 pub data Ration { wake_ups: u32, span: Int }
 
 pub fn Ration.is_valid(self) -> Bool { 1 <= @span <= max_time }
@@ -154,16 +155,23 @@ spec fn opening_after(timers: [Waiting], time: Int) -> [Waiting] {
 
 pub type Rationer {
   pub readonly ration: Ration,
+  // The wake-ups in each span, for the programs that have been given a number of their own.
+  own_rations: Map<Program, u32> = Map(),
   // The start of the span that `caused` is for.
   pub readonly counted_span: Int = 0,
   caused: Map<Program, Int> = Map(),
 } where ration.is_valid()
 
+// Returns how many wake-ups a program may cause in each span.
+pub fn Rationer.ration_of(self, program: Program) -> u32 {
+  @own_rations.get(program) else @ration.wake_ups
+}
+
 // The wake-ups that a program may cause in each span, and how many it has used in `counted_span`.
 data Budget { wake_ups: u32, used: Int }
 
 fn Rationer.budget_of(self, program: Program) -> Budget {
-  Budget { wake_ups: @ration.wake_ups, used: @caused.get(program) else 0 }
+  Budget { wake_ups: @ration_of(program), used: @caused.get(program) else 0 }
 }
 
 spec fn Rationer.left_of(self, budget: Budget, own: [Waiting], span: Span) -> Int {
@@ -180,7 +188,7 @@ pub spec fn Rationer.counted(self, program: Program, span: Span) -> Int {
 }
 
 pub spec fn Rationer.left_for(self, program: Program, waiting: [Waiting], span: Span) -> Int {
-  @ration.wake_ups - @counted(program, span) - held_by(timers_of(program, waiting), span)
+  @ration_of(program) - @counted(program, span) - held_by(timers_of(program, waiting), span)
 }
 
 // Says that a program has a wake-up to spare in the span that `time` is in.
@@ -215,7 +223,7 @@ spec fn Rationer.is_spread_out(self, timer: Waiting, waiting: [Waiting]) -> Bool
     one.period == timer.period and every span: Span {
       if @ration.has_span(span) and can_be_due_in(timer, span) {
         own.count(other => @ration.coincide(one, other))
-          <= @ration.wake_ups - @counted(timer.program, span)
+          <= @ration_of(timer.program) - @counted(timer.program, span)
       }
     }
   }
@@ -225,6 +233,10 @@ pub fn Rationer.new(ration: Ration) -> Rationer {
   require ration.is_valid()
 
   Rationer { ration }
+}
+
+pub fn Rationer.set_ration(edit self, program: Program, wake_ups: u32) {
+  @own_rations[program] = wake_ups
 }
 
 // Counts a wake-up against each of the programs that caused it.
@@ -270,6 +282,17 @@ pub fn Rationer.allows(self, timer: Waiting, waiting: [Waiting]) -> Bool {
   first_span = @span_of(timer.latest())
   if timer.period == 0 { return @leaves(0, timer.program, own, first_span) }
   @fits_from(first_span, @budget_of(timer.program), own)
+}
+
+// Returns whether a program can be given this ration, beside the timers that are waiting. A lower
+// one has to leave room for those that are accepted, since they can't be delayed or dropped.
+pub fn Rationer.allows_ration(self, program: Program, wake_ups: u32, waiting: [Waiting]) -> Bool {
+  proved require every timer in waiting { timer.is_on_standby or timer.latest() >= @counted_span }
+
+  if wake_ups >= @ration_of(program) { return true }
+  own = waiting.filter(timer => timer.is_accepted_for(program))
+  first = own.min_by(timer => timer.latest()) else return true
+  @fits_from(@span_of(first.latest()), Budget { ..@budget_of(program), wake_ups }, own)
 }
 
 // Returns whether a program's own timers fit in a budget, in every span from the one that begins at
@@ -388,7 +411,7 @@ fn Rationer.span_of(self, time: Int) -> Int {
 // `start`.
 fn Rationer.leaves(self, spare: u32, program: Program, own: [Waiting], start: Int) -> Bool {
   spec span = @span_from(start)
-  claim result == (@ration.wake_ups - @counted(program, span) - held_by(own, span) >= spare)
+  claim result == (@ration_of(program) - @counted(program, span) - held_by(own, span) >= spare)
 
   var begun = Groups(@slots_in(own, start))
   begun.fit_in(@room_for_groups(@budget_of(program), own, start) - spare)

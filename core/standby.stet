@@ -31,8 +31,9 @@ pub fn due_at(waiting: [Waiting], rationer: Rationer, time: Int) -> List<Waiting
 // Returns the first tick after `now`, and up to `limit`, at which a standby timer is due. Every
 // accepted timer's deadline has to be after `limit`.
 //
-// Only two spans need to be tried. Nothing has been counted after the present span, so if a later
-// one has nothing to spare, either the ration is 0 or an accepted timer is due by its end.
+// A timer is never due if its program's ration is 0, and for the others only two spans need to be
+// tried. Nothing has been counted after the present span, so if a later one has nothing to spare,
+// an accepted timer is due by its end.
 pub fn first_due(waiting: [Waiting], rationer: Rationer, now: Time, limit: Int) -> Int? {
   proved require rationer.counted_span <= now
   proved require every timer in waiting { timer.is_on_standby or timer.latest() > limit }
@@ -43,8 +44,8 @@ pub fn first_due(waiting: [Waiting], rationer: Rationer, now: Time, limit: Int) 
     }
   }
 
-  on_standby = waiting.filter(timer => timer.is_on_standby)
-  latest = (try on_standby.min_by(timer => timer.latest())).latest()
+  hopeful = waiting.filter(timer => timer.is_on_standby and rationer.ration_of(timer.program) > 0)
+  latest = (try hopeful.min_by(timer => timer.latest())).latest()
   next_span = rationer.last_tick_of(now) + 1
   spec later = max(latest, next_span)
   prove every tick: Int {
