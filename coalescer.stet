@@ -69,7 +69,7 @@ data Cause { program: Program, uses_radio: Bool }
 // What a call reports.
 type Event = alarm | interrupt(Cause) | charging(Bool) | new_timer(Waiting)
 
-spec fn Event.program(self) -> Program? {
+fn Event.program(self) -> Program? {
   if self is :interrupt(cause) { cause.program } else { none }
 }
 
@@ -526,7 +526,7 @@ fn Phone.step(edit self, now: Time, event: Event) -> Plan {
   }
 
   if now > @meter.now and not is_charging {
-    @rationer.count(now, culprits(now, event, due, last_plan))
+    @rationer.count(now, culprits(now, due, last_plan), event.program())
     @past = proof_only(@past + [before.as_woken_at(now)])
   }
 
@@ -535,18 +535,16 @@ fn Phone.step(edit self, now: Time, event: Event) -> Plan {
   @plan(fired)
 }
 
-// Returns the programs that made the phone wake up, and not those that only rode along.
-fn culprits(now: Time, event: Event, due: [Waiting], planned: WakeUp?) -> Set<Program> {
+// Returns the programs whose timers made the phone wake up, and not those that only rode along.
+fn culprits(now: Time, due: [Waiting], planned: WakeUp?) -> Set<Program> {
   claim every program: Program {
     result.has(program)
-      == (event.program() == program
-        or (any timer in due { timer.program == program })
+      == ((any timer in due { timer.program == program })
         or (planned is some(next) and next.rider == program and next.time <= now))
   }
 
   var programs = Set<Program>()
   for timer in due { programs.add(timer.program) }
-  if event is :interrupt(cause) { programs.add(cause.program) }
   if planned is some(WakeUp { time, rider: some(program) }) and time <= now {
     programs.add(program)
   }

@@ -902,3 +902,22 @@ test "a ration that's no lower is given even if a late caller has overdrawn the 
   _ = phone.wake(3600)
   expect phone.set_ration(1, 1).wake_at == 5000
 }
+
+test "interrupts don't get a lower ration refused, but still count against it" {
+  var phone = morning_phone()
+  _ = phone.set_timer(alarm(1000))
+  for time in 1..=2 { _ = phone.interrupt(time, 1, false) }
+  expect phone.set_ration(1, 1).wake_at == 1000
+  _ = phone.set_ration(1, 3)
+  expect phone.room_from(2000) == 0
+  _ = phone.set_ration(1, 4)
+  expect phone.room_from(2000) == 1
+}
+
+test "an interrupt that meets a deadline is that timer's wake-up too" {
+  var phone = morning_phone()
+  for time in [100, 200] { _ = phone.set_timer(alarm(time)) }
+  _ = phone.interrupt(100, 1, false)
+  expect phone.set_ration(1, 1) fails :ration_held
+  expect phone.room_from(2000) == 2
+}

@@ -153,13 +153,20 @@ spec fn opening_after(timers: [Waiting], time: Int) -> [Waiting] {
   timers.filter(timer => timer.earliest > time)
 }
 
+// The wake-ups that have been counted against a program in one span.
+data Caused {
+  all: Int = 0,
+  // This leaves out those that were only counted for an interrupt.
+  by_timers: Int = 0,
+}
+
 pub type Rationer {
   pub readonly ration: Ration,
   // The wake-ups in each span, for the programs that have been given a number of their own.
   own_rations: Map<Program, u32> = Map(),
   // The start of the span that `caused` is for.
   pub readonly counted_span: Int = 0,
-  caused: Map<Program, Int> = Map(),
+  caused: Map<Program, Caused> = Map(),
 } where ration.is_valid()
 
 // Returns how many wake-ups a program may cause in each span.
@@ -171,7 +178,7 @@ pub fn Rationer.ration_of(self, program: Program) -> u32 {
 data Budget { wake_ups: u32, used: Int }
 
 fn Rationer.budget_of(self, program: Program) -> Budget {
-  Budget { wake_ups: @ration_of(program), used: @caused.get(program) else 0 }
+  Budget { wake_ups: @ration_of(program), used: @caused.get(program)?.all else 0 }
 }
 
 spec fn Rationer.left_of(self, budget: Budget, own: [Waiting], span: Span) -> Int {
@@ -184,7 +191,11 @@ spec fn Rationer.unused(self, budget: Budget, span: Span) -> Int {
 
 // The wake-ups that have been counted against a program, in a span that isn't over.
 pub spec fn Rationer.counted(self, program: Program, span: Span) -> Int {
-  if span.start == @counted_span { @caused.get(program) else 0 } else { 0 }
+  if span.start == @counted_span { @caused.get(program)?.all else 0 } else { 0 }
+}
+
+pub spec fn Rationer.counted_for_timers(self, program: Program, span: Span) -> Int {
+  if span.start == @counted_span { @caused.get(program)?.by_timers else 0 } else { 0 }
 }
 
 pub spec fn Rationer.left_for(self, program: Program, waiting: [Waiting], span: Span) -> Int {
@@ -239,15 +250,20 @@ pub fn Rationer.set_ration(edit self, program: Program, wake_ups: u32) {
   @own_rations[program] = wake_ups
 }
 
-// Counts a wake-up against each of the programs that caused it.
-pub fn Rationer.count(edit self, now: Time, programs: Set<Program>) {
+// Counts a wake-up against each of the programs whose timers caused it, and against the one that an
+// interrupt was for.
+pub fn Rationer.count(edit self, now: Time, programs: Set<Program>, interrupter: Program?) {
   proved require @counted_span <= now
   claim @counted_span <= now
   claim every program: Program {
     every span: Span {
+      is_culprit = programs.has(program) or interrupter == program
       if @ration.has_span(span) and now < span.end {
         @counted(program, span)
-          == (old self).counted(program, span) + Int(span.has(now) and programs.has(program))
+            == (old self).counted(program, span) + Int(span.has(now) and is_culprit)
+          and @counted_for_timers(program, span)
+            == (old self).counted_for_timers(program, span)
+              + Int(span.has(now) and programs.has(program))
       }
     }
   }
@@ -260,11 +276,18 @@ pub fn Rationer.count(edit self, now: Time, programs: Set<Program>) {
   spec before = @caused
   for program in programs {
     invariant every other: Program {
-      (@caused.get(other) else 0)
-        == (before.get(other) else 0) + Int(programs.has(other) and not _rest.has(other))
+      added = Int(programs.has(other) and not _rest.has(other))
+      (@caused.get(other)?.all else 0) == (before.get(other)?.all else 0) + added
+        and (@caused.get(other)?.by_timers else 0) == (before.get(other)?.by_timers else 0) + added
     }
 
-    @caused.get_or_insert(program, 0) += 1
+    edit caused = @caused.get_or_insert(program, Caused {})
+    caused.all += 1
+    caused.by_timers += 1
+  }
+
+  if interrupter is some(program) and not programs.has(program) {
+    @caused.get_or_insert(program, Caused {}).all += 1
   }
 }
 
@@ -292,7 +315,10 @@ pub fn Rationer.allows_ration(self, program: Program, wake_ups: u32, waiting: [W
   if wake_ups >= @ration_of(program) { return true }
   own = waiting.filter(timer => timer.is_accepted_for(program))
   first = own.min_by(timer => timer.latest()) else return true
-  @fits_from(@span_of(first.latest()), Budget { ..@budget_of(program), wake_ups }, own)
+
+  // Interrupts may take a program over any ration, so they're no reason to refuse one.
+  used = @caused.get(program)?.by_timers else 0
+  @fits_from(@span_of(first.latest()), Budget { wake_ups, used }, own)
 }
 
 // Returns whether a program's own timers fit in a budget, in every span from the one that begins at
