@@ -35,6 +35,7 @@ type Step =
   | set(Request)
   | offer(Request)
   | cancel(Who, Id)
+  | ration(Who, u32)
   | wait(Ticks)
   | surprise(Surprise)
   // It comes just when the phone was due to wake, and is reported in place of that wake-up.
@@ -91,6 +92,8 @@ type Referee {
   hardware: Device,
   limit: Ration,
   phone: Phone,
+  // Each ration that a program has been given, in order.
+  given: List<(u32, u32)> = [],
   plan: Plan = Plan { fire: [], depth: 0, wake_at: none },
   clock: Int = 0,
   woke_at: Int = 0,
@@ -108,6 +111,8 @@ type Referee {
   rider: u32? = none,
   // The wake-ups that count against a ration, by program and span.
   caused: Map<(u32, Int), Int> = Map(),
+  // Those of them that were only for an interrupt.
+  interrupts: Map<(u32, Int), Int> = Map(),
   // The planned wake-ups on battery, by the program that they were for and the ration's span.
   alarms: Map<(u32, Int), Int> = Map(),
   // The program of each timer that has been put on standby.
@@ -181,14 +186,21 @@ fn Referee.count_wake_up(edit self, due: [Promise], cause: u32?) {
     is_due = due.any(promise => promise.timer.program == who)
     is_riding = @rider == who and @plan.wake_at is some(time) and time <= @clock
     if is_due or is_riding or cause == who { @caused.increment((who, @clock / @limit.span)) }
+    if cause == who and not (is_due or is_riding) {
+      @interrupts.increment((who, @clock / @limit.span))
+    }
   }
+}
+
+fn Referee.ration_of(self, who: u32) -> u32 {
+  @given.last_where(((program, _)) => program == who)?.1 else @limit.wake_ups
 }
 
 // Returns how many wake-ups a program would have left in a span, if these timers were waiting.
 fn Referee.spare(self, who: u32, promises: [Promise], span: Int) -> Int {
   own = promises.filter(promise => promise.timer.program == who and not promise.is_on_standby)
   held = wake_ups_held(own, span * @limit.span, (span + 1) * @limit.span)
-  @limit.wake_ups - (@caused.get((who, span)) else 0) - held
+  @ration_of(who) - (@caused.get((who, span)) else 0) - held
 }
 
 fn Referee.fits_ration(self, timer: Timer) -> Bool {
@@ -210,6 +222,19 @@ fn Referee.fits_ration(self, timer: Timer) -> Bool {
   }
 
   true
+}
+
+// Returns whether a program's accepted timers could take it over this ration, in any span to come.
+fn Referee.could_overdraw(self, who: u32, wake_ups: u32) -> Bool {
+  own = @accepted().filter(promise => promise.timer.program == who)
+  horizon = own.map(each => each.latest()).max() else return false
+  for span in @clock / @limit.span..=horizon / @limit.span + 1 {
+    held = wake_ups_held(own, span * @limit.span, (span + 1) * @limit.span)
+    used = (@caused.get((who, span)) else 0) - (@interrupts.get((who, span)) else 0)
+    if held > 0 and used + held > wake_ups { return true }
+  }
+
+  false
 }
 
 fn Referee.refusal(self, timer: Timer) -> Problem? {
@@ -355,9 +380,8 @@ fn Referee.count_alarm(edit self) {
 
   for program in Set.of(due.map(promise => promise.timer.program)) {
     @alarms.increment((program, @clock / @limit.span))
+    expect (@alarms.get((program, @clock / @limit.span)) else 0) <= @ration_of(program)
   }
-
-  expect @alarms.all((_, count) => count <= @limit.wake_ups)
 }
 
 fn Referee.wait(edit self, ticks: Int) {
@@ -419,6 +443,19 @@ fn Referee.cancel(edit self, who: Who, id: Id) {
   }
 }
 
+fn Referee.ration(edit self, who: Who, wake_ups: u32) {
+  if wake_ups < @ration_of(who) and @could_overdraw(who, wake_ups) {
+    before = copy @phone
+    expect @phone.set_ration(who, wake_ups) fails :ration_held
+    expect is_unchanged(@phone, before)
+  } else {
+    @given.push((who, wake_ups))
+    @plan = @phone.set_ration(who, wake_ups)
+    expect @plan.fire.is_empty()
+    @check_sleep()
+  }
+}
+
 fn Referee.surprise(edit self, surprise: Surprise) {
   match surprise {
     :interrupt(who, uses_radio) =>
@@ -432,7 +469,7 @@ fn Referee.surprise(edit self, surprise: Surprise) {
 
 fn Referee.play(edit self, step: Step) {
   // A program can only run once the phone is awake.
-  if step is :set(_) | :offer(_) | :cancel(_, _) and @woke_at < @clock {
+  if step is :set(_) | :offer(_) | :cancel(_, _) | :ration(_, _) and @woke_at < @clock {
     @follow(@phone.wake(@clock))
   }
 
@@ -440,6 +477,7 @@ fn Referee.play(edit self, step: Step) {
     :set(request) => @set(@timer_for(request))
     :offer(request) => @offer(@timer_for(request))
     :cancel(who, id) => @cancel(who, id)
+    :ration(who, wake_ups) => @ration(who, wake_ups)
     :wait(ticks) => @wait(ticks)
     :surprise(surprise) => @surprise(surprise)
     :coincidence(surprise) => {
@@ -543,6 +581,17 @@ fn with_offers(edit rng: random.Rng, take steps: List<Step>) -> List<Step> {
   steps
 }
 
+// Gives a program a small ration, which may be 0, after one step in four.
+fn with_rations(edit rng: random.Rng, steps: [Step]) -> List<Step> {
+  var mixed = List<Step>()
+  for step in steps {
+    mixed.push(step)
+    if rng.below(4) == 0 { mixed.push(:ration(Who(rng.below(4)), u32(rng.below(6)))) }
+  }
+
+  mixed
+}
+
 // Its costs are close enough to each other that depths and rides are real choices.
 fn small_device(edit rng: random.Rng) -> Device {
   var depths = List<Depth>()
@@ -604,4 +653,24 @@ test "a long, busy workload keeps every rule when its timers are offered in grou
   limit = Ration { wake_ups: u32(1 + rng.below(3)), span: 1 + rng.below(20) }
   steps = grouped_workload(edit rng, limit.span)
   play_all(hardware, limit, with_offers(edit rng, steps))
+}
+
+test "a long, busy workload keeps every rule when programs have their own rations" (seed: u64) {
+  var rng = random.new(seed)
+  hardware = small_device(edit rng)
+  limit = Ration { wake_ups: u32(rng.below(5)), span: 1 + rng.below(100) }
+  var steps = busy_workload(edit rng)
+  if rng.below(2) == 0 { steps = with_offers(edit rng, steps) }
+  play_all(hardware, limit, with_rations(edit rng, steps))
+}
+
+test "a long, busy workload keeps every rule when groups of timers have their own rations" (
+  seed: u64,
+) {
+  var rng = random.new(seed)
+  hardware = small_device(edit rng)
+  limit = Ration { wake_ups: u32(rng.below(4)), span: 1 + rng.below(20) }
+  var steps = grouped_workload(edit rng, limit.span)
+  if rng.below(2) == 0 { steps = with_offers(edit rng, steps) }
+  play_all(hardware, limit, with_rations(edit rng, steps))
 }
