@@ -42,6 +42,8 @@ rejects '5 plug now' 'line 5: too many words'
 rejects '\00005 plug\n9 end' 'line 5: the line has a zero byte'
 rejects '5 cancel 1 -1' 'line 5: expected a number'
 rejects '5 interrupt 4294967296 local' 'line 5: a number is too large'
+rejects '5 ration 1' 'line 5: expected a number'
+rejects '5 ration 1 4294967296' 'line 5: a number is too large'
 rejects '2305843009213693953 end' 'line 5: a time is negative or past the end of the clock'
 (
   phone=$(echo "$phone" | sed 's/^depth 2 /depth 4 /')
@@ -126,6 +128,46 @@ program 0 pays 3000
 program 5 pays 7250
 program 7 pays 1050
 total 11300
+END
+
+# A ration wakes the phone for program 0, and a chore that it leaves due fires at the next tick.
+dist/replay > dist/ration.txt <<END
+$(echo "$morning_phone" | sed 's/^ration 4 /ration 0 /')
+0 offer 1 1 100 200 0 network
+500 ration 1 1
+513 end
+END
+diff - dist/ration.txt <<'END'
+     0 start     sleep at depth 2
+     0 standby   sleep at depth 2
+   500 interrupt sleep at depth 2
+   500 ration    sleep at depth 0 until 501
+   501 alarm     fire 1/1, sleep at depth 2
+wake-ups 2, firings 1, refusals 0
+program 1 standby 1, late 1, overdue 0, longest delay 301
+program 0 pays 2554
+program 1 pays 6850
+total 9404
+END
+
+# A ration that's too low for an accepted timer is refused. Program 0's own interrupt is no obstacle.
+dist/replay > dist/lower.txt <<END
+$morning_phone
+0 set 0 1 1000 1000 0 local
+500 ration 0 0
+500 ration 0 1
+1000 end
+END
+diff - dist/lower.txt <<'END'
+     0 start     sleep at depth 2
+     0 set       sleep at depth 2 until 1000
+   500 interrupt sleep at depth 2 until 1000
+   500 ration    refused: the program's accepted timers need a higher ration than that
+   500 ration    sleep at depth 2 until 1000
+  1000 alarm     fire 0/1, sleep at depth 2
+wake-ups 2, firings 1, refusals 1
+program 0 pays 5000
+total 5000
 END
 
 # A week in milliseconds, with 2,000 repeating timers. Every period divides a week and the last
@@ -225,6 +267,24 @@ for programs in 1 50 1500; do
     done
   done
 done
+
+# 100,000 programs have their own rations. 3,000 of them have a chore on standby, and every other one
+# of those is then given a ration that lets it fire.
+awk 'BEGIN {
+  print "depth 1 1 0\nradio 100 1 0\nration 1 1000"
+  for (n = 0; n < 100000; n++) print 0, "ration", n, 0
+  for (n = 1; n <= 3000; n++) print 0, "offer", n, 1, 10 * n, 10 * n, 0, "network"
+  for (n = 1; n <= 3000; n += 2) print 0, "ration", n, 1
+  print "100000 end"
+}' | is_quick 'programs with their own rations'
+
+# A program has 4,000 timers in as many spans, and its ration goes up and down 500 times.
+awk 'BEGIN {
+  print "depth 1 1 0\nradio 100 1 50\nration 2 10"
+  for (n = 0; n < 4000; n++) print 0, "set", 1, n, 10 * n + 1, 10 * n + 1, 0, "local"
+  for (n = 0; n < 500; n++) print "0 ration 1 1\n0 ration 1 2"
+  print "0 end"
+}' | is_quick 'a ration that goes up and down'
 
 # A plan is made at once, however many spans go by before a standby timer is due, if it ever is.
 for wake_ups in 0 1; do

@@ -25,4 +25,6 @@ ration 4 3600
 2500 unplug
 2500 cancel 1 1
 
+# TIME ration PROGRAM WAKE_UPS would give one program its own number of wake-ups in each span.
+
 3600 end

@@ -195,13 +195,18 @@ static void play(Replay *replay, int64_t now, const char *event) {
     uint64_t id = next_u64();
     run_program(replay, now, program);
     request(replay, now, event, coalescer_Phone_cancel(&replay->phone, program, id));
+  } else if (is(event, "ration")) {
+    uint32_t program = next_u32();
+    uint32_t wake_ups = next_u32();
+    run_program(replay, now, 0);  // It's the phone that sets a ration, and not the program.
+    request(replay, now, event, coalescer_Phone_set_ration(&replay->phone, program, wake_ups));
   } else if (is(event, "interrupt")) {
     uint32_t program = next_u32();
     interrupt(replay, now, program, next_uses_radio());
   } else if (is(event, "plug") || is(event, "unplug")) {
     follow(replay, now, event, coalescer_Phone_set_charging(&replay->phone, now, is(event, "plug")));
   } else {
-    give_up("expected set, offer, cancel, interrupt, plug, unplug or end");
+    give_up("expected set, offer, cancel, ration, interrupt, plug, unplug or end");
   }
 }
 
