@@ -8,7 +8,7 @@ part coalescer_proofs
 
 import ./core/delays { DelayLog, Delays }
 import ./core/device { Device }
-import ./core/history { PastWakeUp, is_ride_for }
+import ./core/history { PastWakeUp, is_ride_for, stays_within_ration }
 import ./core/ledger { Charge }
 import ./core/meter { Meter }
 import ./core/planner { WakeUp }
@@ -86,7 +86,12 @@ pub type Phone {
   // No program's timers, accepted or on standby, wake the phone more often than its ration allows.
   claim every program: Program {
     every span: Span {
-      if @rationer.ration.has_span(span) {
+      if @rationer.ration.has_span(span) { stays_within_ration(@past, program, span) }
+    }
+  }
+  claim every program: Program {
+    every span: Span {
+      if @rationer.ration.has_span(span) and not @rationer.has_own_ration(program) {
         @wake_ups_for(program, span) <= @rationer.ration.wake_ups
       }
     }
@@ -104,7 +109,9 @@ pub type Phone {
   claim every program: Program {
     every span: Span {
       if @rationer.ration.has_span(span) and @meter.now < span.end {
-        @wake_ups_for(program, span) <= @rationer.counted(program, span)
+        @wake_ups_for(program, span)
+          <= @rationer.counted_for_timers(program, span)
+          <= @rationer.counted(program, span)
       }
     }
   }
@@ -115,6 +122,14 @@ pub type Phone {
     every timer in @waiting { timer.earliest > @meter.now }
   }
   claim @rationer.counted_span <= @meter.now
+
+  // No other call changes a program's ration.
+  claim every method except [set_ration] {
+    every program: Program {
+      @rationer.ration_of(program) == (old @rationer).ration_of(program)
+        and @rationer.has_own_ration(program) == (old @rationer).has_own_ration(program)
+    }
+  }
 
 spec fn Phone.wake_ups_for(self, program: Program, span: Span) -> Int {
   @past.count(wake_up => wake_up.is_for(program, span))
@@ -155,9 +170,9 @@ spec fn Phone.misses_nothing_due(self, plan: Plan) -> Bool {
     }
 }
 
-// Unless the ration is 0, the phone never goes to sleep for good on work that's waiting.
+// The phone never goes to sleep for good on work that's waiting, unless its program's ration is 0.
 spec fn Phone.strands_no_timer(self, plan: Plan) -> Bool {
-  plan.wake_at is not none or @waiting.is_empty() or @rationer.ration.wake_ups == 0
+  plan.wake_at is not none or every timer in @waiting { @rationer.ration_of(timer.program) == 0 }
 }
 
 // Says that a call fired just the open timers among `waiting`. Chores are only among them if the
@@ -212,10 +227,14 @@ spec fn Phone.has_counted_wake_up(self, before: Phone, cause: Program?) -> Bool 
     and every program: Program {
       every span: Span {
         if @rationer.ration.has_span(span) and now < span.end {
-          is_culprit = cause == program or before.is_due_for(program, now)
+          is_for_timers = before.is_due_for(program, now)
+          is_culprit = cause == program or is_for_timers
           @rationer.counted(program, span)
-            == before.rationer.counted(program, span)
-              + Int(is_counted and span.has(now) and is_culprit)
+              == before.rationer.counted(program, span)
+                + Int(is_counted and span.has(now) and is_culprit)
+            and @rationer.counted_for_timers(program, span)
+              == before.rationer.counted_for_timers(program, span)
+                + Int(is_counted and span.has(now) and is_for_timers)
         }
       }
     }
@@ -265,6 +284,13 @@ export fn Phone.new(device: Device, ration: Ration) -> Phone fails Problem {
   claim if succeeds {
     every program: Program {
       every span: Span { result.rationer.counted(program, span) == 0 }
+    }
+  }
+
+  claim if succeeds {
+    every program: Program {
+      not result.rationer.has_own_ration(program)
+        and result.rationer.ration_of(program) == ration.wake_ups
     }
   }
 
@@ -405,7 +431,28 @@ export fn Phone.cancel(edit self, program: Program, id: u64) -> Plan fails Probl
 // cancel, this happens at the time of the last wake-up, and fires nothing. A lower number is
 // refused if it leaves no room for the timers that the program has had accepted.
 export fn Phone.set_ration(edit self, program: Program, wake_ups: u32) -> Plan fails Problem {
+  claim if succeeds { @rationer.ration_of(program) == wake_ups }
+  claim every other: Program {
+    if other != program {
+      @rationer.ration_of(other) == (old @rationer).ration_of(other)
+        and @rationer.has_own_ration(other) == (old @rationer).has_own_ration(other)
+    }
+  }
+
+  claim if succeeds {
+    @meter.now == old @meter.now and @is_safe(result) and result.fire.is_empty()
+  }
+
+  claim @waiting == old @waiting and identical(@delays, old @delays)
+  claim @meter.has_same_charges(old @meter) and @meter.is_charging == old @meter.is_charging
+  claim if succeeds { @has_counted_energy(old self, result, false) }
+  claim if succeeds { @has_counted_wake_up(old self, none) }
+  claim if succeeds { @is_rationed(result) and @is_cheapest(result) }
+  claim if fails { identical(self, old self) }
+  claim fails == not (old @rationer).can_give(program, wake_ups, old @waiting)
+
   if not @rationer.allows_ration(program, wake_ups, @waiting) { fail :ration_held }
+  proof new_ration_has_room(self, program, wake_ups)
 
   // The program may no longer be able to afford an early wake-up that was planned for it.
   @planned = none

@@ -2,10 +2,27 @@
 
 part of coalescer
 
-// Says that the wake-ups so far, and all that the waiting timers could cause, fit in the ration.
+// Says that all that the waiting timers could cause fits in what the wake-ups so far have left of
+// the ration. They have left nothing if it has since been lowered below their number.
 spec fn Phone.has_room(self, program: Program, span: Span, waiting: [Waiting], extra: Int) -> Bool {
-  @wake_ups_for(program, span) + held_by(timers_of(program, waiting), span) + extra
-    <= @rationer.ration.wake_ups
+  held_by(timers_of(program, waiting), span) + extra
+    <= max(@rationer.ration_of(program) - @wake_ups_for(program, span), 0)
+}
+
+// A ration that can be given has room for the program's accepted timers.
+proof fn new_ration_has_room(phone: Phone, program: Program, wake_ups: u32) {
+  require phone.rationer.can_give(program, wake_ups, phone.waiting)
+
+  spec own = timers_of(program, phone.waiting)
+  claim every span: Span {
+    if phone.rationer.ration.has_span(span) {
+      held_by(own, span) <= max(wake_ups - phone.wake_ups_for(program, span), 0)
+    }
+  } by {
+    if every timer in own { timer.latest() >= span.end } {
+      ration.later_timers_hold_nothing(own, span)
+    }
+  }
 }
 
 // What's still waiting after a call fits in every ration, beside the wake-up that the call reports.

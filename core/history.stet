@@ -19,6 +19,14 @@ pub spec fn PastWakeUp.is_for(self, program: Program, span: Span) -> Bool {
     })
 }
 
+// Says that none of a program's wake-ups in a span took it over the ration that it had at the time.
+pub spec fn stays_within_ration(past: [PastWakeUp], program: Program, span: Span) -> Bool {
+  last = past.last() else return true
+  stays_within_ration(past[..past.size - 1], program, span)
+    and (not last.is_for(program, span)
+      or past.count(wake_up => wake_up.is_for(program, span)) <= last.rationer.ration_of(program))
+}
+
 pub spec fn is_ride_for(planned: WakeUp?, program: Program, span: Span) -> Bool {
   planned is some(next) and next.rider == program and span.has(next.time)
 }

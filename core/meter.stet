@@ -53,6 +53,12 @@ pub spec fn Meter.has_counted(self, before: Meter, uses_radio: Bool) -> Bool {
     and @device == device
 }
 
+// Says that everyone has been charged the same, and that the same programs pay for the radio's
+// tail.
+pub spec fn Meter.has_same_charges(self, before: Meter) -> Bool {
+  identical(@ledger, before.ledger) and identical(@radio_use, before.radio_use)
+}
+
 // The code's products are the same as adding up the ticks one by one.
 proof fn ticks_add_up(meter: Meter, until: Time) {
   require meter.now <= until

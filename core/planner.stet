@@ -37,7 +37,7 @@ pub fn next_wake_up(waiting: [Waiting], meter: Meter, rationer: Rationer) -> Wak
   }
 
   claim if waiting.is_empty() { result is none }
-  claim if not waiting.is_empty() and rationer.ration.wake_ups > 0 { result is not none }
+  claim every timer in waiting { rationer.ration_of(timer.program) == 0 or result is not none }
   claim every tick: Int {
     if tick > meter.now and is_any_due(waiting, rationer, tick) {
       result is some(next) and next.time <= tick

@@ -158,7 +158,7 @@ data Caused {
   all: Int = 0,
   // This leaves out those that were only counted for an interrupt.
   by_timers: Int = 0,
-}
+} where 0 <= by_timers <= all
 
 pub type Rationer {
   pub readonly ration: Ration,
@@ -168,11 +168,14 @@ pub type Rationer {
   pub readonly counted_span: Int = 0,
   caused: Map<Program, Caused> = Map(),
 } where ration.is_valid()
+  claim @ration.has_span(@span_from(@counted_span))
 
 // Returns how many wake-ups a program may cause in each span.
 pub fn Rationer.ration_of(self, program: Program) -> u32 {
   @own_rations.get(program) else @ration.wake_ups
 }
+
+pub spec fn Rationer.has_own_ration(self, program: Program) -> Bool { @own_rations.has(program) }
 
 // The wake-ups that a program may cause in each span, and how many it has used in `counted_span`.
 data Budget { wake_ups: u32, used: Int }
@@ -216,6 +219,17 @@ pub spec fn Rationer.can_afford(self, timer: Waiting, waiting: [Waiting]) -> Boo
   }
 }
 
+// Says that a ration is no lower than the program's last, or else has room for what its accepted
+// timers hold and its timers have used, in each span from that of its first deadline on.
+pub spec fn Rationer.can_give(self, program: Program, wake_ups: u32, waiting: [Waiting]) -> Bool {
+  own = timers_of(program, waiting)
+  wake_ups >= @ration_of(program) or every span: Span {
+    if @ration.has_span(span) and (any timer in own { timer.latest() < span.end }) {
+      @counted_for_timers(program, span) + held_by(own, span) <= wake_ups
+    }
+  }
+}
+
 pub spec fn can_be_due_in(timer: Waiting, span: Span) -> Bool {
   if timer.period == 0 { span.has(timer.latest()) } else { timer.latest() < span.end }
 }
@@ -247,6 +261,10 @@ pub fn Rationer.new(ration: Ration) -> Rationer {
 }
 
 pub fn Rationer.set_ration(edit self, program: Program, wake_ups: u32) {
+  claim every other: Program {
+    @ration_of(other) == if other == program { wake_ups } else { (old self).ration_of(other) }
+  }
+
   @own_rations[program] = wake_ups
 }
 
@@ -311,6 +329,7 @@ pub fn Rationer.allows(self, timer: Waiting, waiting: [Waiting]) -> Bool {
 // one has to leave room for those that are accepted, since they can't be delayed or dropped.
 pub fn Rationer.allows_ration(self, program: Program, wake_ups: u32, waiting: [Waiting]) -> Bool {
   proved require every timer in waiting { timer.is_on_standby or timer.latest() >= @counted_span }
+  claim result == @can_give(program, wake_ups, waiting)
 
   if wake_ups >= @ration_of(program) { return true }
   own = waiting.filter(timer => timer.is_accepted_for(program))

@@ -46,6 +46,10 @@ pub fn first_due(waiting: [Waiting], rationer: Rationer, now: Time, limit: Int) 
 
   hopeful = waiting.filter(timer => timer.is_on_standby and rationer.ration_of(timer.program) > 0)
   latest = (try hopeful.min_by(timer => timer.latest())).latest()
+  prove every tick: Int {
+    if tick <= limit and is_any_due(waiting, rationer, tick) { tick >= latest }
+  }
+
   next_span = rationer.last_tick_of(now) + 1
   spec later = max(latest, next_span)
   prove every tick: Int {
@@ -88,12 +92,14 @@ proof fn later_spans_have_no_more(waiting: [Waiting], rationer: Rationer, time: 
 
   require time >= 0, rationer.counted_span < span.start, span.end <= tick
   require every timer in waiting { timer.is_on_standby or timer.latest() > tick }
-  require any timer in waiting { timer.is_on_standby and timer.latest() <= time }
+  require any timer in waiting {
+    timer.is_on_standby and timer.latest() <= time and rationer.ration_of(timer.program) > 0
+  }
 
   claim if is_any_due(waiting, rationer, tick) { is_any_due(waiting, rationer, time) }
 
   prove every timer in waiting {
-    rationer.left_for(timer.program, waiting, span) == rationer.ration.wake_ups
+    rationer.left_for(timer.program, waiting, span) == rationer.ration_of(timer.program)
   } by {
     ration.later_timers_hold_nothing(timers_of(timer.program, waiting), span)
   }
@@ -102,8 +108,7 @@ proof fn later_spans_have_no_more(waiting: [Waiting], rationer: Rationer, time: 
 // With no accepted timers to hold it, the ration is whole again in the next span.
 pub proof fn is_due_in_the_end(waiting: [Waiting], rationer: Rationer, now: Time) {
   require rationer.counted_span <= now
-  claim if waiting.first() is some(first)
-      and rationer.ration.wake_ups > 0
+  claim if waiting.first_where(timer => rationer.ration_of(timer.program) > 0) is some(first)
       and waiting.all(timer => timer.is_on_standby) {
     is_any_due(waiting, rationer, max(first.latest(), rationer.ration.span_at(now).end))
   }
