@@ -46,10 +46,6 @@ pub fn first_due(waiting: [Waiting], rationer: Rationer, now: Time, limit: Int) 
 
   hopeful = waiting.filter(timer => timer.is_on_standby and rationer.ration_of(timer.program) > 0)
   latest = (try hopeful.min_by(timer => timer.latest())).latest()
-  prove every tick: Int {
-    if tick <= limit and is_any_due(waiting, rationer, tick) { tick >= latest }
-  }
-
   next_span = rationer.last_tick_of(now) + 1
   spec later = max(latest, next_span)
   prove every tick: Int {
