@@ -21,6 +21,7 @@ Start from hosts/c/example.c, which compiles in the same way. dist/c/coalescer.h
 | `interrupt(phone, now, program, uses_radio)` | for a wake-up that wasn't planned |
 | `set_charging(phone, now, is_charging)` | when the charger is plugged in or pulled out |
 | `set_timer(phone, timer)`, `offer_timer(phone, timer)`, `cancel(phone, program, id)` | while the phone is awake. These act at the time of the last wake-up, so if the clock has moved on, call `interrupt` first |
+| `set_ration(phone, program, wake_ups)` | to give one program its own ration. It acts at the time of the last wake-up too |
 | `report(phone, now)` | to read the total, the charges and the delays, which wakes nothing |
 
 All but `new` and `report` return a plan: the timers to `fire` now, the `depth` to sleep at, and the
@@ -33,6 +34,8 @@ Times go from 0 to 2^61, and the total energy has to fit in an `int64_t`. A call
 the number of timers that are waiting: about 1 µs for 200, and 10 µs for 2,000. If one program owns
 all 2,000, setting another of its timers can take 300 µs, however many periods they have. If
 they're on standby, any call can take 150 µs, or 600 µs if they belong to a thousand programs.
+Lowering a ration takes about as long as setting one of that program's repeating timers, and it
+hardly matters how many programs have their own.
 
 ## How it decides
 - **Timers.** It sleeps until the first deadline, and then fires every timer whose window is open.
@@ -46,6 +49,9 @@ they're on standby, any call can take 150 µs, or 600 µs if they belong to a th
   over is refused as `over_ration`, and may be accepted with a later deadline or a longer period.
   Timers that repeat with the same whole number of spans form a group, and only add up if they
   coincide. With a span of an hour, daily timers do if they're due in the same hour of the day.
+- **A program's own ration.** It can be higher or lower than the phone's, for the same spans, and
+  applies from the present span on. What's been counted still counts. A lower one that leaves no
+  room for the program's accepted timers is refused as `ration_held`, so cancel some of them first.
 - **Standby.** A timer that's offered, and not set, is put on standby if it's over the ration. Its
   latest time is then no promise. It rides along as any open timer does, and from its latest time on
   it's due whenever its program has a wake-up to spare. For each program that has had one, a report
@@ -69,6 +75,8 @@ span of an hour:
 - **Timers are counted as if they'll wake the phone on battery,** though they may turn out to ride
   along with another program's, or fire on the charger.
 
+A lower ration is judged by the same counts, so it can be refused as needlessly.
+
 ## What's proved
 These hold for every device, every ration and every call that the library can be given.
 
@@ -76,12 +84,12 @@ Timers
 - No timer fires before its window opens.
 - Every plan wakes the phone by the deadline of each accepted timer, and by the first later tick at
   which a standby timer would be due, from the cheapest depth whose `min_sleep` fits the sleep.
-  Unless the ration is 0, there's a time to wake as long as any timer is waiting.
+  There's a time to wake as long as any timer is waiting whose program's ration isn't 0.
 - A timer that's accepted or on standby waits unchanged until it's fired or canceled, and no window
   is fired twice.
-- A cancel fires nothing. Any other call that gives a plan fires every open local timer, and the
-  open chores just if the phone is on the charger, the radio is on, an interrupt uses it or a chore
-  is due. So a standby chore that isn't due never starts the radio.
+- A cancel or a change of ration fires nothing. Any other call that gives a plan fires every open
+  local timer, and the open chores just if the phone is on the charger, the radio is on, an
+  interrupt uses it or a chore is due. So a standby chore that isn't due never starts the radio.
 - A repeating timer's next window is a whole number of periods after its last, with the same width,
   however its firing was shifted.
 
@@ -89,7 +97,14 @@ Rations
 - In each span, a program's deadlines, its due standby timers and the early wake-ups that are
   planned for it together wake the phone on battery no more often than its ration allows. Here a
   deadline or an early wake-up belongs to the span that it was due in, even if the caller is late
-  for it. Interrupts aren't limited.
+  for it. Each is judged by the ration that the program has when it comes, so a span can have had
+  more than a ration that's given later in it. Interrupts aren't limited.
+- A program has the phone's ration until it's given its own. Giving it one changes no other
+  program's ration, no timer, and nothing that has been counted or charged. No other call changes a
+  ration.
+- A ration is refused if, and only if, it's lower than the program's last, and in some span from
+  that of the program's first deadline on, it's less than what its accepted timers hold plus what's
+  been counted for its timers. Wake-ups that were only for an interrupt are left out of that.
 - Every wake-up that's planned on battery is one of those, for some program.
 - A wake-up on battery counts once against each program whose deadline or early wake-up has come,
   whose standby timer is due, or that the interrupt is for, and only in the span that it comes in.
@@ -132,7 +147,7 @@ There are also tests of:
   would exceed the ration.
 - The C programs, including on a week of 2,000 repeating timers, and that calls stay quick with
   thousands of timers, accepted or on standby, however they're spread among programs, spans and
-  periods.
+  periods, and with 100,000 programs that have their own rations.
 
 ## What's checked at run time
 The total is checked on every call that can add to it. A call that might take it past 64 bits is
