@@ -82,9 +82,10 @@ These hold for every device, every ration and every call that the library can be
 
 Timers
 - No timer fires before its window opens.
-- Every plan wakes the phone by the deadline of each accepted timer, and by the first later tick at
-  which a standby timer would be due, from the cheapest depth whose `min_sleep` fits the sleep.
-  There's a time to wake as long as any timer is waiting whose program's ration isn't 0.
+- Every plan wakes the phone by the deadline of each accepted timer, and by the next tick at which a
+  standby timer would be due. Its depth is the cheapest whose `min_sleep` fits the sleep.
+- A plan has a time to wake as long as any timer is waiting whose program's ration isn't 0. That's
+  no promise that a standby timer will ever fire, since it may never be due.
 - A timer that's accepted or on standby waits unchanged until it's fired or canceled, and no window
   is fired twice.
 - A cancel or a change of ration fires nothing. Any other call that gives a plan fires every open
@@ -94,29 +95,32 @@ Timers
   however its firing was shifted.
 
 Rations
-- In each span, a program's deadlines, its due standby timers and the early wake-ups that are
-  planned for it together wake the phone on battery no more often than its ration allows. Here a
-  deadline or an early wake-up belongs to the span that it was due in, even if the caller is late
-  for it. Each is judged by the ration that the program has when it comes, so a span can have had
-  more than a ration that's given later in it. Interrupts aren't limited.
-- A program has the phone's ration until it's given its own. Giving it one changes no other
-  program's ration, no timer, and nothing that has been counted or charged. No other call changes a
-  ration.
-- A ration is refused if, and only if, it's lower than the program's last, and in some span from
-  that of the program's first deadline on, it's less than what its accepted timers hold plus what's
-  been counted for its timers. Wake-ups that were only for an interrupt are left out of that.
-- Every wake-up that's planned on battery is one of those, for some program.
+- Every wake-up that's planned on battery is for some program: for its deadline, for its standby
+  timer that's due, or to catch the radio early for its chore.
+- Those wake-ups never take a program over its ration for a span. Each is judged by the ration that
+  the program has when it comes, so one that's lowered later may be below what the span has had.
+- That limit puts a deadline or an early wake-up in the span that it was due in. So by the clock, a
+  caller that wakes late can take the next span over the ration.
 - A wake-up on battery counts once against each program whose deadline or early wake-up has come,
-  whose standby timer is due, or that the interrupt is for, and only in the span that it comes in.
-  Nothing else uses up a ration.
+  whose standby timer is due, or that the interrupt is for. It counts in the span that it comes in.
+  Nothing else uses up a ration, not even a later call at the same time.
 - A timer is accepted if, and only if, its times are valid, its id is free, the meter isn't full and
   it fits in every span that it can be due in, beside what's been counted and what its program's
   other accepted timers hold there. NOTES.md says what they hold. A window that fires as it's set
-  holds nothing, but which windows do is only tested.
+  holds nothing.
 - An offered timer is accepted just when setting it would be, and put on standby just when the
   ration alone stands in its way.
 - A program whose accepted timers are all in one group isn't refused another of that group for the
   ration, as long as no more of them coincide than it has wake-ups left.
+- A program has the phone's ration until it's given its own. Giving it one changes no other
+  program's ration, no timer, and nothing that has been counted or charged. No other call changes a
+  ration.
+- A ration that's no lower than the program's last is always given. A lower one is refused just when
+  some span, from that of the program's first accepted deadline on, needs more. A span needs what
+  the accepted timers hold there, plus the wake-ups counted there that weren't only for an interrupt.
+
+A ration limits planned wake-ups, and not energy. Even with a ration of 0, a program can have
+interrupts, start the radio with a chore that's due at once, or keep it on by riding along.
 
 Energy
 - A report's total is what the device has spent on battery: the planned depth's power for each tick,
