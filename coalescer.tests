@@ -921,3 +921,60 @@ test "an interrupt that meets a deadline is that timer's wake-up too" {
   expect phone.set_ration(1, 1) fails :ration_held
   expect phone.room_from(2000) == 2
 }
+
+// Follows the plans up to `end`, and returns the times at which the phone woke.
+fn Phone.sleep_until(edit self, end: Int) -> List<Int> {
+  var times = List<Int>()
+  while @planned is some(next) and next.time <= end {
+    times.push(next.time)
+    _ = @wake(next.time)
+  }
+
+  times
+}
+
+// Program 4 has no ration, and a chore on standby that's always open.
+fn phone_with_eager_chore() -> Phone {
+  var phone = morning_phone(0)
+  _ = phone.stand_by(chore(1, 1, 1, program: 4).repeating(1))
+  phone
+}
+
+test "a standby chore can't keep the radio on by riding along with a music player" {
+  var phone = phone_with_eager_chore()
+  _ = phone.set_ration(2, 360)
+  _ = phone.set_timer(once(1, 10, 10, program: 2).repeating(10))
+  expect phone.interrupt(5, 6, true).names() == [(4, 1)]
+  expect phone.wake(10).names() == [(4, 1), (2, 1)]
+  expect phone.sleep_until(3600).size == 359
+  expect phone.report(3600).delays
+    == [Delays { program: 4, standby: 1, late: 2, overdue: 1, longest_delay: 3589 }]
+  expect phone.charges(3600) == [(0, 108_000), (2, 17_975), (4, 6850), (6, 2025)]
+}
+
+test "an accepted chore can use the tail of a standby chore's ride, and lets it ride again" {
+  var phone = phone_with_eager_chore()
+  _ = phone.set_ration(2, 1)
+  _ = phone.set_timer(chore(1, 20, 3000, program: 2))
+  expect phone.interrupt(5, 6, true).names() == [(4, 1)]
+  expect phone.interrupt(17, 6, false).names() == [(4, 1)]
+  expect phone.interrupt(18, 6, false).names() == []
+  expect phone.interrupt(25, 6, false).names() == [(4, 1), (2, 1)]
+  expect phone.interrupt(37, 6, false).names() == [(4, 1)]
+  expect phone.interrupt(38, 6, false).names() == []
+  expect phone.charges(100) == [(0, 200), (2, 2900), (4, 16_550), (6, 9150)]
+}
+
+test "a standby chore's own firing lets it ride for one tail, if it was due or on the charger" {
+  var phone = phone_with_eager_chore()
+  if each(false, true) {
+    _ = phone.set_ration(4, 1)
+    expect phone.wake(5).ids() == [1]
+  } else {
+    expect phone.set_charging(5, true).ids() == [1]
+    _ = phone.set_charging(5, false)
+  }
+
+  expect phone.interrupt(17, 6, false).ids() == [1]
+  expect phone.interrupt(18, 6, false).ids() == []
+}

@@ -170,6 +170,24 @@ program 0 pays 5000
 total 5000
 END
 
+# Prints the summary of a workload on the morning's device. Its lines are in $1, with ; between them.
+on_morning_device() {
+  { grep -E '^(depth|radio) ' hosts/c/morning.txt; echo "$1" | tr ';' '\n'; } | dist/replay -q
+}
+
+# A standby chore that rides along with a music player doesn't keep the radio on.
+on_morning_device 'ration 0 3600; 0 ration 2 360; 0 set 2 1 10 10 10 local
+  0 offer 4 1 1 1 1 network; 5 interrupt 6 network; 3600 end' > dist/music.txt
+diff - dist/music.txt <<'END'
+wake-ups 361, firings 362, refusals 0
+program 4 standby 1, late 2, overdue 1, longest delay 3589
+program 0 pays 108000
+program 2 pays 17975
+program 4 pays 6850
+program 6 pays 2025
+total 134850
+END
+
 # A week in milliseconds, with 2,000 repeating timers. Every period divides a week and the last
 # windows close within it, so awk knows how many firings there have to be.
 week=604800000
