@@ -175,8 +175,8 @@ spec fn Phone.strands_no_timer(self, plan: Plan) -> Bool {
   plan.wake_at is not none or every timer in @waiting { @rationer.ration_of(timer.program) == 0 }
 }
 
-// Says that a call fired just the open timers among `waiting`. Chores are only among them if the
-// radio could be used anyway, or one of them was due before anything fired.
+// Says that a call fired just the open timers among `waiting`. On battery, chores are only among
+// them within one tail of the radio's last other use, which may be this call's.
 spec fn Phone.has_served(
   self,
   before: Phone,
@@ -186,12 +186,24 @@ spec fn Phone.has_served(
 ) -> Bool {
   now = @meter.now
   has_radio = @meter.is_charging or caller_used_radio or before.has_radio_for(waiting, now)
+  is_other_use = caller_used_radio or any timer in waiting {
+    timer.uses_radio
+      and timer.can_fire(now, has_radio)
+      and (@meter.is_charging
+        or not timer.is_on_standby
+        or is_due(timer, waiting, before.rationer, now))
+  }
+
   is_served(waiting, @waiting, plan.fire, now, has_radio)
+    and @meter.other_use_at == if is_other_use { some(now) } else { before.meter.other_use_at }
 }
 
 spec fn Phone.has_radio_for(self, waiting: [Waiting], now: Int) -> Bool {
-  @meter.has_radio_at(now)
-    or any timer in waiting { timer.uses_radio and is_due(timer, waiting, @rationer, now) }
+  @meter.follows_other_use(now) or any timer in waiting {
+    timer.uses_radio
+      and (is_due(timer, waiting, @rationer, now)
+        or (not timer.is_on_standby and timer.earliest <= now and @meter.has_radio_at(now)))
+  }
 }
 
 spec fn Phone.can_be_back_in_time(self, plan: Plan) -> Bool {
@@ -557,8 +569,10 @@ fn Phone.step(edit self, now: Time, event: Event) -> Plan {
   }
 
   due = standby.due_at(@waiting, @rationer, now)
-  is_radio_ready = is_charging or @meter.is_radio_on(now) or not radio_users.is_empty()
-  has_radio = is_radio_ready or due.any(timer => timer.uses_radio)
+  is_other_use = not radio_users.is_empty()
+    or due.any(timer => timer.uses_radio)
+    or has_free_chore(@waiting, @meter, now, is_charging)
+  has_radio = is_charging or is_other_use or @meter.is_radio_on(now)
   @delays.count_late(@waiting, now, has_radio)
   fired = timers.fire_open(edit @waiting, now, has_radio)
   proof step_leaves_room(before, now, event, has_radio, @waiting)
@@ -578,8 +592,16 @@ fn Phone.step(edit self, now: Time, event: Event) -> Plan {
   }
 
   @meter.wake(now, is_charging, users)
-  if not radio_users.is_empty() { @meter.use_radio(radio_users) }
+  if not radio_users.is_empty() { @meter.use_radio(radio_users, is_other_use) }
   @plan(fired)
+}
+
+// Returns whether an open chore is free to use the radio, however long ago its last other use was.
+// Any chore is on the charger, and an accepted one is while the radio is on.
+fn has_free_chore(waiting: [Waiting], meter: Meter, now: Time, is_charging: Bool) -> Bool {
+  (is_charging or meter.is_radio_on(now)) and waiting.any(timer => {
+    timer.uses_radio and timer.earliest <= now and (is_charging or not timer.is_on_standby)
+  })
 }
 
 // Returns the programs whose timers made the phone wake up, and not those that only rode along.

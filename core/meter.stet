@@ -16,8 +16,16 @@ pub type Meter {
   // While it's true, the battery gives nothing, so nothing is counted.
   pub readonly is_charging: Bool = false,
   radio_use: RadioUse? = none,
+  // The time of the radio's last other use. That's any use but a ride on battery by standby chores
+  // that aren't due.
+  pub readonly other_use_at: Time? = none,
   pub readonly ledger: Ledger = Ledger.new(),
 } where device.suits_every_sleep(), depth < device.depths.size
+  // Those rides never keep the radio on for more than two tails after that.
+  claim if @radio_use is some(last) {
+    @other_use_at is some(time) and last.time + @device.radio.tail <= time + 2 * @device.radio.tail
+  }
+  claim if @other_use_at is some(time) { @radio_use is some(last) and time <= last.time <= @now }
 
 pub spec fn Meter.radio_used_at(self) -> Int? { @radio_use?.time }
 
@@ -48,7 +56,7 @@ pub spec fn Meter.has_counted(self, before: Meter, uses_radio: Bool) -> Bool {
     and (if uses_radio {
       @radio_used_at() == @now
     } else {
-      @radio_used_at() == before.radio_used_at()
+      @radio_used_at() == before.radio_used_at() and @other_use_at == before.other_use_at
     })
     and @device == device
 }
@@ -100,6 +108,14 @@ pub fn Meter.is_radio_on(self, time: Int) -> Bool {
   @radio_use is some(last) and i128(time) - last.time <= @device.radio.tail
 }
 
+// Returns whether `time` is within one tail of the radio's last other use, so that any chore may
+// ride along.
+pub fn Meter.follows_other_use(self, time: Int) -> Bool {
+  claim result == (@other_use_at is some(last) and time <= last + @device.radio.tail)
+
+  @other_use_at is some(last) and i128(time) - last <= @device.radio.tail
+}
+
 // Returns what's saved by using the radio at `time` and not starting it later, or none if it's off
 // by then. That's its start, and the part of the new tail that overlaps the old one.
 pub fn Meter.ride_saving(self, time: Time) -> i128? {
@@ -147,14 +163,17 @@ pub fn Meter.wake(edit self, time: Time, is_charging: Bool, users: Set<Program>)
 }
 
 // Charges for turning the radio on if it's off, and starts its tail again.
-pub fn Meter.use_radio(edit self, users: Set<Program>) {
+pub fn Meter.use_radio(edit self, users: Set<Program>, is_other_use: Bool) {
   require @ledger.has_room_for(@device.radio.start_energy)
+  proved require is_other_use or @follows_other_use(@now)
   claim @has_counted(old self, true)
+  claim if is_other_use { @other_use_at == @now } else { @other_use_at == old @other_use_at }
 
   if not @is_charging and not @is_radio_on(@now) {
     @ledger.share(@device.radio.start_energy, users)
   }
 
+  if is_other_use { @other_use_at = @now }
   if edit @radio_use is some(last) and last.time == @now {
     last.users.add_all(users)
   } else {

@@ -101,6 +101,8 @@ type Referee {
   has_overslept: Bool = false,
   promises: List<Promise> = [],
   radio_used_at: Int? = none,
+  // Its last use that wasn't just by standby chores that weren't due, on battery.
+  other_use_at: Int? = none,
   radio_users: Set<u32> = Set(),
   // All that the battery has given, whoever pays for it.
   spent: Int = 0,
@@ -133,8 +135,13 @@ fn Referee.radio_off_after(self) -> i128 {
 
 fn Referee.is_radio_on(self) -> Bool { @clock <= @radio_off_after() }
 
+fn Referee.is_near_other_use(self, tails: Int) -> Bool {
+  @other_use_at is some(time) and @clock <= time + i128(@hardware.radio.tail) * tails
+}
+
 fn Referee.tick(edit self) {
   @clock += 1
+  if @is_radio_on() { expect @is_near_other_use(2) }
   @spend(@hardware.depths[@plan.depth].power, Set())
   if @is_radio_on() and not @is_charging {
     @spent += @hardware.radio.power
@@ -249,12 +256,17 @@ fn Referee.refusal(self, timer: Timer) -> Problem? {
 
 fn Referee.check_firings(edit self, plan: Plan, needs_radio: Bool) {
   has_radio = @is_charging or @is_radio_on() or needs_radio
+  open = @promises.filter(each => each.timer.uses_radio and each.earliest() <= @clock)
+  if needs_radio or (has_radio and open.any(chore => @is_charging or not chore.is_on_standby)) {
+    @other_use_at = @clock
+  }
 
   var kept = List<Promise>(), fired = 0
   for promise in @promises {
     timer = promise.timer
     var next = promise
-    if promise.earliest() <= @clock and (has_radio or not timer.uses_radio) {
+    may_use_radio = if promise.is_on_standby { @is_near_other_use(1) } else { has_radio }
+    if promise.earliest() <= @clock and (may_use_radio or not timer.uses_radio) {
       firing = plan.fire[fired]
       fired += 1
       expect (firing.program, firing.id) == (timer.program, timer.id)
