@@ -23,6 +23,8 @@
 9. No plan sleeps through a tick at which a standby timer is due.
 10. Changing one program's ration changes no other program's, and nothing that has been counted or
     charged.
+11. On battery, standby chores that aren't due never keep the radio on for more than two tails after
+    its last other use.
 
 ## Other rules
 Timers
@@ -77,8 +79,12 @@ Standby
 - A standby timer holds none of the ration, and its latest time is no promise. It stays on standby,
   with all of its repeats and with its id in use, until it's done or canceled, however high the
   ration goes.
-- It rides along and pays its share as any open timer does, even after its latest time. A chore
-  still needs the radio, and on the charger it fires as soon as it opens.
+- It rides along and pays its share as any open timer does, even after its latest time. On the
+  charger it fires as soon as it opens.
+- On battery, a standby chore that isn't due fires only within one tail, end included, of the radio's
+  last other use. That's a network interrupt, or the firing of an accepted chore, a due standby chore
+  or any chore on the charger. One in the same call counts.
+- Its ride starts the tail again and is paid for, and accepted chores can use that tail.
 - A repeating one that's behind fires once, and `merged` counts its other windows that have opened.
   Firings come in the order that the timers were set or offered.
 - It's due at any time, from its latest time on, at which its program has a wake-up to spare in that

@@ -56,6 +56,8 @@ hardly matters how many programs have their own.
   latest time is then no promise. It rides along as any open timer does, and from its latest time on
   it's due whenever its program has a wake-up to spare. For each program that has had one, a report
   says how many were put on standby, fired late or are overdue, and the longest delay.
+- **Standby and the radio.** On battery, a standby chore that isn't due only rides along within one
+  tail of the radio's last *other use*, which is any use but such a ride.
 - **Charges.** The programs that a wake-up serves share its cost equally. Those that use the radio
   share its start, and its tail until the next use. Program 0 is the phone itself, and pays for sleep.
 
@@ -89,8 +91,11 @@ Timers
 - A timer that's accepted or on standby waits unchanged until it's fired or canceled, and no window
   is fired twice.
 - A cancel or a change of ration fires nothing. Any other call that gives a plan fires every open
-  local timer, and the open chores just if the phone is on the charger, the radio is on, an
-  interrupt uses it or a chore is due. So a standby chore that isn't due never starts the radio.
+  local timer. It fires the open chores just if the phone is on the charger, an interrupt uses the
+  radio, a chore is due, an accepted one is open while the radio is on, or the radio's last other use
+  was within one tail. So a standby chore that isn't due never starts the radio.
+- On battery, standby chores that aren't due never keep the radio on for more than two tails after
+  its last other use.
 - A repeating timer's next window is a whole number of periods after its last, with the same width,
   however its firing was shifted.
 
@@ -120,7 +125,7 @@ Rations
   the accepted timers hold there, plus the wake-ups counted there that weren't only for an interrupt.
 
 A ration limits planned wake-ups, and not energy. Even with a ration of 0, a program can have
-interrupts, start the radio with a chore that's due at once, or keep it on by riding along.
+interrupts, start the radio with a chore that's due at once, or keep it on by setting open chores.
 
 Energy
 - A report's total is what the device has spent on battery: the planned depth's power for each tick,

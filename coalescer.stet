@@ -572,7 +572,7 @@ fn Phone.step(edit self, now: Time, event: Event) -> Plan {
   is_other_use = not radio_users.is_empty()
     or due.any(timer => timer.uses_radio)
     or has_free_chore(@waiting, @meter, now, is_charging)
-  has_radio = is_charging or is_other_use or @meter.is_radio_on(now)
+  has_radio = is_charging or is_other_use or @meter.follows_other_use(now)
   @delays.count_late(@waiting, now, has_radio)
   fired = timers.fire_open(edit @waiting, now, has_radio)
   proof step_leaves_room(before, now, event, has_radio, @waiting)
