@@ -978,3 +978,49 @@ test "a standby chore's own firing lets it ride for one tail, if it was due or o
   expect phone.interrupt(17, 6, false).ids() == [1]
   expect phone.interrupt(18, 6, false).ids() == []
 }
+
+// A message has just used the radio, at time 0.
+fn phone_with_radio_on() -> Phone {
+  var phone = morning_phone()
+  _ = phone.interrupt(0, 6, true)
+  phone
+}
+
+test "the phone doesn't wake early for a chore whose deadline would start the radio for the next" {
+  var phone = phone_with_radio_on()
+  _ = phone.set_timer(chore(1, 12, 73))
+  _ = phone.set_timer(chore(1, 75, 75, program: 2))
+  if each(false, true) {
+    _ = phone.set_timer(once(1, 40, 40, program: 3))
+    expect phone.sleep_until(3600) == [40, 73, 75] and phone.report(3600).total == 22_744
+  } else {
+    expect phone.sleep_until(3600) == [73, 75] and phone.report(3600).total == 22_444
+    expect phone.charges(3600).has((1, 3100))
+  }
+}
+
+test "a day of repeating chores costs no more if one of them is flexible" {
+  var phone = morning_phone()
+  _ = phone.set_timer(chore(1, 0, 0, program: 2).repeating(1800))
+  _ = phone.set_timer(chore(1, each(12, 1799), 1799).repeating(1800))
+  expect phone.sleep_until(day - 1).size == 95 and phone.report(day - 1).total == 595_664
+}
+
+test "an early wake-up that pays is kept, though another chore follows" {
+  (earliest, next, total) = each((12, 86, 26_716), (2, 85, 22_504))
+  var phone = phone_with_radio_on()
+  _ = phone.set_timer(chore(1, earliest, 73))
+  _ = phone.set_timer(chore(1, next, next, program: 2))
+  expect phone.sleep_until(3600) == [earliest, next] and phone.report(3600).total == total
+}
+
+test "the phone waits if that's just as cheap, with the radio's next use" {
+  // The sleeps cost the same either way. Waiting starts the radio once, as waking early does, and
+  // keeps it on for `next - 500` ticks in place of 40.
+  (next, wake_at) = each((540, 500), (541, 40))
+  depths = [Depth { power: 1, wake_energy: 10, min_sleep: 0 }]
+  var phone = Phone.new(Device { ..test_device(), depths }, ample)
+  _ = phone.interrupt(0, 9, true)
+  _ = phone.set_timer(chore(1, 40, 500))
+  expect phone.set_timer(chore(2, next, next)).wake_at == wake_at
+}
