@@ -306,17 +306,24 @@ fn Referee.ride(self) -> (Int, u32)? {
   time = try batch.map(chore => chore.earliest()).max()
   if not (@clock < time <= @radio_off_after()) { return none }
 
-  saving = @hardware.radio.start_energy + @hardware.radio.power * (@radio_off_after() - time)
   who = first_due.timer.program
   can_afford = @spare(who, @promises, time / @limit.span) > 0
-  if saving > @ride_cost(time) and can_afford { (time, who) } else { none }
+  if @does_ride_pay(time) and can_afford { (time, who) } else { none }
 }
 
-// Compares the wake-ups with and without a ride, as far as the first one after it.
-fn Referee.ride_cost(self, time: Int) -> Int {
-  deadline = @accepted().map(promise => promise.latest()).min() else panic("there's a chore")
-  var left = @accepted()
-  left.retain(promise => promise.timer.period > 0 or promise.earliest() > time)
+fn Referee.does_ride_pay(self, time: Int) -> Bool {
+  (early_wake_ups, wake_ups) = @both_ways(@accepted(), time)
+  (early_uses, uses) = @both_ways(@accepted().filter(promise => promise.timer.uses_radio), time)
+  end = (early_wake_ups + wake_ups).max() else panic("there's a wake-up")
+  @cost_of_sleeps(early_wake_ups, end) + @cost_of_radio(early_uses)
+    < @cost_of_sleeps(wake_ups, end) + @cost_of_radio(uses)
+}
+
+// Returns when these timers would be served with a ride at `time`, and when without it, as far as
+// the first time after the ride.
+fn Referee.both_ways(self, promises: [Promise], time: Int) -> (List<Int>, List<Int>) {
+  deadline = promises.map(promise => promise.latest()).min() else panic("there's a chore")
+  var left = promises.filter(promise => promise.timer.period > 0 or promise.earliest() > time)
   for edit promise in left {
     while promise.earliest() <= time { promise.rounds += 1 }
   }
@@ -327,8 +334,20 @@ fn Referee.ride_cost(self, time: Int) -> Int {
     if next.earliest() > deadline { waiting.push(next.latest()) }
   }
 
-  end = max(deadline, riding[riding.size - 1])
-  @cost_of_sleeps(riding, end) - @cost_of_sleeps(waiting, end)
+  (riding, waiting)
+}
+
+// Returns what these uses add to the radio's bill, with the whole of the last one's tail.
+fn Referee.cost_of_radio(self, times: [Int]) -> i128 {
+  radio = @hardware.radio
+  var cost: i128 = 0, off_after = @radio_off_after()
+  for time in times {
+    if time > off_after { cost += radio.start_energy }
+    cost += radio.power * (i128(time) + radio.tail - max(off_after, time))
+    off_after = i128(time) + radio.tail
+  }
+
+  cost
 }
 
 // Returns what it costs to wake at these times, and then to draw the least power until `end`.

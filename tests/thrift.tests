@@ -134,17 +134,22 @@ fn exactly_at(time: Int, id: Int, uses_radio: Bool) -> Timer {
   Timer { program: 1, id: u64(id), earliest: time, latest: time, period: 0, uses_radio }
 }
 
+// Its radio's tail is 30 ticks.
+fn any_device(edit rng: random.Rng) -> Device {
+  var depths = List<Depth>()
+  for at in 0..1 + rng.below(4) {
+    (power, wake_energy) = (u32(rng.below(20)), u32(rng.below(50)))
+    depths.push(Depth { power, wake_energy, min_sleep: u64(rng.below(1 + 30 * at)) })
+  }
+
+  (start_energy, power) = (u32(rng.below(200)), u32(rng.below(8)))
+  Device { depths, radio: Radio { start_energy, power, tail: 30 } }
+}
+
 test "a chore that may go early never costs more than one that has to wait" (seed: u64) {
   var rng = random.new(seed)
   for _ in 0..50 {
-    var depths = List<Depth>()
-    for at in 0..1 + rng.below(4) {
-      (power, wake_energy) = (u32(rng.below(20)), u32(rng.below(50)))
-      depths.push(Depth { power, wake_energy, min_sleep: u64(rng.below(1 + 30 * at)) })
-    }
-
-    (start_energy, power) = (u32(rng.below(200)), u32(rng.below(8)))
-    hardware = Device { depths, radio: Radio { start_energy, power, tail: 30 } }
+    hardware = any_device(edit rng)
 
     // The chore opens while the radio is on, and is due after it's off.
     alarms = List.filled_by(rng.below(4), id => exactly_at(1 + rng.below(100), id, false))
@@ -152,5 +157,45 @@ test "a chore that may go early never costs more than one that has to wait" (see
     may_go_early = Timer { ..waits, earliest: 1 + rng.below(30) }
     expect energy_spent(hardware, alarms + [may_go_early], 200)
       <= energy_spent(hardware, alarms + [waits], 200)
+  }
+}
+
+// It has just used the radio, at time 0.
+fn phone_with_radio_on(hardware: Device) -> Phone {
+  var phone = Phone.new(hardware, Ration { wake_ups: 99, span: 150 })
+  _ = phone.interrupt(0, 2, true)
+  phone
+}
+
+// Sets a few local or network timers with exact times, some of which repeat.
+fn set_exact_timers(edit phone: Phone, edit rng: random.Rng) {
+  for id in 0..rng.below(5) {
+    period = if rng.below(4) == 0 { 20 + rng.below(100) } else { 0 }
+    _ = phone.set_timer(Timer { ..exactly_at(1 + rng.below(160), id, rng.below(2) == 0), period })
+  }
+}
+
+// Returns what the phone spends in all if it's given one more chore, whose program has this ration.
+fn energy_with(take phone: Phone, chore: Timer, wake_ups: u32) -> Int {
+  end = 1000
+  _ = phone.set_ration(chore.program, wake_ups)
+  var plan = phone.set_timer(chore)
+  while plan.wake_at is some(time) and time <= end { plan = phone.wake(time) }
+  phone.report(end).total
+}
+
+// A chore has to wait if its deadline holds all of its program's ration.
+fn expect_no_loss_by_waking_early(phone: Phone, edit rng: random.Rng) {
+  earliest = 1 + rng.below(45)
+  chore = Timer { ..exactly_at(earliest + rng.below(100), 0, true), earliest, program: 3 }
+  expect energy_with(phone, chore, 2) <= energy_with(phone, chore, 1)
+}
+
+test "waking early for one chore, among exact timers of both kinds, never costs more" (seed: u64) {
+  var rng = random.new(seed)
+  for _ in 0..50 {
+    var phone = phone_with_radio_on(any_device(edit rng))
+    set_exact_timers(edit phone, edit rng)
+    expect_no_loss_by_waking_early(phone, edit rng)
   }
 }
