@@ -25,6 +25,8 @@
     charged.
 11. On battery, standby chores that aren't due never keep the radio on for more than two tails after
     its last other use.
+12. Waking early for one chore, among accepted timers with exact times, never costs more than
+    waiting, whether those timers are local or network.
 
 ## Other rules
 Timers
@@ -107,12 +109,14 @@ Standby
 Energy
 - Program 0 is the phone itself, and pays for sleep and for wake-ups that serve nobody.
 - Energy from the charger isn't counted or charged.
-- The schedule needn't be the cheapest possible. An early wake-up is judged only as far as the next
-  wake-up, so it can shift later ones and lose a little overall. And a chore doesn't start the radio
-  at a local timer's wake-up, even if it will then need a wake-up of its own.
+- The schedule needn't be the cheapest possible. README.md says how an early wake-up can be
+  misjudged. And a chore doesn't start the radio at a local timer's wake-up, even if it will then
+  need a wake-up of its own.
 - Calls at one time are one wake-up, which is paid for by those that the first call served.
-- An early wake-up saves the radio's start, and the part of its new tail that overlaps the old. It
-  costs what the sleeps before and after it do, less those that waiting would have taken.
+- An early wake-up is planned only if it's cheaper than waiting, so a tie waits. The sleeps are
+  compared as far as the next wake-up after it, and the radio's starts and tails as far as its next
+  use after it. Waiting pays for that wake-up or use too, unless it would already have served the
+  timers that are due then.
 - A wake-up costs what the last plan's depth does, however early it comes.
 - Plugging in is a free wake-up, and unplugging is one on battery.
 - Units that can't be divided go to the payers that have paid the fewest of them, and then to the

@@ -42,7 +42,7 @@ hardly matters how many programs have their own.
   On the charger, each fires as soon as it opens.
 - **The radio.** A network chore waits until the radio is on, or until some chore's deadline turns it
   on. If the next batch of chores all open before the radio goes off, the phone wakes early for them,
-  when that costs less than it saves, looking as far as the next wake-up after it.
+  when that costs less than it saves, counting the next wake-up and the radio's next use either way.
 - **Depth.** It takes the cheapest depth whose `min_sleep` fits the sleep. With no time to wake,
   that's the one that draws the least, and of those the cheapest to wake from.
 - **Rations.** A program may cause so many wake-ups in each span of time. A timer that could take it
@@ -62,6 +62,14 @@ hardly matters how many programs have their own.
   share its start, and its tail until the next use. Program 0 is the phone itself, and pays for sleep.
 
 NOTES.md has the finer rules.
+
+### How an early wake-up can be misjudged
+In judging one, **each later timer is taken to fire when it's due,** and nothing is counted beyond the
+next wake-up and the radio's next use. That's enough for one chore among timers with exact
+times. But the phone can lose by waking early if waiting would have let something else catch the
+radio's tail: an interrupt, or a flexible window that opens within a tail of the chore's deadline,
+even its own next one. On the morning's device, with the radio used at 0 and chores from 12 to 73
+and from 75 to 500, it wakes at 12 and 500, though 73 and 75 would cost less.
 
 ### What the ration refuses needlessly
 Some timers that would never really exceed the ration are still refused, or put on standby. With a
@@ -148,7 +156,8 @@ rations:
 - A report's entries for standby timers.
 
 There are also tests of:
-- That waking early for one chore, among timers with exact times, never costs more than waiting.
+- That waking early for one chore, among local and network timers with exact times, never costs more
+  than waiting. If the chore repeats, its windows there are more than a tail apart.
 - Which reason a refusal gives, and the order of a report's charges.
 - That one-shot local timers which are set in advance take the fewest wake-ups possible. A mix of
   local timers and network chores may take more than the fewest.

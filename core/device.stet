@@ -19,6 +19,12 @@ pub data Radio {
   tail: u64,
 }
 
+// Returns what the radio spends from one use until another that's `ticks` later, and to start for
+// it.
+pub fn Radio.energy_for(self, ticks: Int) -> i128 {
+  if ticks <= @tail { i128(@power) * ticks } else { i128(@power) * @tail + @start_energy }
+}
+
 pub data Device {
   // The first must have a `min_sleep` of 0, so that there's a depth for every sleep.
   depths: List<Depth>,

@@ -27,7 +27,7 @@ pub type Meter {
   }
   claim if @other_use_at is some(time) { @radio_use is some(last) and time <= last.time <= @now }
 
-pub spec fn Meter.radio_used_at(self) -> Int? { @radio_use?.time }
+pub fn Meter.radio_used_at(self) -> Int? { @radio_use?.time }
 
 pub spec fn Meter.has_radio_at(self, tick: Int) -> Bool {
   @radio_used_at() is some(time) and tick <= time + @device.radio.tail
@@ -114,17 +114,6 @@ pub fn Meter.follows_other_use(self, time: Int) -> Bool {
   claim result == (@other_use_at is some(last) and time <= last + @device.radio.tail)
 
   @other_use_at is some(last) and i128(time) - last <= @device.radio.tail
-}
-
-// Returns what's saved by using the radio at `time` and not starting it later, or none if it's off
-// by then. That's its start, and the part of the new tail that overlaps the old one.
-pub fn Meter.ride_saving(self, time: Time) -> i128? {
-  claim (result is not none) == @is_radio_on(time)
-
-  last = try @radio_use
-  overlap = i128(last.time) + @device.radio.tail - time
-  if overlap < 0 { return none }
-  @device.radio.start_energy + @device.radio.power * overlap
 }
 
 fn Meter.sleep_energy(self, until: Time) -> i128 {

@@ -110,26 +110,43 @@ fn ride(waiting: [Waiting], meter: Meter, rationer: Rationer, deadline: Int) -> 
 
   if time <= meter.now { return none }
   early = try Time.of(time)
-  saving = try meter.ride_saving(early)
-  if saving <= ride_cost(waiting, meter, early, deadline) { return none }
+  if not (meter.is_radio_on(early) and pays_off(waiting, meter, early)) { return none }
 
   // Without this, a program could keep the phone awake with a chain of rides.
   if not rationer.has_spare(first_due.program, waiting, time) { return none }
   WakeUp { time, rider: first_due.program }
 }
 
-// Returns how much more the phone's sleeps cost if it wakes at `time` than if it waits for the
-// first `deadline`. That includes the sleep after the ride, which may be too short to go deep.
-fn ride_cost(waiting: [Waiting], meter: Meter, time: Time, deadline: Int) -> i128 {
-  require meter.now <= time <= deadline
-
+// Returns whether the sleeps and the radio together cost less with a ride at `time` than without.
+// That counts the sleep after it, which may be too short to go deep, and the radio's next use,
+// which a later start might have left it on for.
+fn pays_off(waiting: [Waiting], meter: Meter, time: Time) -> Bool {
   device = meter.device
-  cost = device.overhead(time - meter.now) - device.overhead(deadline - meter.now)
+  used_at = meter.radio_used_at() else return false
   left = waiting.filter_map(timer => timer.remainder(time, true))
+  sleeps = added_cost(waiting, left, meter.now, time, ticks => device.overhead(ticks))
+  chores = waiting.filter(timer => timer.uses_radio)
+  chores_left = left.filter(timer => timer.uses_radio)
+  radio = added_cost(chores, chores_left, used_at, time, ticks => device.radio.energy_for(ticks))
+  sleeps + radio < 0
+}
+
+// Returns how much more it costs to serve timers at `time` than at the first of their deadlines, as
+// far as the first deadline of those that are `left` then. They were last served at `last`, and
+// `cost_after` gives the cost of serving them so many ticks after the time before.
+fn added_cost(
+  timers: [Waiting],
+  left: [Waiting],
+  last: Int,
+  time: Time,
+  cost_after: fn(Int) -> i128,
+) -> i128 {
+  first = timers.map(timer => timer.latest()).min() else panic("a ride is for some chore")
+  cost = cost_after(time - last) - cost_after(first - last)
   next = left.map(timer => timer.latest()).min() else return cost
 
-  // Unless `deadline` serves what's due next, the phone would wake then without the ride too.
-  wakes_anyway = left.any(timer => timer.latest() == next and timer.earliest > deadline)
-  spared = if wakes_anyway { device.overhead(next - deadline) } else { 0 }
-  cost + device.overhead(next - time) - spared
+  // Unless `first` serves what's due next, that has to be paid for without the ride too.
+  comes_anyway = left.any(timer => timer.latest() == next and timer.earliest > first)
+  spared = if comes_anyway { cost_after(next - first) } else { 0 }
+  cost + cost_after(next - time) - spared
 }

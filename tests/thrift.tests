@@ -177,7 +177,9 @@ fn set_exact_timers(edit phone: Phone, edit rng: random.Rng) {
 
 // Returns what the phone spends in all if it's given one more chore, whose program has this ration.
 fn energy_with(take phone: Phone, chore: Timer, wake_ups: u32) -> Int {
-  end = 1000
+  // Runs are compared just after a use of the radio, so that none has a tail still to pay for.
+  end = 1199
+  _ = phone.set_timer(exactly_at(end, 9, true))
   _ = phone.set_ration(chore.program, wake_ups)
   var plan = phone.set_timer(chore)
   while plan.wake_at is some(time) and time <= end { plan = phone.wake(time) }
@@ -187,7 +189,8 @@ fn energy_with(take phone: Phone, chore: Timer, wake_ups: u32) -> Int {
 // A chore has to wait if its deadline holds all of its program's ration.
 fn expect_no_loss_by_waking_early(phone: Phone, edit rng: random.Rng) {
   earliest = 1 + rng.below(45)
-  chore = Timer { ..exactly_at(earliest + rng.below(100), 0, true), earliest, program: 3 }
+  (latest, period) = (earliest + rng.below(100), 150 * rng.below(3))
+  chore = Timer { program: 3, id: 0, earliest, latest, period, uses_radio: true }
   expect energy_with(phone, chore, 2) <= energy_with(phone, chore, 1)
 }
 
