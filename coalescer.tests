@@ -1024,3 +1024,53 @@ test "the phone waits if that's just as cheap, with the radio's next use" {
   _ = phone.set_timer(chore(1, 40, 500))
   expect phone.set_timer(chore(2, next, next)).wake_at == wake_at
 }
+
+test "the phone doesn't wake early if a standby chore is about to start the radio anyway" {
+  var phone = phone_with_radio_on()
+  _ = phone.set_timer(chore(1, 12, 3000))
+  expect phone.stand_by(chore(1, 60, 60, program: 2).repeating(60)).wake_at == 60
+  expect phone.wake(60).names() == [(1, 1), (2, 1)]
+  expect phone.sleep_until(3599) == [120, 180, 240]
+  expect phone.charges(3599).has((1, 3550)) and phone.report(3599).total == 43_838
+}
+
+test "it does if that chore is never due" {
+  var phone = phone_with_radio_on()
+  _ = phone.set_timer(chore(1, 12, 3000))
+  _ = phone.set_ration(2, 0)
+  _ = phone.stand_by(chore(1, 60, 60, program: 2).repeating(60))
+  expect phone.sleep_until(3599) == [12] and phone.report(3599).total == 19_170
+}
+
+test "a standby chore needs the radio when it would be due, unless the early wake-up serves it" {
+  (earliest, latest, wake_at) = each(
+    (12, 60, 12),  // It rides along.
+    (13, 13, 12),  // The ride keeps the radio on for it.
+    (13, 60, 60),
+    (13, 500, 73),  // It would ride along at the deadline.
+    (75, 75, 73),
+    (86, 86, 12),
+  )
+  var phone = phone_with_radio_on()
+  _ = phone.set_timer(chore(1, 12, 73))
+  expect phone.stand_by(chore(1, earliest, latest, program: 2).repeating(600)).wake_at == wake_at
+}
+
+test "a standby chore doesn't need the radio in the spans that its program has booked" {
+  // The chore is due at 10,800 unless the last alarm repeats, which leaves it nothing for good.
+  (period, wake_at) = each((0, 3000), (3600, 12))
+  var phone = phone_with_radio_on()
+  _ = phone.set_ration(2, 1)
+  for time in [3000, 5000] { _ = phone.set_timer(Timer { ..alarm(time), program: 2 }) }
+  _ = phone.set_timer(Timer { ..alarm(9000, period), program: 2 })
+  _ = phone.stand_by(chore(1, 60, 60, program: 2))
+  expect phone.set_timer(chore(1, 12, 20_000)).wake_at == wake_at
+}
+
+test "a standby chore that's due at the same tick makes an early wake-up needless" {
+  var phone = rationed_phone()
+  _ = phone.interrupt(0, 9, true)
+  _ = phone.set_timer(chore(1, 40, 5000))
+  expect phone.stand_by(chore(1, 40, 40, program: 2).repeating(300)).wake_at == 40
+  expect phone.wake(40).names() == [(1, 1), (2, 1)] and phone.room_from(600) == 2
+}
