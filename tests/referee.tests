@@ -312,8 +312,10 @@ fn Referee.ride(self) -> (Int, u32)? {
 }
 
 fn Referee.does_ride_pay(self, time: Int) -> Bool {
-  (early_wake_ups, wake_ups) = @both_ways(@accepted(), time)
-  (early_uses, uses) = @both_ways(@accepted().filter(promise => promise.timer.uses_radio), time)
+  counted = @promises.filter(promise => promise.timer.uses_radio or not promise.is_on_standby)
+  (early_wake_ups, wake_ups) = @both_ways(counted, time)
+  (early_uses, uses) = @both_ways(counted.filter(promise => promise.timer.uses_radio), time)
+  if uses[0] <= time { return false }
   end = (early_wake_ups + wake_ups).max() else panic("there's a wake-up")
   @cost_of_sleeps(early_wake_ups, end) + @cost_of_radio(early_uses)
     < @cost_of_sleeps(wake_ups, end) + @cost_of_radio(uses)
@@ -322,19 +324,33 @@ fn Referee.does_ride_pay(self, time: Int) -> Bool {
 // Returns when these timers would be served with a ride at `time`, and when without it, as far as
 // the first time after the ride.
 fn Referee.both_ways(self, promises: [Promise], time: Int) -> (List<Int>, List<Int>) {
-  deadline = promises.map(promise => promise.latest()).min() else panic("there's a chore")
+  first = promises.filter_map(promise => @due_tick(promise)).min() else panic("there's a chore")
   var left = promises.filter(promise => promise.timer.period > 0 or promise.earliest() > time)
   for edit promise in left {
     while promise.earliest() <= time { promise.rounds += 1 }
   }
 
-  var riding: List<Int> = [time], waiting: List<Int> = [deadline]
-  if left.min_by(promise => (promise.latest(), -promise.earliest())) is some(next) {
-    riding.push(next.latest())
-    if next.earliest() > deadline { waiting.push(next.latest()) }
+  var riding: List<Int> = [time], waiting: List<Int> = [first]
+  if left.filter_map(promise => @due_tick(promise)).min() is some(next) {
+    riding.push(next)
+    if left.any(promise => @due_tick(promise) == next and promise.earliest() > first) {
+      waiting.push(next)
+    }
   }
 
   (riding, waiting)
+}
+
+// Returns when a timer would be due, if nothing more were counted and no timer fired.
+fn Referee.due_tick(self, promise: Promise) -> Int? {
+  if not promise.is_on_standby { return promise.latest() }
+  from = max(promise.latest(), @clock + 1)
+  horizon = max(from, @accepted().map(each => each.latest()).max() else 0)
+  for span in from / @limit.span..=horizon / @limit.span + 1 {
+    if @spare(promise.timer.program, @promises, span) > 0 { return max(from, span * @limit.span) }
+  }
+
+  none
 }
 
 // Returns what these uses add to the radio's bill, with the whole of the last one's tail.

@@ -202,3 +202,20 @@ test "waking early for one chore, among exact timers of both kinds, never costs 
     expect_no_loss_by_waking_early(phone, edit rng)
   }
 }
+
+test "waking early never costs more among standby chores that are due at exact times" (seed: u64) {
+  var rng = random.new(seed)
+  for _ in 0..50 {
+    var phone = phone_with_radio_on(any_device(edit rng))
+    set_exact_timers(edit phone, edit rng)
+    _ = phone.set_ration(4, 0)
+    for id in 0..1 + rng.below(3) {
+      period = if rng.below(4) == 0 { 20 + rng.below(100) } else { 0 }
+      chore = Timer { ..exactly_at(1 + rng.below(160), id, true), program: 4, period }
+      expect phone.offer_timer(chore).is_on_standby
+    }
+
+    _ = phone.set_ration(4, 99)
+    expect_no_loss_by_waking_early(phone, edit rng)
+  }
+}
