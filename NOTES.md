@@ -96,9 +96,12 @@ Standby
   that cancels a timer and sets it again doesn't have its standby chore start the radio in between.
 - A due timer acts as a deadline does. One that isn't due never starts the radio or counts against
   anyone.
-- On battery, a plan is made for the accepted timers alone, and then brought forward to the first
-  later tick at which a standby timer would be due. If that comes before an early wake-up for the
-  radio, it takes its place, and the early one isn't counted.
+- On battery, a plan is made for the accepted timers, and then brought forward to the first later
+  tick at which a standby timer would be due. If that comes before an early wake-up for the radio,
+  it takes its place, and the early one isn't counted. Nor is it if a standby chore is due at the
+  same tick.
+- In judging an early wake-up, a standby chore needs the radio, and a wake-up, at the tick when it
+  would be due. It gets no early wake-up of its own, and none is put off until it opens.
 - A cancel or a change of ration fires nothing, even if it leaves a standby timer due. The next
   tick's wake-up fires that, or another call at the same time. If such a call starts the radio for
   it, an open chore that the call sets fires at once, and needs no ration.

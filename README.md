@@ -33,7 +33,8 @@ what you get with `coalescer_drop_Plan` (an offer's plan too), `coalescer_drop_R
 Times go from 0 to 2^61, and the total energy has to fit in an `int64_t`. A call's work grows with
 the number of timers that are waiting: about 1 µs for 200, and 10 µs for 2,000. If one program owns
 all 2,000, setting another of its timers can take 300 µs, however many periods they have. If
-they're on standby, any call can take 150 µs, or 600 µs if they belong to a thousand programs.
+they're on standby, any call can take 150 µs, or 600 µs if they belong to a thousand programs, and 1 ms
+if it has an early wake-up to judge.
 Lowering a ration takes about as long as setting one of that program's repeating timers, and it
 hardly matters how many programs have their own.
 
@@ -64,12 +65,17 @@ hardly matters how many programs have their own.
 NOTES.md has the finer rules.
 
 ### How an early wake-up can be misjudged
-In judging one, **each later timer is taken to fire when it's due,** and nothing is counted beyond the
-next wake-up and the radio's next use. That's enough for one chore among timers with exact
-times. But the phone can lose by waking early if waiting would have let something else catch the
-radio's tail: an interrupt, or a flexible window that opens within a tail of the chore's deadline,
-even its own next one. On the morning's device, with the radio used at 0 and chores from 12 to 73
-and from 75 to 500, it wakes at 12 and 500, though 73 and 75 would cost less.
+In judging one, **each accepted timer and standby chore is taken to fire when it would be due, as the
+rations stand.** Nothing is counted beyond the next wake-up and the radio's next use. That's enough
+for one chore among accepted timers with exact times. But the phone can lose by waking early, or miss
+a saving, if things go otherwise:
+- **Something else catches the radio's tail,** such as an interrupt, a standby chore that isn't due,
+  or a flexible window that opens within a tail of the chore's deadline, even its own next one. On
+  the morning's device, with the radio used at 0 and chores from 12 to 73 and from 75 to 500, it
+  wakes at 12 and 500, though 73 and 75 would cost less.
+- **A standby chore comes due sooner or later,** since its program's ration is used or freed in the
+  meantime, even by the early wake-up itself.
+- **A local standby timer wakes the phone.** Those aren't counted.
 
 ### What the ration refuses needlessly
 Some timers that would never really exceed the ration are still refused, or put on standby. With a
@@ -157,7 +163,8 @@ rations:
 
 There are also tests of:
 - That waking early for one chore, among local and network timers with exact times, never costs more
-  than waiting. If the chore repeats, its windows there are more than a tail apart.
+  than waiting, nor among standby chores that are due at exact times. If the chore repeats, its
+  windows there are more than a tail apart.
 - Which reason a refusal gives, and the order of a report's charges.
 - That one-shot local timers which are set in advance take the fewest wake-ups possible. A mix of
   local timers and network chores may take more than the fewest.

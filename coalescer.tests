@@ -1074,3 +1074,14 @@ test "a standby chore that's due at the same tick makes an early wake-up needles
   expect phone.stand_by(chore(1, 40, 40, program: 2).repeating(300)).wake_at == 40
   expect phone.wake(40).names() == [(1, 1), (2, 1)] and phone.room_from(600) == 2
 }
+
+test "a standby chore that the clock ends too soon for doesn't need the radio" {
+  (span, wake_at) = each((max_time / 2, max_time / 2 - 1), (max_time, 12))
+  var phone = Phone.new(test_device(), Ration { wake_ups: 1, span })
+  _ = phone.set_ration(1, 2)
+  _ = phone.interrupt(0, 9, true)
+  _ = phone.set_timer(once(1, max_time, max_time, program: 2))
+  _ = phone.set_timer(once(2, span - 1, span - 1, program: 2))
+  _ = phone.stand_by(chore(3, 500, 500, program: 2))
+  expect phone.set_timer(chore(1, 12, max_time)).wake_at == wake_at
+}

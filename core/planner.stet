@@ -1,8 +1,8 @@
 // Decides when to wake up next.
 
 import ./meter { Meter }
-import ./ration { Rationer, timers_of }
-import ./standby { is_any_due }
+import ./ration { Rationer }
+import ./standby { Need, is_any_due }
 import ./timers { Program, Time, Waiting }
 
 pub data WakeUp {
@@ -60,13 +60,8 @@ pub fn next_wake_up(waiting: [Waiting], meter: Meter, rationer: Rationer) -> Wak
     return WakeUp { time: (try waiting.min_by(timer => timer.earliest)).earliest }
   }
 
-  if not waiting.any(timer => timer.is_on_standby) { return for_accepted(waiting, meter, rationer) }
-  accepted = waiting.filter(timer => not timer.is_on_standby)
-  prove every program: Program { timers_of(program, accepted) == timers_of(program, waiting) } by {
-    ration.standby_timers_hold_nothing(waiting, program)
-  }
-
-  planned = for_accepted(accepted, meter, rationer)
+  planned = for_accepted(waiting, meter, rationer)
+  if not waiting.any(timer => timer.is_on_standby) { return planned }
   proof standby.is_due_in_the_end(waiting, rationer, meter.now)
   limit = if planned is some(next) { next.time - 1 } else { Int.max_value() }
   if standby.first_due(waiting, rationer, meter.now, limit) is some(time) { return WakeUp { time } }
@@ -76,9 +71,12 @@ pub fn next_wake_up(waiting: [Waiting], meter: Meter, rationer: Rationer) -> Wak
 
 // On battery, sleeping until the first deadline lets as many windows open as possible.
 fn for_accepted(waiting: [Waiting], meter: Meter, rationer: Rationer) -> WakeUp? {
-  proved require every timer in waiting { not timer.is_on_standby and timer.latest() > meter.now }
-  claim (result is none) == waiting.is_empty()
-  claim every timer in waiting { result is some(next) and next.time <= timer.latest() }
+  proved require every timer in waiting { timer.is_on_standby or timer.latest() > meter.now }
+  claim (result is none) == every timer in waiting { timer.is_on_standby }
+  claim every timer in waiting {
+    timer.is_on_standby or (result is some(next) and next.time <= timer.latest())
+  }
+
   claim if result is some(next) {
     next.time > meter.now and is_answered_for(next, waiting, meter, rationer)
   }
@@ -87,7 +85,9 @@ fn for_accepted(waiting: [Waiting], meter: Meter, rationer: Rationer) -> WakeUp?
     rationer.can_spare(program, waiting, time)
   }
 
-  deadline = (try waiting.min_by(timer => timer.latest())).latest()
+  first = try waiting.min_by(timer => (timer.is_on_standby, timer.latest()))
+  if first.is_on_standby { return none }
+  deadline = first.latest()
   if meter.is_radio_on(meter.now) and not meter.is_radio_on(deadline) {
     if ride(waiting, meter, rationer, deadline) is some(early) { return early }
   }
@@ -96,12 +96,13 @@ fn for_accepted(waiting: [Waiting], meter: Meter, rationer: Rationer) -> WakeUp?
 }
 
 // Finds a wake-up that spares the radio its next start. That start would come at the first deadline
-// of any chore, and serve every chore that's open by then. So all of those have to open while the
-// radio is still on, or it would be started for the others anyway.
+// of any accepted chore, and serve every one that's open by then. So all of those have to open
+// while the radio is still on, or it would be started for the others anyway.
 fn ride(waiting: [Waiting], meter: Meter, rationer: Rationer, deadline: Int) -> WakeUp? {
   require not meter.is_radio_on(deadline)
+  proved require every timer in waiting { timer.is_on_standby or timer.latest() > meter.now }
 
-  chores = waiting.filter(timer => timer.uses_radio)
+  chores = waiting.filter(timer => timer.uses_radio and not timer.is_on_standby)
   first_due = try chores.min_by(chore => chore.latest())
   var time = first_due.earliest
   for chore in chores {
@@ -110,7 +111,7 @@ fn ride(waiting: [Waiting], meter: Meter, rationer: Rationer, deadline: Int) -> 
 
   if time <= meter.now { return none }
   early = try Time.of(time)
-  if not (meter.is_radio_on(early) and pays_off(waiting, meter, early)) { return none }
+  if not (meter.is_radio_on(early) and pays_off(waiting, meter, rationer, early)) { return none }
 
   // Without this, a program could keep the phone awake with a chain of rides.
   if not rationer.has_spare(first_due.program, waiting, time) { return none }
@@ -120,33 +121,40 @@ fn ride(waiting: [Waiting], meter: Meter, rationer: Rationer, deadline: Int) -> 
 // Returns whether the sleeps and the radio together cost less with a ride at `time` than without.
 // That counts the sleep after it, which may be too short to go deep, and the radio's next use,
 // which a later start might have left it on for.
-fn pays_off(waiting: [Waiting], meter: Meter, time: Time) -> Bool {
+fn pays_off(waiting: [Waiting], meter: Meter, rationer: Rationer, time: Time) -> Bool {
+  require time > meter.now
+  proved require every timer in waiting { timer.is_on_standby or timer.latest() > meter.now }
+
+  needs = standby.needs_of(waiting, waiting, rationer, meter.now)
+  if needs.any(need => need.due <= time) { return false }
+  timers_left = waiting.filter_map(timer => timer.remainder(time, true))
+  left = standby.needs_of(timers_left, waiting, rationer, time)
+
   device = meter.device
-  used_at = meter.radio_used_at() else return false
-  left = waiting.filter_map(timer => timer.remainder(time, true))
-  sleeps = added_cost(waiting, left, meter.now, time, ticks => device.overhead(ticks))
-  chores = waiting.filter(timer => timer.uses_radio)
-  chores_left = left.filter(timer => timer.uses_radio)
+  sleeps = added_cost(needs, left, meter.now, time, ticks => device.overhead(ticks))
+  used_at = meter.radio_used_at() else panic("a ride needs the radio to be on")
+  chores = needs.filter(need => need.uses_radio)
+  chores_left = left.filter(need => need.uses_radio)
   radio = added_cost(chores, chores_left, used_at, time, ticks => device.radio.energy_for(ticks))
   sleeps + radio < 0
 }
 
-// Returns how much more it costs to serve timers at `time` than at the first of their deadlines, as
-// far as the first deadline of those that are `left` then. They were last served at `last`, and
-// `cost_after` gives the cost of serving them so many ticks after the time before.
+// Returns how much more it costs to serve needs at `time` than when the first is due, as far as the
+// first of those that are `left` then. They were last served at `last`, and `cost_after` gives the
+// cost of serving them so many ticks after the time before.
 fn added_cost(
-  timers: [Waiting],
-  left: [Waiting],
+  needs: [Need],
+  left: [Need],
   last: Int,
   time: Time,
   cost_after: fn(Int) -> i128,
 ) -> i128 {
-  first = timers.map(timer => timer.latest()).min() else panic("a ride is for some chore")
+  first = needs.min_by(need => need.due)?.due else panic("a ride is for some chore")
   cost = cost_after(time - last) - cost_after(first - last)
-  next = left.map(timer => timer.latest()).min() else return cost
+  next = left.min_by(need => need.due)?.due else return cost
 
   // Unless `first` serves what's due next, that has to be paid for without the ride too.
-  comes_anyway = left.any(timer => timer.latest() == next and timer.earliest > first)
+  comes_anyway = left.any(need => need.due == next and need.earliest > first)
   spared = if comes_anyway { cost_after(next - first) } else { 0 }
   cost + cost_after(next - time) - spared
 }

@@ -431,6 +431,33 @@ pub fn Rationer.with_spare(
   sparing
 }
 
+// Returns the first tick, from `time` on, at which a program's `own` accepted timers would leave it
+// a wake-up to spare. It's none if they never do before the clock ends.
+pub fn Rationer.first_spare(self, program: Program, own: [Waiting], time: Int) -> Time? {
+  require time >= 0
+  claim if result is some(tick) { tick >= time }
+
+  budget = @budget_of(program)
+  var tick = try Time.of(time)
+  by_span = own.group_by(timer => @span_of(timer.latest()))
+  earlier = own.filter(timer => timer.latest() < @span_of(tick))
+  var earlier_repeats = earlier.sum(timer => @repeats_in(timer, @ration.span))
+  var begun = Groups(@slots_in(earlier, @span_of(tick)))
+  while earlier_repeats < budget.wake_ups {
+    start = @span_of(tick)
+    due = by_span.get(start) else []
+    begun.add(@slots_in(due, start))
+    if begun.fit_in(@room_for_groups(budget, due, start) - earlier_repeats - 1) { return tick }
+
+    // If repeats alone fill a span, they fill every later one.
+    if due.is_empty() and start != @counted_span { return none }
+    earlier_repeats += due.sum(timer => @repeats_in(timer, @ration.span))
+    tick = try Time.of(start + @ration.span)
+  }
+
+  none
+}
+
 // Returns the last tick of the span that `time` is in.
 pub fn Rationer.last_tick_of(self, time: Int) -> Int {
   require 0 <= time <= 3 * max_time

@@ -596,13 +596,3 @@ proof fn grouping_keeps_own_timers(waiting: [Waiting], programs: Set<Program>, p
     grouping_keeps_own_timers(rest, programs, program)
   }
 }
-
-pub proof fn standby_timers_hold_nothing(waiting: [Waiting], program: Program) {
-  claim timers_of(program, waiting.filter(timer => not timer.is_on_standby))
-    == timers_of(program, waiting)
-
-  if waiting.last() is some(last) {
-    rest = waiting[..waiting.size - 1]
-    standby_timers_hold_nothing(rest, program)
-  }
-}

@@ -286,6 +286,21 @@ for programs in 1 50 1500; do
   done
 done
 
+# Every call has an early wake-up to judge, as 1,000 standby chores are offered. Their programs have
+# booked all of their rations for many spans, with 2,000 alarms in all.
+for programs in 1 50 1000; do
+  awk -v programs=$programs 'BEGIN {
+    print "depth 1 1 0\nradio 100 1 50\nration 1 1000\n0 interrupt 0 network"
+    print "0 set 5000 1 10 9000000 0 network"
+    for (n = 0; n < 2000; n++) {
+      time = 900 + int(n / programs) * 1000
+      print 0, "set", n % programs, n, time, time, 0, "local"
+    }
+    for (n = 2000; n < 3000; n++) print 0, "offer", n % programs, n, 20, 20 + n % 60, 0, "network"
+    print "0 end"
+  }' | is_quick "an early wake-up among $programs programs on standby"
+done
+
 # 100,000 programs have their own rations. 3,000 of them have a chore on standby, and every other one
 # of those is then given a ration that lets it fire.
 awk 'BEGIN {
