@@ -188,6 +188,25 @@ program 6 pays 2025
 total 134850
 END
 
+# Wake-ups on the charger are counted apart. Of the calls at one time, the first decides the kind.
+on_morning_device 'ration 4 3600; 0 set 1 1 100 100 0 local; 0 set 1 2 150 400 0 local
+  100 plug; 200 unplug; 300 plug; 300 unplug; 400 end' > dist/plugs.txt
+diff - dist/plugs.txt <<'END'
+wake-ups 2, firings 2, refusals 0
+wake-ups on the charger 2
+program 0 pays 2700
+program 1 pays 300
+total 3000
+END
+
+on_morning_device 'ration 0 3600; 0 offer 1 1 1 1 1 local; 0 plug; 3600 end' > dist/charger.txt
+diff - dist/charger.txt <<'END'
+wake-ups 0, firings 3600, refusals 0
+wake-ups on the charger 3600
+program 1 standby 1, late 0, overdue 0, longest delay 0
+total 0
+END
+
 # A week in milliseconds, with 2,000 repeating timers. Every period divides a week and the last
 # windows close within it, so awk knows how many firings there have to be.
 week=604800000
