@@ -188,6 +188,30 @@ program 6 pays 2025
 total 134850
 END
 
+# If waking costs 1 and all else is free, the library's total is the number of wake-ups on battery.
+# Every other time in the log, apart from the start, is then one on the charger.
+for seed in $(seq 200); do
+  awk -v seed="$seed" 'BEGIN {
+    srand(seed)
+    print "depth 0 1 0\nradio 0 0 3\nration 2 20"
+    for (n = 0; n < seed % 40; n++) {
+      now += int(rand() * 2) * int(rand() * 9)
+      program = int(rand() * 3)
+      timer = program " " n " " now + 2 " " now + 2 + int(rand() * 5) " " 7 * int(rand() * 2)
+      kind = rand() < 0.5 ? " local" : " network"
+      split("plug;unplug;set " timer kind ";offer " timer kind ";interrupt " program kind \
+            ";cancel " program " " int(rand() * n) ";ration " program " " n % 3, events, ";")
+      print now, events[1 + int(rand() * 7)]
+    }
+    print now + 10, "end"
+  }' | dist/replay | awk -v seed="$seed" '
+    $1 + 0 > last { last = $1 + 0; times++ }
+    /^wake-ups [0-9]/ { battery = $2 + 0 }
+    /^wake-ups on the charger [1-9]/ { charger = $5 }
+    $1 == "total" { is_right = battery == $2 && battery + charger == times + 0 }
+    END { if (!is_right) { print "seed " seed ": the wake-ups are miscounted"; exit 1 } }'
+done
+
 # Wake-ups on the charger are counted apart. Of the calls at one time, the first decides the kind.
 on_morning_device 'ration 4 3600; 0 set 1 1 100 100 0 local; 0 set 1 2 150 400 0 local
   100 plug; 200 unplug; 300 plug; 300 unplug; 400 end' > dist/plugs.txt
