@@ -131,3 +131,5 @@ The simulator
 - A `ration` while the phone is asleep is played as a local interrupt for program 0 first, even if
   it's then refused.
 - The log calls an offer `standby` if the timer was put there, which isn't counted as a refusal.
+- Plugging in is a wake-up on the charger, and unplugging is one on battery. Calls at one time are one
+  wake-up, and the first of them decides its kind. A planned wake-up comes before a line with its time.

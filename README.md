@@ -9,7 +9,8 @@ share of the energy. The caller keeps the clock, in ticks of any length.
     dist/replay < hosts/c/morning.txt
 
 That replays an invented hour, and prints each wake-up and what each program pays.
-hosts/c/morning.txt explains the format of a workload, and `-q` prints only the summary.
+hosts/c/morning.txt explains the format of a workload, and `-q` prints only the summary. Its first
+line counts the wake-ups on battery. If there were any on the charger, a second line gives those.
 
 ## Call it
 Start from hosts/c/example.c, which compiles in the same way. dist/c/coalescer.h describes each field.

@@ -13,7 +13,8 @@
   2500 unplug    sleep at depth 2 until 3300
   2500 cancel    sleep at depth 2 until 3300
   3300 alarm     fire 5/1, sleep at depth 2 until 4500
-wake-ups 8, firings 6, refusals 1
+wake-ups 6, firings 6, refusals 1
+wake-ups on the charger 2
 program 0 pays 9040
 program 1 pays 8400
 program 2 pays 1500

@@ -10,10 +10,10 @@
 
 typedef struct {
   coalescer_Phone phone;
-  bool is_quiet;
+  bool is_quiet, is_charging;
   int64_t woke_at;
   coalescer_IntOrNone wake_at;
-  int64_t wake_ups, firings, refusals;
+  int64_t battery_wake_ups, charger_wake_ups, firings, refusals;
 } Replay;
 
 // ---- Reading the workload ----
@@ -115,7 +115,11 @@ static coalescer_Phone read_phone(void) {
 // ---- Keeping the clock ----
 
 static void follow_plan(Replay *replay, int64_t now, const char *what, coalescer_Plan plan) {
-  replay->wake_ups += now > replay->woke_at;
+  if (now > replay->woke_at) {
+    replay->battery_wake_ups += !replay->is_charging;
+    replay->charger_wake_ups += replay->is_charging;
+  }
+
   replay->firings += plan.fire.size;
   replay->woke_at = now;
   replay->wake_at = plan.wake_at;
@@ -204,7 +208,8 @@ static void play(Replay *replay, int64_t now, const char *event) {
     uint32_t program = next_u32();
     interrupt(replay, now, program, next_uses_radio());
   } else if (is(event, "plug") || is(event, "unplug")) {
-    follow(replay, now, event, coalescer_Phone_set_charging(&replay->phone, now, is(event, "plug")));
+    replay->is_charging = is(event, "plug");
+    follow(replay, now, event, coalescer_Phone_set_charging(&replay->phone, now, replay->is_charging));
   } else {
     give_up("expected set, offer, cancel, ration, interrupt, plug, unplug or end");
   }
@@ -213,8 +218,12 @@ static void play(Replay *replay, int64_t now, const char *event) {
 static void summarize(const Replay *replay, int64_t now) {
   coalescer_ReportOrProblem report = coalescer_Phone_report(&replay->phone, now);
   if (report.kind == coalescer_ReportOrProblem_failed) give_up_on(report.failed);
-  printf("wake-ups %" PRId64 ", firings %" PRId64 ", refusals %" PRId64 "\n", replay->wake_ups,
-         replay->firings, replay->refusals);
+  printf("wake-ups %" PRId64 ", firings %" PRId64 ", refusals %" PRId64 "\n",
+         replay->battery_wake_ups, replay->firings, replay->refusals);
+  if (replay->charger_wake_ups > 0) {
+    printf("wake-ups on the charger %" PRId64 "\n", replay->charger_wake_ups);
+  }
+
   for (size_t i = 0; i < report.ok.delays.size; i++) {
     coalescer_Delays delays = report.ok.delays.data[i];
     printf("program %" PRIu32 " standby %" PRId64 ", late %" PRId64 ", overdue %" PRId64
