@@ -1085,3 +1085,13 @@ test "a standby chore that the clock ends too soon for doesn't need the radio" {
   _ = phone.stand_by(chore(3, 500, 500, program: 2))
   expect phone.set_timer(chore(1, 12, max_time)).wake_at == wake_at
 }
+
+test "canceling an overdue standby timer keeps its delay in the report" {
+  (time, longest_delay) = each((80_000, 79_800), (201, 1), (200, 0), (150, 0))
+  var phone = morning_phone(0)
+  _ = phone.stand_by(chore(1, 100, 200))
+  _ = phone.interrupt(time, 1, false)
+  _ = phone.cancel(1, 1)
+  expect phone.report(day).delays
+    == [Delays { program: 1, standby: 1, late: 0, overdue: 0, longest_delay }]
+}

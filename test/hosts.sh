@@ -231,6 +231,10 @@ program 1 standby 1, late 0, overdue 0, longest delay 0
 total 0
 END
 
+# A chore that's given up after 22 hours doesn't look punctual.
+on_morning_device 'ration 0 3600; 0 offer 1 1 100 200 0 network; 80000 cancel 1 1; 86400 end' |
+  grep -qx 'program 1 standby 1, late 0, overdue 0, longest delay 79800'
+
 # A week in milliseconds, with 2,000 repeating timers. Every period divides a week and the last
 # windows close within it, so awk knows how many firings there have to be.
 week=604800000
