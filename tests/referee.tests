@@ -119,8 +119,11 @@ type Referee {
   alarms: Map<(u32, Int), Int> = Map(),
   // The program of each timer that has been put on standby.
   put_on_standby: List<u32> = [],
-  // Each firing of a standby timer, with its program and how long after its latest time it came.
-  standby_firings: List<(u32, Int)> = [],
+  // The program of each standby timer's firing that came after its latest time.
+  late_firings: List<u32> = [],
+  // The furthest that each program's standby timers have waited past their latest times, whatever
+  // became of them.
+  longest_delays: [Int; 4] = [0; 4],
 }
 
 fn Referee.spend(edit self, energy: u32, payers: Set<u32>) {
@@ -142,6 +145,11 @@ fn Referee.is_near_other_use(self, tails: Int) -> Bool {
 fn Referee.tick(edit self) {
   @clock += 1
   if @is_radio_on() { expect @is_near_other_use(2) }
+  for promise in @promises.filter(each => each.is_on_standby) {
+    edit longest = @longest_delays[promise.timer.program]
+    longest = max(longest, @clock - promise.latest())
+  }
+
   @spend(@hardware.depths[@plan.depth].power, Set())
   if @is_radio_on() and not @is_charging {
     @spent += @hardware.radio.power
@@ -273,9 +281,7 @@ fn Referee.check_firings(edit self, plan: Plan, needs_radio: Bool) {
       expect firing.uses_radio == timer.uses_radio
       expect (firing.earliest, firing.latest) == (promise.earliest(), promise.latest())
       expect @clock <= firing.latest or @has_overslept or promise.is_on_standby
-      if promise.is_on_standby {
-        @standby_firings.push((timer.program, @clock - promise.latest()))
-      }
+      if promise.is_on_standby and @clock > promise.latest() { @late_firings.push(timer.program) }
 
       next.rounds += 1
       while timer.period > 0 and next.earliest() <= @clock { next.rounds += 1 }
@@ -555,12 +561,10 @@ fn Referee.check_report(self) {
 fn Referee.delays_of(self, who: u32) -> Delays? {
   standby = @put_on_standby.count(program => program == who)
   if standby == 0 { return none }
-  late = @standby_firings.filter(((program, delay)) => program == who and delay > 0)
+  late = @late_firings.count(program => program == who)
   own = @promises.filter(each => each.timer.program == who and each.is_on_standby)
-  overdue = own.filter(each => each.latest() < @clock)
-  delays = late.map(((_, delay)) => delay) + overdue.map(each => @clock - each.latest())
-  longest_delay = delays.max() else 0
-  Delays { program: who, standby, late: late.size, overdue: overdue.size, longest_delay }
+  overdue = own.count(each => each.latest() < @clock)
+  Delays { program: who, standby, late, overdue, longest_delay: @longest_delays[who] }
 }
 
 fn play_all(hardware: Device, limit: Ration, steps: [Step]) {
