@@ -27,6 +27,7 @@
     its last other use.
 12. Waking early for one chore, among accepted timers with exact times, never costs more than
     waiting, whether those timers are local or network.
+13. A cancel never lowers the longest delay that a report at that time gives.
 
 ## Other rules
 Timers
@@ -107,7 +108,8 @@ Standby
   it, an open chore that the call sets fires at once, and needs no ration.
 - A report has an entry for each program that has ever had a timer on standby, by rising number. A
   firing is late if it comes after the latest time of the window that it's for, and a waiting timer
-  is overdue if its latest time is before the report's. The longest delay covers both.
+  is overdue if its latest time is before the report's. The longest delay covers both, and how far a
+  standby timer was past its latest time when it was canceled. That one is neither late nor overdue.
 
 Energy
 - Program 0 is the phone itself, and pays for sleep and for wake-ups that serve nobody.

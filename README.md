@@ -57,7 +57,8 @@ hardly matters how many programs have their own.
 - **Standby.** A timer that's offered, and not set, is put on standby if it's over the ration. Its
   latest time is then no promise. It rides along as any open timer does, and from its latest time on
   it's due whenever its program has a wake-up to spare. For each program that has had one, a report
-  says how many were put on standby, fired late or are overdue, and the longest delay.
+  says how many were put on standby, fired late or are overdue, and the longest delay, which
+  includes those of timers that were canceled.
 - **Standby and the radio.** On battery, a standby chore that isn't due only rides along within one
   tail of the radio's last *other use*, which is any use but such a ride.
 - **Charges.** The programs that a wake-up serves share its cost equally. Those that use the radio
@@ -160,7 +161,7 @@ rations:
 - Who pays which share, including the units that can't be divided.
 - That timers fire as early as "How it decides" says, and that the phone wakes early for the radio
   just when it says, and for the program whose chore is due first.
-- A report's entries for standby timers.
+- A report's entries for standby timers, and so that a cancel never lowers the longest delay.
 
 There are also tests of:
 - That waking early for one chore, among local and network timers with exact times, never costs more

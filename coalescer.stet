@@ -426,7 +426,8 @@ export fn Phone.cancel(edit self, program: Program, id: u64) -> Plan fails Probl
   claim if fails { identical(self, old self) }
   claim fails == (old @waiting).all(timer => timer.program != program or timer.id != id)
 
-  if not @waiting.any(timer => timer.is_named(program, id)) { fail :no_such_timer }
+  canceled = @waiting.first_where(timer => timer.is_named(program, id)) else fail :no_such_timer
+  @delays.count_canceled(canceled, @meter.now)
   @waiting.retain(timer => not timer.is_named(program, id))
   prove every other: Program {
     every span: Span {

@@ -11,7 +11,8 @@ pub data Delays {
   late: Int = 0,
   // How many are still waiting, with a latest time before the report's time.
   overdue: Int = 0,
-  // The most ticks past its latest time of any such firing or overdue timer, or 0.
+  // The most ticks past its latest time of any such firing or overdue timer, or of one as it was
+  // canceled, or 0.
   longest_delay: Int = 0,
 }
 
@@ -35,6 +36,14 @@ pub fn DelayLog.count_late(edit self, waiting: [Waiting], now: Time, has_radio: 
       entry.late += 1
       entry.longest_delay = max(entry.longest_delay, now - timer.latest())
     }
+  }
+}
+
+// A standby timer that's given up is neither late nor overdue, but its wait was a delay.
+pub fn DelayLog.count_canceled(edit self, timer: Waiting, now: Time) {
+  if is_overdue(timer, now) {
+    edit entry = @entry(timer.program)
+    entry.longest_delay = max(entry.longest_delay, now - timer.latest())
   }
 }
 
