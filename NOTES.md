@@ -1,12 +1,9 @@
 # Notes
 
 ## Open questions about the spec
-- What should happen if a program is given a lower ration than its accepted timers need? They can't
-  be delayed or dropped (rules 2 and 3), or fired beyond the ration (rule 6), so here the call is
-  refused as `ration_held`. To rein such a program in, cancel some of its timers first.
-- May a ration go below what the program's timers have already used in the present span? Here it
-  may, if they hold no more there. Those wake-ups were within the ration when they came, and a
-  refusal would only let a greedy program keep its higher one.
+- Does rule 12 cover a repeating chore whose next window opens within a tail of its deadline? Here it
+  doesn't, since that window is a second flexible timer, which waiting might let catch the radio.
+  Never waking early for such a chore would start the radio up to twice as often.
 
 ## Rules that must always hold
 1. No timer fires before its window opens.
@@ -72,7 +69,10 @@ Rations
   they're due.
 - A ration that's no lower than the program's last is never refused. A lower one is refused just if
   there's a span in which its accepted timers hold something, and that doesn't fit beside the
-  wake-ups that have been counted there for its timers, including early and late ones.
+  wake-ups that have been counted there for its timers, including early and late ones. The refusal
+  is `ration_held`, since those timers can't be delayed or dropped.
+- A ration may go below what has been used in the present span, if the program's accepted timers hold
+  no more there.
 - So wake-ups that were only counted for an interrupt never get a ration refused, and nor do standby
   timers that are waiting. Nor does an early wake-up that's planned, which is dropped if the program
   no longer has one to spare.
