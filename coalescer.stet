@@ -73,6 +73,8 @@ fn Event.program(self) -> Program? {
   if self is :interrupt(cause) { cause.program } else { none }
 }
 
+spec fn Event.uses_radio(self) -> Bool { self is :interrupt(Cause { uses_radio: true, .. }) }
+
 // One phone's timers and energy.
 pub type Phone {
   meter: Meter,
@@ -554,7 +556,12 @@ fn Phone.step(edit self, now: Time, event: Event) -> Plan {
 
   claim @meter.now == now and @is_safe(result) and @is_cheapest(result)
   claim @has_counted_wake_up(old self, event.program()) and @is_rationed(result)
-  claim @has_counted_energy(old self, result, event is :interrupt(Cause { uses_radio: true, .. }))
+  claim @has_counted_energy(old self, result, event.uses_radio())
+  claim if event is :new_timer(timer) {
+    @has_served(old self, old @waiting + [timer], result, false)
+  } else {
+    @has_served(old self, old @waiting, result, event.uses_radio())
+  }
 
   spec before = self
   last_plan = @planned.take()
@@ -580,8 +587,7 @@ fn Phone.step(edit self, now: Time, event: Event) -> Plan {
 
   for at, firing in fired {
     invariant radio_users.is_empty()
-      == not (event is :interrupt(Cause { uses_radio: true, .. })
-        or fired[..at].any(each => each.uses_radio))
+      == not (event.uses_radio() or fired[..at].any(each => each.uses_radio))
 
     users.add(firing.program)
     if firing.uses_radio { radio_users.add(firing.program) }
