@@ -1095,3 +1095,23 @@ test "canceling an overdue standby timer keeps its delay in the report" {
   expect phone.report(day).delays
     == [Delays { program: 1, standby: 1, late: 0, overdue: 0, longest_delay }]
 }
+
+test "a repeating chore waits if a local wake-up would then serve its next window too" {
+  // Waiting leaves the radio on until 70, and the next window opens at 64.
+  (time, wake_at) = each((63, 4), (64, 58), (70, 58), (71, 4))
+  var phone = phone_with_radio_on()
+  _ = phone.set_ration(1, 100)
+  _ = phone.set_timer(once(1, time, time, program: 2))
+  expect phone.set_timer(chore(1, 4, 58).repeating(60)).wake_at == wake_at
+}
+
+test "a repeating chore among exact timers costs no more than if it never went early" {
+  var phone = morning_phone(1000)
+  _ = phone.interrupt(0, 6, true)
+  _ = phone.set_timer(chore(1, 4, 58).repeating(60))
+  _ = phone.set_timer(once(1, 42, 42, program: 2).repeating(120))
+  _ = phone.set_timer(chore(2, 52, 52, program: 2).repeating(180))
+  _ = phone.set_timer(once(3, 70, 70, program: 2).repeating(60))
+  _ = phone.sleep_until(36_000)
+  expect phone.report(36_000).total <= 4_361_500
+}
