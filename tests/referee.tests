@@ -321,10 +321,27 @@ fn Referee.does_ride_pay(self, time: Int) -> Bool {
   counted = @promises.filter(promise => promise.timer.uses_radio or not promise.is_on_standby)
   (early_wake_ups, wake_ups) = @both_ways(counted, time)
   (early_uses, uses) = @both_ways(counted.filter(promise => promise.timer.uses_radio), time)
-  if uses[0] <= time { return false }
+  if uses[0] <= time or @would_repeat_ride_along(time, uses[0], early_uses.get(1)) { return false }
   end = (early_wake_ups + wake_ups).max() else panic("there's a wake-up")
   @cost_of_sleeps(early_wake_ups, end) + @cost_of_radio(early_uses)
     < @cost_of_sleeps(wake_ups, end) + @cost_of_radio(uses)
+}
+
+// Returns whether a ride at `time` serves a chore whose next window is open throughout a local
+// timer's, which ends in the tail of a `start` and before the radio's `next_use`.
+fn Referee.would_repeat_ride_along(self, time: Int, start: Int, next_use: Int?) -> Bool {
+  served = @accepted().filter(each => each.timer.uses_radio and each.earliest() <= time)
+  repeating = served.filter(each => each.timer.period > 0)
+  opens = repeating.map(each => each.earliest() + each.timer.period).min() else return false
+  end = next_use else panic("a repeating chore is due again")
+  for local in @accepted().filter(each => not each.timer.uses_radio) {
+    var next = copy local
+    while next.timer.period > 0 and next.earliest() < opens { next.rounds += 1 }
+    is_in_tail = next.latest() - start <= @hardware.radio.tail
+    if opens <= next.earliest() and next.latest() < end and is_in_tail { return true }
+  }
+
+  false
 }
 
 // Returns when these timers would be served with a ride at `time`, and when without it, as far as

@@ -219,3 +219,20 @@ test "waking early never costs more among standby chores that are due at exact t
     expect_no_loss_by_waking_early(phone, edit rng)
   }
 }
+
+test "waking early never costs more for a chore whose windows are less than a tail apart" (
+  seed: u64,
+) {
+  var rng = random.new(seed)
+  for _ in 0..50 {
+    var phone = phone_with_radio_on(any_device(edit rng))
+    for id in 0..1 + rng.below(4) {
+      timer = exactly_at(130 + rng.below(50), id, rng.below(4) == 0)
+      _ = phone.set_timer(Timer { ..timer, period: 150 * rng.below(4) })
+    }
+
+    (earliest, latest) = (1 + rng.below(15), 149 - rng.below(15))
+    chore = Timer { program: 3, id: 0, earliest, latest, period: 150, uses_radio: true }
+    expect energy_with(phone, chore, 2) <= energy_with(phone, chore, 1)
+  }
+}
