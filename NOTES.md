@@ -1,9 +1,9 @@
 # Notes
 
 ## Open questions about the spec
-- Does rule 12 cover a repeating chore whose next window opens within a tail of its deadline? Here it
-  doesn't, since that window is a second flexible timer, which waiting might let catch the radio.
-  Never waking early for such a chore would start the radio up to twice as often.
+- Does rule 12 cover a chore that repeats? Here it does, so such a chore waits whenever its next
+  window could then ride along with a local timer. That only affects windows that are within a tail
+  of each other, but there it gives up a saving more often than it avoids a loss.
 
 ## Rules that must always hold
 1. No timer fires before its window opens.
@@ -71,11 +71,11 @@ Rations
   there's a span in which its accepted timers hold something, and that doesn't fit beside the
   wake-ups that have been counted there for its timers, including early and late ones. The refusal
   is `ration_held`, since those timers can't be delayed or dropped.
-- A ration may go below what has been used in the present span, if the program's accepted timers hold
-  no more there.
 - So wake-ups that were only counted for an interrupt never get a ration refused, and nor do standby
   timers that are waiting. Nor does an early wake-up that's planned, which is dropped if the program
   no longer has one to spare.
+- A ration may go below what has been used in the present span, if the program's accepted timers
+  hold no more there.
 
 Standby
 - An offer is refused for every reason that setting the timer would be, apart from the ration.
@@ -84,9 +84,9 @@ Standby
   ration goes.
 - It rides along and pays its share as any open timer does, even after its latest time. On the
   charger it fires as soon as it opens.
-- On battery, a standby chore that isn't due fires only within one tail, end included, of the radio's
-  last other use. That's a network interrupt, or the firing of an accepted chore, a due standby chore
-  or any chore on the charger. One in the same call counts.
+- On battery, a standby chore that isn't due fires only within one tail, end included, of the
+  radio's last other use. That's a network interrupt, or the firing of an accepted chore, a due
+  standby chore or any chore on the charger. One in the same call counts.
 - Its ride starts the tail again and is paid for, and accepted chores can use that tail.
 - A repeating one that's behind fires once, and `merged` counts its other windows that have opened.
   Firings come in the order that the timers were set or offered.
@@ -122,6 +122,9 @@ Energy
   compared as far as the next wake-up after it, and the radio's starts and tails as far as its next
   use after it. Waiting pays for that wake-up or use too, unless it would already have served the
   timers that are due then.
+- There's no early wake-up for a repeating chore if waiting would let its next window ride along
+  with a local timer. That's an accepted one whose window opens no sooner, and ends in the tail that
+  waiting would start, before the radio's next use.
 - A wake-up costs what the last plan's depth does, however early it comes.
 - Plugging in is a free wake-up, and unplugging is one on battery.
 - Units that can't be divided go to the payers that have paid the fewest of them, and then to the
@@ -133,5 +136,6 @@ The simulator
 - A `ration` while the phone is asleep is played as a local interrupt for program 0 first, even if
   it's then refused.
 - The log calls an offer `standby` if the timer was put there, which isn't counted as a refusal.
-- Plugging in is a wake-up on the charger, and unplugging is one on battery. Calls at one time are one
-  wake-up, and the first of them decides its kind. A planned wake-up comes before a line with its time.
+- Plugging in is a wake-up on the charger, and unplugging is one on battery. Calls at one time are
+  one wake-up, and the first of them decides its kind. A planned wake-up comes before a line that
+  has the same time.

@@ -34,10 +34,10 @@ what you get with `coalescer_drop_Plan` (an offer's plan too), `coalescer_drop_R
 Times go from 0 to 2^61, and the total energy has to fit in an `int64_t`. A call's work grows with
 the number of timers that are waiting: about 1 µs for 200, and 10 µs for 2,000. If one program owns
 all 2,000, setting another of its timers can take 300 µs, however many periods they have. If
-they're on standby, any call can take 150 µs, or 600 µs if they belong to a thousand programs, and 1 ms
-if it has an early wake-up to judge.
-Lowering a ration takes about as long as setting one of that program's repeating timers, and it
-hardly matters how many programs have their own.
+they're on standby, any call can take 150 µs, or 600 µs if they belong to a thousand programs. A
+call that has an early wake-up to judge takes longer: 100 µs for 2,000, or up to 1 ms if they're on
+standby. Lowering a ration takes about as long as setting one of that program's repeating timers,
+and it hardly matters how many programs have their own.
 
 ## How it decides
 - **Timers.** It sleeps until the first deadline, and then fires every timer whose window is open.
@@ -67,14 +67,14 @@ hardly matters how many programs have their own.
 NOTES.md has the finer rules.
 
 ### How an early wake-up can be misjudged
-In judging one, **each accepted timer and standby chore is taken to fire when it would be due, as the
-rations stand.** Nothing is counted beyond the next wake-up and the radio's next use. That's enough
-for one chore among accepted timers with exact times. But the phone can lose by waking early, or miss
-a saving, if things go otherwise:
+In judging one, **each accepted timer and standby chore is taken to fire when it would be due, as
+the rations stand.** Nothing is counted beyond the next wake-up and the radio's next use. So a
+repeating chore just waits if its next window could then ride along with a local timer, even
+where waking early would have paid. That rules out a loss for one chore among accepted timers with
+exact times. But the phone can lose by waking early, or miss a saving, if things go otherwise:
 - **Something else catches the radio's tail,** such as an interrupt, a standby chore that isn't due,
-  or a flexible window that opens within a tail of the chore's deadline, even its own next one. On
-  the morning's device, with the radio used at 0 and chores from 12 to 73 and from 75 to 500, it
-  wakes at 12 and 500, though 73 and 75 would cost less.
+  or another flexible chore. On the morning's device, with the radio used at 0 and chores from 12 to
+  73 and from 75 to 500, it wakes at 12 and 500, though 73 and 75 would cost less.
 - **A standby chore comes due sooner or later,** since its program's ration is used or freed in the
   meantime, even by the early wake-up itself.
 - **A local standby timer wakes the phone.** Those aren't counted.
@@ -108,8 +108,8 @@ Timers
   is fired twice.
 - A cancel or a change of ration fires nothing. Any other call that gives a plan fires every open
   local timer. It fires the open chores just if the phone is on the charger, an interrupt uses the
-  radio, a chore is due, an accepted one is open while the radio is on, or the radio's last other use
-  was within one tail. So a standby chore that isn't due never starts the radio.
+  radio, a chore is due, an accepted one is open while the radio is on, or the radio's last other
+  use was within one tail. So a standby chore that isn't due never starts the radio.
 - On battery, standby chores that aren't due never keep the radio on for more than two tails after
   its last other use.
 - A repeating timer's next window is a whole number of periods after its last, with the same width,
@@ -161,12 +161,11 @@ rations:
 - Who pays which share, including the units that can't be divided.
 - That timers fire as early as "How it decides" says, and that the phone wakes early for the radio
   just when it says, and for the program whose chore is due first.
-- A report's entries for standby timers, and so that a cancel never lowers the longest delay.
+- A report's entries for standby timers, including that a cancel never lowers the longest delay.
 
 There are also tests of:
-- That waking early for one chore, among local and network timers with exact times, never costs more
-  than waiting, nor among standby chores that are due at exact times. If the chore repeats, its
-  windows there are more than a tail apart.
+- That waking early for one chore, which may repeat, never costs more than waiting, among local and
+  network timers with exact times, or standby chores that are due at exact times.
 - Which reason a refusal gives, and the order of a report's charges.
 - That one-shot local timers which are set in advance take the fewest wake-ups possible. A mix of
   local timers and network chores may take more than the fewest.

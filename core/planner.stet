@@ -1,5 +1,6 @@
 // Decides when to wake up next.
 
+import ./device { Radio }
 import ./meter { Meter }
 import ./ration { Rationer }
 import ./standby { Need, is_any_due }
@@ -137,7 +138,33 @@ fn pays_off(waiting: [Waiting], meter: Meter, rationer: Rationer, time: Time) ->
   chores_left = left.filter(need => need.uses_radio)
   radio = added_cost(chores, chores_left, used_at, time, ticks => device.radio.energy_for(ticks))
   sleeps + radio < 0
+    and not would_repeat_ride_along(waiting, chores, chores_left, time, device.radio)
 }
+
+// Returns whether waiting would let a local wake-up serve the next window of a chore that's open at
+// `time`, before the radio's next use. A ride would then shift that chore's later firings too, at a
+// cost that isn't known.
+fn would_repeat_ride_along(
+  waiting: [Waiting],
+  chores: [Need],
+  chores_left: [Need],
+  time: Time,
+  radio: Radio,
+) -> Bool {
+  served =
+    waiting.filter(timer => timer.uses_radio and not timer.is_on_standby and timer.earliest <= time)
+  opens = served.filter_map(chore => chore.remainder(time, true)?.earliest).min() else return false
+  just_before = Time.of(opens - 1) else return false
+  start = soonest(chores) else panic("a ride is for some chore")
+  next_use = soonest(chores_left) else panic("a repeating chore is due again")
+  waiting.any(timer => {
+    if timer.uses_radio or timer.is_on_standby { return false }
+    alarm = timer.remainder(just_before, true)?.latest() else return false
+    alarm < next_use and alarm - start <= radio.tail
+  })
+}
+
+fn soonest(needs: [Need]) -> Int? { needs.min_by(need => need.due)?.due }
 
 // Returns how much more it costs to serve needs at `time` than when the first is due, as far as the
 // first of those that are `left` then. They were last served at `last`, and `cost_after` gives the
@@ -149,9 +176,9 @@ fn added_cost(
   time: Time,
   cost_after: fn(Int) -> i128,
 ) -> i128 {
-  first = needs.min_by(need => need.due)?.due else panic("a ride is for some chore")
+  first = soonest(needs) else panic("a ride is for some chore")
   cost = cost_after(time - last) - cost_after(first - last)
-  next = left.min_by(need => need.due)?.due else return cost
+  next = soonest(left) else return cost
 
   // Unless `first` serves what's due next, that has to be paid for without the ride too.
   comes_anyway = left.any(need => need.due == next and need.earliest > first)
