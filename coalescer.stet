@@ -557,6 +557,7 @@ fn Phone.step(edit self, now: Time, event: Event) -> Plan {
   claim @meter.now == now and @is_safe(result) and @is_cheapest(result)
   claim @has_counted_wake_up(old self, event.program()) and @is_rationed(result)
   claim @has_counted_energy(old self, result, event.uses_radio())
+  claim @meter.is_charging == if event is :charging(is_on) { is_on } else { old @meter.is_charging }
   claim if event is :new_timer(timer) {
     @has_served(old self, old @waiting + [timer], result, false)
   } else {
