@@ -1,10 +1,5 @@
 # Notes
 
-## Open questions about the spec
-- Does rule 12 cover a chore that repeats? Here it does, so such a chore waits whenever its next
-  window could then ride along with a local timer. That only affects windows that are within a tail
-  of each other, but there it gives up a saving more often than it avoids a loss.
-
 ## Rules that must always hold
 1. No timer fires before its window opens.
 2. No sleep is planned past an accepted timer's deadline.
@@ -23,7 +18,7 @@
 11. On battery, standby chores that aren't due never keep the radio on for more than two tails after
     its last other use.
 12. Waking early for one chore, among accepted timers with exact times, never costs more than
-    waiting, whether those timers are local or network.
+    waiting, whether those timers are local or network. That covers a chore that repeats.
 13. A cancel never lowers the longest delay that a report at that time gives.
 
 ## Other rules
