@@ -94,6 +94,27 @@ program 0 pays 5000
 total 5000
 END
 
+# A request that wakes the phone uses its program's ration, unless something else woke it first.
+expect_summary "$morning_device; ration 1 3600; 10 set 1 1 1000 1000 0 local; 3600 end" <<'END'
+wake-ups 1, firings 0, refusals 1
+program 0 pays 7200
+program 1 pays 1500
+total 8700
+END
+
+expect_log "$morning_device; ration 1 3600; 10 interrupt 2 local; 10 set 1 1 1000 1000 0 local
+  3600 end" <<'END'
+     0 start     sleep at depth 2
+    10 interrupt sleep at depth 2
+    10 set       sleep at depth 2 until 1000
+  1000 alarm     fire 1/1, sleep at depth 2
+wake-ups 2, firings 1, refusals 0
+program 0 pays 7200
+program 1 pays 1500
+program 2 pays 1500
+total 10200
+END
+
 # ---- Standby ----
 
 # The morning's game is put on standby if it's offered, and is delayed for most of the hour.
@@ -144,3 +165,128 @@ END
 # A chore that's given up after 22 hours doesn't look punctual.
 summary "$morning_device; ration 0 3600; 0 offer 1 1 100 200 0 network; 80000 cancel 1 1
   86400 end" | grep -qx 'program 1 standby 1, late 0, overdue 0, longest delay 79800'
+
+# The longest delay is the larger of a late firing's, which is 700, and a canceled timer's.
+late_firing='0 offer 1 1 100 200 1000 local; 900 interrupt 2 local; 1150 interrupt 2 local'
+expect_summary "$morning_device; ration 0 3600; $late_firing; 1150 offer 1 2 1160 1170 0 network
+  1500 cancel 1 2; 2000 end" <<'END'
+wake-ups 3, firings 2, refusals 0
+program 1 standby 2, late 1, overdue 0, longest delay 700
+program 0 pays 4000
+program 1 pays 3000
+program 2 pays 1500
+total 8500
+END
+
+expect_summary "$morning_device; ration 0 3600; $late_firing; 1150 offer 1 2 1160 1170 0 network
+  1900 cancel 1 2; 2000 end" <<'END'
+wake-ups 3, firings 2, refusals 0
+program 1 standby 2, late 1, overdue 0, longest delay 730
+program 0 pays 4000
+program 1 pays 3000
+program 2 pays 1500
+total 8500
+END
+
+# A standby timer can use up the ration that its program's alarm then needs.
+expect_log "$morning_device; ration 4 3600; 0 offer 4 1 60 70 60 local
+  250 set 4 2 3000 3000 0 local; 3500 end" <<'END'
+     0 start     sleep at depth 2
+     0 standby   sleep at depth 1 until 70
+    70 alarm     fire 4/1, sleep at depth 1 until 130
+   130 alarm     fire 4/1, sleep at depth 1 until 190
+   190 alarm     fire 4/1, sleep at depth 1 until 250
+   250 alarm     fire 4/1, sleep at depth 2 until 3600
+   250 set       refused: the timer could wake the phone more often than its program may
+wake-ups 4, firings 4, refusals 1
+program 4 standby 1, late 0, overdue 1, longest delay 3190
+program 0 pays 8500
+program 4 pays 1200
+total 9700
+END
+
+# If it's set one wake-up sooner, the alarm is accepted.
+expect_log "$morning_device; ration 4 3600; 0 offer 4 1 60 70 60 local
+  190 set 4 2 3000 3000 0 local; 3500 end" <<'END'
+     0 start     sleep at depth 2
+     0 standby   sleep at depth 1 until 70
+    70 alarm     fire 4/1, sleep at depth 1 until 130
+   130 alarm     fire 4/1, sleep at depth 1 until 190
+   190 alarm     fire 4/1, sleep at depth 1 until 250
+   190 set       sleep at depth 2 until 3000
+  3000 alarm     fire 4/1, fire 4/2, sleep at depth 2 until 3600
+wake-ups 4, firings 5, refusals 0
+program 4 standby 1, late 1, overdue 1, longest delay 2750
+program 0 pays 8140
+program 4 pays 2400
+total 10540
+END
+
+# A standby chore is never due if an accepted timer holds its program's ration in every span.
+expect_summary "$morning_device; ration 1 3600; 0 set 1 1 3000 3000 3600 local
+  0 offer 1 2 100 200 0 network; 86400 end" <<'END'
+wake-ups 24, firings 24, refusals 0
+program 1 standby 1, late 0, overdue 1, longest delay 86200
+program 0 pays 172800
+program 1 pays 36000
+total 208800
+END
+
+# ---- Early wake-ups ----
+
+# README.md's misjudged early wake-up, where 73 and 75 would cost less.
+expect_log "$morning_device; ration 4 3600; 0 interrupt 6 network; 0 set 1 1 12 73 0 network
+  0 set 2 1 75 500 0 network; 3600 end" <<'END'
+     0 start     sleep at depth 2
+     0 interrupt sleep at depth 2
+     0 set       sleep at depth 1 until 12
+     0 set       sleep at depth 1 until 12
+    12 alarm     fire 1/1, sleep at depth 2 until 500
+   500 alarm     fire 2/1, sleep at depth 2
+wake-ups 2, firings 2, refusals 0
+program 0 pays 7272
+program 1 pays 5100
+program 2 pays 8300
+program 6 pays 6800
+total 27472
+END
+
+# A local standby timer doesn't need the radio, so it's no reason to wait.
+expect_log "$morning_device; ration 4 3600; 0 interrupt 6 network; 0 set 1 1 12 73 0 network
+  0 ration 2 0; 0 offer 2 1 80 80 0 local; 0 ration 2 1; 3600 end" <<'END'
+     0 start     sleep at depth 2
+     0 interrupt sleep at depth 2
+     0 set       sleep at depth 1 until 12
+     0 ration    sleep at depth 1 until 12
+     0 standby   sleep at depth 1 until 12
+     0 ration    sleep at depth 1 until 12
+    12 alarm     fire 1/1, sleep at depth 1 until 80
+    80 alarm     fire 2/1, sleep at depth 2
+wake-ups 2, firings 2, refusals 0
+program 2 standby 1, late 0, overdue 0, longest delay 0
+program 0 pays 7680
+program 1 pays 5100
+program 2 pays 300
+program 6 pays 6800
+total 19880
+END
+
+# A standby chore does, and waiting leaves the radio on for it.
+expect_log "$morning_device; ration 4 3600; 0 interrupt 6 network; 0 set 1 1 12 73 0 network
+  0 ration 2 0; 0 offer 2 1 80 80 0 network; 0 ration 2 1; 3600 end" <<'END'
+     0 start     sleep at depth 2
+     0 interrupt sleep at depth 2
+     0 set       sleep at depth 1 until 12
+     0 ration    sleep at depth 1 until 12
+     0 standby   sleep at depth 1 until 12
+     0 ration    sleep at depth 1 until 73
+    73 alarm     fire 1/1, sleep at depth 0 until 80
+    80 alarm     fire 2/1, sleep at depth 2
+wake-ups 2, firings 2, refusals 0
+program 2 standby 1, late 0, overdue 0, longest delay 0
+program 0 pays 7834
+program 1 pays 5100
+program 2 pays 4850
+program 6 pays 6800
+total 24584
+END

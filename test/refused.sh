@@ -2,14 +2,27 @@
 # Checks that the simulator refuses bad input, and says why.
 . test/common.sh
 
-# Expects the workload in $1 to stop the simulator, with the message in $2.
-rejects() {
+# Expects the simulator, with the option in $1, to exit with $2 and to print nothing but the message
+# in $3, on standard error.
+stops() {
   status=0
-  printf '%b\n' "$1" | replay -q 2> "$scratch/error" || status=$?
-  test "$status" = 1 || fail "exit code $status for: $1"
-  echo "replay: $2" | diff - "$scratch/error"
+  replay "$1" > "$scratch/output" 2> "$scratch/error" || status=$?
+  test "$status" = "$2" || fail "exit code $status in place of: $3"
+  diff /dev/null "$scratch/output"
+  echo "$3" | diff - "$scratch/error"
 }
 
+# Expects the workload in $1 to be refused, with the message in $2.
+rejects() { printf '%b\n' "$1" | stops -q 1 "replay: $2"; }
+
+stops -v 2 'usage: replay [-q] < WORKLOAD' < hosts/c/morning.txt
+
+rejects "$morning_device; ration 4 3600; 5 end; 6 plug" \
+  "line 7: there's more after the end line"
+rejects "$morning_device; ration 4 3600; 5 interrupt 1 radio; 9 end" \
+  'line 6: expected local or network'
+rejects "$morning_device; ration 4 3600; 5 nap; 9 end" \
+  'line 6: expected set, offer, cancel, ration, interrupt, plug, unplug or end'
 rejects "$millisecond_device; ration 100 3600000; 5 plug" \
   'line 5: the workload has no end line'
 rejects "$millisecond_device; ration 100 3600000; 5 plug; 4 end" \
