@@ -12,6 +12,7 @@ import ./core/history { PastWakeUp, is_ride_for, stays_within_ration }
 import ./core/ledger { Charge }
 import ./core/meter { Meter }
 import ./core/planner { WakeUp }
+import ./core/radio_access { RadioAccess }
 import ./core/ration { Ration, Rationer, Span, can_be_due_in, held_by, timers_of }
 import ./core/standby { is_any_due, is_due }
 import ./core/timers {
@@ -526,9 +527,7 @@ fn Phone.is_within_ration(self, timer: Waiting) -> Bool {
   claim result == @can_afford(timer)
 
   now = @meter.now
-  is_radio_ready = @meter.is_charging or @meter.is_radio_on(now)
-  has_radio =
-    is_radio_ready or (timer.uses_radio and timer.earliest <= now and @starts_radio(timer))
+  has_radio = timer.is_open_chore(now) and @would_have_radio(timer)
   if timer.remainder(now, has_radio) is some(rest) {
     @rationer.allows(rest, @waiting)
   } else {
@@ -536,15 +535,21 @@ fn Phone.is_within_ration(self, timer: Waiting) -> Bool {
   }
 }
 
-// Returns whether the call that accepted this chore would start the radio. That may be for a
-// standby chore, if an earlier call at this time left its program a wake-up to spare.
-fn Phone.starts_radio(self, chore: Waiting) -> Bool {
+// Returns whether the call that accepted this open chore would have the radio.
+fn Phone.would_have_radio(self, chore: Waiting) -> Bool {
   now = @meter.now
-  if chore.latest() <= now { return true }
 
-  // Copying the timers is the slow part, and is seldom needed.
-  if not @waiting.any(other => other.is_on_standby and other.latest() <= now) { return false }
-  standby.due_at(@waiting + [chore], @rationer, now).any(due => due.uses_radio)
+  // Copying the other timers is slow. They only matter if a standby chore among them is due, as it
+  // may be if an earlier call at this time left its program a wake-up to spare.
+  @has_radio_among([chore])
+    or (@waiting.any(other => other.is_on_standby and other.latest() <= now)
+      and @has_radio_among(@waiting + [chore]))
+}
+
+// Returns whether a call at the time of the last wake-up would have the radio, among these timers.
+fn Phone.has_radio_among(self, waiting: [Waiting]) -> Bool {
+  due = standby.due_at(waiting, @rationer, @meter.now)
+  RadioAccess(waiting, due, @meter, @meter.now, @meter.is_charging, false).has_radio
 }
 
 // Wakes up, fires what's open, and divides the cost among the programs that were served.
@@ -578,10 +583,8 @@ fn Phone.step(edit self, now: Time, event: Event) -> Plan {
   }
 
   due = standby.due_at(@waiting, @rationer, now)
-  is_other_use = not radio_users.is_empty()
-    or due.any(timer => timer.uses_radio)
-    or has_free_chore(@waiting, @meter, now, is_charging)
-  has_radio = is_charging or is_other_use or @meter.follows_other_use(now)
+  RadioAccess { has_radio, is_other_use } =
+    RadioAccess(@waiting, due, @meter, now, is_charging, not radio_users.is_empty())
   @delays.count_late(@waiting, now, has_radio)
   fired = timers.fire_open(edit @waiting, now, has_radio)
   proof step_leaves_room(before, now, event, has_radio, @waiting)
@@ -602,14 +605,6 @@ fn Phone.step(edit self, now: Time, event: Event) -> Plan {
   @meter.wake(now, is_charging, users)
   if not radio_users.is_empty() { @meter.use_radio(radio_users, is_other_use) }
   @plan(fired)
-}
-
-// Returns whether an open chore is free to use the radio, however long ago its last other use was.
-// Any chore is on the charger, and an accepted one is while the radio is on.
-fn has_free_chore(waiting: [Waiting], meter: Meter, now: Time, is_charging: Bool) -> Bool {
-  (is_charging or meter.is_radio_on(now)) and waiting.any(timer => {
-    timer.uses_radio and timer.earliest <= now and (is_charging or not timer.is_on_standby)
-  })
 }
 
 // Returns the programs whose timers made the phone wake up, and not those that only rode along.

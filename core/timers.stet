@@ -91,6 +91,8 @@ pub fn Waiting.is_accepted_for(self, program: Program) -> Bool {
   @program == program and not @is_on_standby
 }
 
+pub fn Waiting.is_open_chore(self, now: Int) -> Bool { @uses_radio and @earliest <= now }
+
 pub fn Waiting.can_fire(self, now: Time, has_radio: Bool) -> Bool {
   @earliest <= now and (has_radio or not @uses_radio)
 }
