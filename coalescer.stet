@@ -74,6 +74,15 @@ fn Event.program(self) -> Program? {
   if self is :interrupt(cause) { cause.program } else { none }
 }
 
+fn Event.radio_user(self) -> Program? {
+  if self is :interrupt(Cause { program, uses_radio: true }) { program } else { none }
+}
+
+// Returns whether the phone is on the charger from this event on.
+fn Event.leaves_charging(self, was_charging: Bool) -> Bool {
+  if self is :charging(is_plugged_in) { is_plugged_in } else { was_charging }
+}
+
 spec fn Event.uses_radio(self) -> Bool { self is :interrupt(Cause { uses_radio: true, .. }) }
 
 // One phone's timers and energy.
@@ -571,40 +580,49 @@ fn Phone.step(edit self, now: Time, event: Event) -> Plan {
 
   spec before = self
   last_plan = @planned.take()
-  var users = Set<Program>(), radio_users = Set<Program>(), is_charging = @meter.is_charging
-  match event {
-    :alarm => {}
-    :interrupt(cause) => {
-      users.add(cause.program)
-      if cause.uses_radio { radio_users.add(cause.program) }
-    }
-    :charging(is_plugged_in) => is_charging = is_plugged_in
-    :new_timer(timer) => @waiting.push(timer)
-  }
+  is_charging = event.leaves_charging(@meter.is_charging)
+  if event is :new_timer(timer) { @waiting.push(timer) }
 
   due = standby.due_at(@waiting, @rationer, now)
-  RadioAccess { has_radio, is_other_use } =
-    RadioAccess(@waiting, due, @meter, now, is_charging, not radio_users.is_empty())
-  @delays.count_late(@waiting, now, has_radio)
-  fired = timers.fire_open(edit @waiting, now, has_radio)
-  proof step_leaves_room(before, now, event, has_radio, @waiting)
+  radio = RadioAccess(@waiting, due, @meter, now, is_charging, event.radio_user() is not none)
+  @delays.count_late(@waiting, now, radio.has_radio)
+  fired = timers.fire_open(edit @waiting, now, radio.has_radio)
+  proof step_leaves_room(before, now, event, radio.has_radio, @waiting)
 
-  for at, firing in fired {
-    invariant radio_users.is_empty()
-      == not (event.uses_radio() or fired[..at].any(each => each.uses_radio))
-
-    users.add(firing.program)
-    if firing.uses_radio { radio_users.add(firing.program) }
-  }
-
+  // Only a wake-up on battery uses a ration or has a cost to share.
+  var payers = Set<Program>()
   if now > @meter.now and not is_charging {
     @rationer.count(now, culprits(now, due, last_plan), event.program())
     @past = proof_only(@past + [before.as_woken_at(now)])
+    payers = programs_served(event, fired)
   }
 
-  @meter.wake(now, is_charging, users)
-  if not radio_users.is_empty() { @meter.use_radio(radio_users, is_other_use) }
+  @meter.wake(now, is_charging, payers)
+  users = radio_users(event, fired)
+  if not users.is_empty() { @meter.use_radio(users, radio.is_other_use) }
   @plan(fired)
+}
+
+fn programs_served(event: Event, fired: [Firing]) -> Set<Program> {
+  var programs = Set<Program>()
+  if event.program() is some(program) { programs.add(program) }
+  for firing in fired { programs.add(firing.program) }
+  programs
+}
+
+fn radio_users(event: Event, fired: [Firing]) -> Set<Program> {
+  claim result.is_empty() == not (event.uses_radio() or fired.any(firing => firing.uses_radio))
+
+  var programs = Set<Program>()
+  if event.radio_user() is some(program) { programs.add(program) }
+  for at, firing in fired {
+    invariant programs.is_empty()
+      == not (event.uses_radio() or fired[..at].any(each => each.uses_radio))
+
+    if firing.uses_radio { programs.add(firing.program) }
+  }
+
+  programs
 }
 
 // Returns the programs whose timers made the phone wake up, and not those that only rode along.
