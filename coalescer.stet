@@ -8,7 +8,7 @@ part coalescer_proofs
 
 import ./core/delays { DelayLog, Delays }
 import ./core/device { Device }
-import ./core/history { PastWakeUp, is_ride_for, stays_within_ration }
+import ./core/history { PastWakeUp, is_early_for, stays_within_ration }
 import ./core/ledger { Charge }
 import ./core/meter { Meter }
 import ./core/planner { WakeUp }
@@ -114,7 +114,7 @@ pub type Phone {
   claim every program: Program {
     every span: Span {
       if @rationer.ration.has_span(span) {
-        @has_room(program, span, @waiting, Int(is_ride_for(@planned, program, span)))
+        @has_room(program, span, @waiting, Int(is_early_for(@planned, program, span)))
       }
     }
   }
@@ -268,7 +268,7 @@ spec fn Phone.has_counted_wake_up(self, before: Phone, cause: Program?) -> Bool 
 spec fn Phone.is_due_for(self, program: Program, now: Int) -> Bool {
   (any timer in @waiting {
     timer.program == program and is_due(timer, @waiting, @rationer, now)
-  }) or (@planned is some(next) and next.rider == program and next.time <= now)
+  }) or (@planned is some(next) and next.early_for == program and next.time <= now)
 }
 
 spec fn Phone.accepts_timer(self, timer: Timer) -> Bool {
@@ -630,12 +630,12 @@ fn culprits(now: Time, due: [Waiting], planned: WakeUp?) -> Set<Program> {
   claim every program: Program {
     result.has(program)
       == ((any timer in due { timer.program == program })
-        or (planned is some(next) and next.rider == program and next.time <= now))
+        or (planned is some(next) and next.early_for == program and next.time <= now))
   }
 
   var programs = Set<Program>()
   for timer in due { programs.add(timer.program) }
-  if planned is some(WakeUp { time, rider: some(program) }) and time <= now {
+  if planned is some(WakeUp { time, early_for: some(program) }) and time <= now {
     programs.add(program)
   }
 

@@ -256,7 +256,7 @@ test "chores ride along until the radio's last tick" {
   expect phone.set_timer(chore(1, 0, 900)).fire.size == Int(time <= 110)
 }
 
-test "a rider doesn't pay to start the radio, and takes over the tail" {
+test "a chore that finds the radio on doesn't pay to start it, and takes over the tail" {
   var phone = new_phone()
   _ = phone.interrupt(0, 9, true)
   _ = phone.set_timer(chore(1, 30, 30))
@@ -1045,7 +1045,7 @@ test "it does if that chore is never due" {
 test "a standby chore needs the radio when it would be due, unless the early wake-up serves it" {
   (earliest, latest, wake_at) = each(
     (12, 60, 12),  // It rides along.
-    (13, 13, 12),  // The ride keeps the radio on for it.
+    (13, 13, 12),  // Waking early keeps the radio on for it.
     (13, 60, 60),
     (13, 500, 73),  // It would ride along at the deadline.
     (75, 75, 73),

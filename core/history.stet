@@ -13,7 +13,7 @@ pub spec data PastWakeUp { time: Int, waiting: List<Waiting>, planned: WakeUp?, 
 // span. So it belongs to the span that it was due in, even if the caller was late.
 pub spec fn PastWakeUp.is_for(self, program: Program, span: Span) -> Bool {
   has_due_timer(@waiting, program, span, @time)
-    or (is_ride_for(@planned, program, span) and @planned is some(ride) and ride.time <= @time)
+    or (is_early_for(@planned, program, span) and @planned is some(early) and early.time <= @time)
     or (span.has(@time) and any timer in @waiting {
       timer.program == program and timer.is_on_standby and is_due(timer, @waiting, @rationer, @time)
     })
@@ -27,6 +27,6 @@ pub spec fn stays_within_ration(past: [PastWakeUp], program: Program, span: Span
       or past.count(wake_up => wake_up.is_for(program, span)) <= last.rationer.ration_of(program))
 }
 
-pub spec fn is_ride_for(planned: WakeUp?, program: Program, span: Span) -> Bool {
-  planned is some(next) and next.rider == program and span.has(next.time)
+pub spec fn is_early_for(planned: WakeUp?, program: Program, span: Span) -> Bool {
+  planned is some(next) and next.early_for == program and span.has(next.time)
 }

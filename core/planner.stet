@@ -9,18 +9,18 @@ import ./timers { Program, Time, Waiting }
 pub data WakeUp {
   time: Int,
   // If it's an early wake-up to catch the radio, the program whose ration it comes out of.
-  rider: Program? = none,
+  early_for: Program? = none,
 }
 
 // Says that a wake-up on battery is some program's doing, so that it comes out of a ration. A timer
-// is due then, or else its rider has an accepted chore that's open by then.
+// is due then, or else it's early for a program with an accepted chore that's open by then.
 pub spec fn is_answered_for(
   next: WakeUp,
   waiting: [Waiting],
   meter: Meter,
   rationer: Rationer,
 ) -> Bool {
-  if next.rider is some(program) {
+  if next.early_for is some(program) {
     any timer in waiting {
       timer.is_accepted_for(program) and timer.uses_radio and timer.earliest <= next.time
     }
@@ -29,7 +29,8 @@ pub spec fn is_answered_for(
   }
 }
 
-// On battery, the plan for the accepted timers is brought forward if a standby timer is due sooner.
+// On the charger, it's when the first window opens. On battery, it's at the first deadline or early
+// for the radio, unless a standby timer is due sooner.
 pub fn next_wake_up(waiting: [Waiting], meter: Meter, rationer: Rationer) -> WakeUp? {
   proved require rationer.counted_span <= meter.now
   proved require every timer in waiting { timer.is_on_standby or timer.latest() > meter.now }
@@ -53,7 +54,7 @@ pub fn next_wake_up(waiting: [Waiting], meter: Meter, rationer: Rationer) -> Wak
     next.time > meter.now and is_answered_for(next, waiting, meter, rationer)
   }
 
-  claim if result is some(WakeUp { time, rider: some(program) }) {
+  claim if result is some(WakeUp { time, early_for: some(program) }) {
     rationer.can_spare(program, waiting, time)
   }
 
@@ -61,7 +62,7 @@ pub fn next_wake_up(waiting: [Waiting], meter: Meter, rationer: Rationer) -> Wak
     return WakeUp { time: (try waiting.min_by(timer => timer.earliest)).earliest }
   }
 
-  planned = for_accepted(waiting, meter, rationer)
+  planned = at_deadline_or_early(waiting, meter, rationer)
   if not waiting.any(timer => timer.is_on_standby) { return planned }
   proof standby.is_due_in_the_end(waiting, rationer, meter.now)
   limit = if planned is some(next) { next.time - 1 } else { Int.max_value() }
@@ -70,8 +71,9 @@ pub fn next_wake_up(waiting: [Waiting], meter: Meter, rationer: Rationer) -> Wak
   planned
 }
 
-// On battery, sleeping until the first deadline lets as many windows open as possible.
-fn for_accepted(waiting: [Waiting], meter: Meter, rationer: Rationer) -> WakeUp? {
+// Sleeping until the first deadline lets as many windows open as possible, so only the radio is a
+// reason to wake early.
+fn at_deadline_or_early(waiting: [Waiting], meter: Meter, rationer: Rationer) -> WakeUp? {
   proved require every timer in waiting { timer.is_on_standby or timer.latest() > meter.now }
   claim (result is none) == every timer in waiting { timer.is_on_standby }
   claim every timer in waiting {
@@ -82,7 +84,7 @@ fn for_accepted(waiting: [Waiting], meter: Meter, rationer: Rationer) -> WakeUp?
     next.time > meter.now and is_answered_for(next, waiting, meter, rationer)
   }
 
-  claim if result is some(WakeUp { time, rider: some(program) }) {
+  claim if result is some(WakeUp { time, early_for: some(program) }) {
     rationer.can_spare(program, waiting, time)
   }
 
@@ -90,7 +92,7 @@ fn for_accepted(waiting: [Waiting], meter: Meter, rationer: Rationer) -> WakeUp?
   if first.is_on_standby { return none }
   deadline = first.latest()
   if meter.is_radio_on(meter.now) and not meter.is_radio_on(deadline) {
-    if ride(waiting, meter, rationer, deadline) is some(early) { return early }
+    if early_wake_up(waiting, meter, rationer, deadline) is some(early) { return early }
   }
 
   WakeUp { time: deadline }
@@ -99,7 +101,7 @@ fn for_accepted(waiting: [Waiting], meter: Meter, rationer: Rationer) -> WakeUp?
 // Finds a wake-up that spares the radio its next start. That start would come at the first deadline
 // of any accepted chore, and serve every one that's open by then. So all of those have to open
 // while the radio is still on, or it would be started for the others anyway.
-fn ride(waiting: [Waiting], meter: Meter, rationer: Rationer, deadline: Int) -> WakeUp? {
+fn early_wake_up(waiting: [Waiting], meter: Meter, rationer: Rationer, deadline: Int) -> WakeUp? {
   require not meter.is_radio_on(deadline)
   proved require every timer in waiting { timer.is_on_standby or timer.latest() > meter.now }
 
@@ -114,12 +116,12 @@ fn ride(waiting: [Waiting], meter: Meter, rationer: Rationer, deadline: Int) -> 
   early = try Time.of(time)
   if not (meter.is_radio_on(early) and pays_off(waiting, meter, rationer, early)) { return none }
 
-  // Without this, a program could keep the phone awake with a chain of rides.
+  // Without this, a program could keep the phone awake with a chain of early wake-ups.
   if not rationer.has_spare(first_due.program, waiting, time) { return none }
-  WakeUp { time, rider: first_due.program }
+  WakeUp { time, early_for: first_due.program }
 }
 
-// Returns whether the sleeps and the radio together cost less with a ride at `time` than without.
+// Returns whether the sleeps and the radio together cost less by waking at `time` than by waiting.
 // That counts the sleep after it, which may be too short to go deep, and the radio's next use,
 // which a later start might have left it on for.
 fn pays_off(waiting: [Waiting], meter: Meter, rationer: Rationer, time: Time) -> Bool {
@@ -133,7 +135,7 @@ fn pays_off(waiting: [Waiting], meter: Meter, rationer: Rationer, time: Time) ->
 
   device = meter.device
   sleeps = added_cost(needs, left, meter.now, time, ticks => device.overhead(ticks))
-  used_at = meter.radio_used_at() else panic("a ride needs the radio to be on")
+  used_at = meter.radio_used_at() else panic("an early wake-up needs the radio to be on")
   chores = needs.filter(need => need.uses_radio)
   chores_left = left.filter(need => need.uses_radio)
   radio = added_cost(chores, chores_left, used_at, time, ticks => device.radio.energy_for(ticks))
@@ -142,8 +144,8 @@ fn pays_off(waiting: [Waiting], meter: Meter, rationer: Rationer, time: Time) ->
 }
 
 // Returns whether waiting would let a local wake-up serve the next window of a chore that's open at
-// `time`, before the radio's next use. A ride would then shift that chore's later firings too, at a
-// cost that isn't known.
+// `time`, before the radio's next use. Waking early would shift that chore's later firings too, at
+// a cost that isn't known.
 fn would_repeat_ride_along(
   waiting: [Waiting],
   chores: [Need],
@@ -155,7 +157,7 @@ fn would_repeat_ride_along(
     waiting.filter(timer => timer.uses_radio and not timer.is_on_standby and timer.earliest <= time)
   opens = served.filter_map(chore => chore.remainder(time, true)?.earliest).min() else return false
   just_before = Time.of(opens - 1) else return false
-  start = soonest(chores) else panic("a ride is for some chore")
+  start = soonest(chores) else panic("an early wake-up is for some chore")
   next_use = soonest(chores_left) else panic("a repeating chore is due again")
   waiting.any(timer => {
     if timer.uses_radio or timer.is_on_standby { return false }
@@ -176,11 +178,11 @@ fn added_cost(
   time: Time,
   cost_after: fn(Int) -> i128,
 ) -> i128 {
-  first = soonest(needs) else panic("a ride is for some chore")
+  first = soonest(needs) else panic("an early wake-up is for some chore")
   cost = cost_after(time - last) - cost_after(first - last)
   next = soonest(left) else return cost
 
-  // Unless `first` serves what's due next, that has to be paid for without the ride too.
+  // Unless `first` serves what's due next, that has to be paid for when waiting too.
   comes_anyway = left.any(need => need.due == next and need.earliest > first)
   spared = if comes_anyway { cost_after(next - first) } else { 0 }
   cost + cost_after(next - time) - spared

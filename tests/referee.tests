@@ -110,7 +110,7 @@ type Referee {
   // What the radio has drawn since the last wake-up, which is split in one piece.
   unbilled_tail: Int = 0,
   // The program that the planned wake-up is for, if it's an early one to catch the radio.
-  rider: u32? = none,
+  early_for: u32? = none,
   // The wake-ups that count against a ration, by program and span.
   caused: Map<(u32, Int), Int> = Map(),
   // Those of them that were only for an interrupt.
@@ -199,9 +199,9 @@ fn Referee.due(self, promises: [Promise], tick: Int) -> List<Promise> {
 fn Referee.count_wake_up(edit self, due: [Promise], cause: u32?) {
   for who in [u32(0), 1, 2, 3] {
     is_due = due.any(promise => promise.timer.program == who)
-    is_riding = @rider == who and @plan.wake_at is some(time) and time <= @clock
-    if is_due or is_riding or cause == who { @caused.increment((who, @clock / @limit.span)) }
-    if cause == who and not (is_due or is_riding) {
+    is_early = @early_for == who and @plan.wake_at is some(time) and time <= @clock
+    if is_due or is_early or cause == who { @caused.increment((who, @clock / @limit.span)) }
+    if cause == who and not (is_due or is_early) {
       @interrupts.increment((who, @clock / @limit.span))
     }
   }
@@ -301,7 +301,7 @@ fn Referee.cheapest_sleep(self, ticks: Int) -> Int {
 }
 
 // Returns when to wake up early to catch the radio, and for which program, if it should.
-fn Referee.ride(self) -> (Int, u32)? {
+fn Referee.early_wake_up(self) -> (Int, u32)? {
   if @is_charging or @accepted().any(promise => promise.latest() <= @radio_off_after()) {
     return none
   }
@@ -314,10 +314,10 @@ fn Referee.ride(self) -> (Int, u32)? {
 
   who = first_due.timer.program
   can_afford = @spare(who, @promises, time / @limit.span) > 0
-  if @does_ride_pay(time) and can_afford { (time, who) } else { none }
+  if @does_waking_early_pay(time) and can_afford { (time, who) } else { none }
 }
 
-fn Referee.does_ride_pay(self, time: Int) -> Bool {
+fn Referee.does_waking_early_pay(self, time: Int) -> Bool {
   counted = @promises.filter(promise => promise.timer.uses_radio or not promise.is_on_standby)
   (early_wake_ups, wake_ups) = @both_ways(counted, time)
   (early_uses, uses) = @both_ways(counted.filter(promise => promise.timer.uses_radio), time)
@@ -327,7 +327,7 @@ fn Referee.does_ride_pay(self, time: Int) -> Bool {
     < @cost_of_sleeps(wake_ups, end) + @cost_of_radio(uses)
 }
 
-// Returns whether a ride at `time` serves a chore whose next window is open throughout a local
+// Returns whether waking at `time` serves a chore whose next window is open throughout a local
 // timer's, which ends in the tail of a `start` and before the radio's `next_use`.
 fn Referee.would_repeat_ride_along(self, time: Int, start: Int, next_use: Int?) -> Bool {
   served = @accepted().filter(each => each.timer.uses_radio and each.earliest() <= time)
@@ -344,8 +344,8 @@ fn Referee.would_repeat_ride_along(self, time: Int, start: Int, next_use: Int?) 
   false
 }
 
-// Returns when these timers would be served with a ride at `time`, and when without it, as far as
-// the first time after the ride.
+// Returns when these timers would be served by waking early at `time`, and when by waiting, as far
+// as the first time after the early wake-up.
 fn Referee.both_ways(self, promises: [Promise], time: Int) -> (List<Int>, List<Int>) {
   first = promises.filter_map(promise => @due_tick(promise)).min() else panic("there's a chore")
   var left = promises.filter(promise => promise.timer.period > 0 or promise.earliest() > time)
@@ -353,15 +353,15 @@ fn Referee.both_ways(self, promises: [Promise], time: Int) -> (List<Int>, List<I
     while promise.earliest() <= time { promise.rounds += 1 }
   }
 
-  var riding: List<Int> = [time], waiting: List<Int> = [first]
+  var early: List<Int> = [time], waiting: List<Int> = [first]
   if left.filter_map(promise => @due_tick(promise)).min() is some(next) {
-    riding.push(next)
+    early.push(next)
     if left.any(promise => @due_tick(promise) == next and promise.earliest() > first) {
       waiting.push(next)
     }
   }
 
-  (riding, waiting)
+  (early, waiting)
 }
 
 // Returns when a timer would be due, if nothing more were counted and no timer fired.
@@ -410,16 +410,16 @@ fn Referee.first_due(self, end: Int?) -> Int? {
 }
 
 fn Referee.check_sleep(edit self) {
-  @rider = none
-  ride = @ride()
-  planned = ride?.0 else @accepted().map(promise => promise.latest()).min()
+  @early_for = none
+  early = @early_wake_up()
+  planned = early?.0 else @accepted().map(promise => promise.latest()).min()
   if @is_charging {
     expect @plan.wake_at == @promises.map(promise => promise.earliest()).min()
   } else if @first_due(planned) is some(tick) {
     expect @plan.wake_at == tick
   } else {
     expect @plan.wake_at == planned
-    @rider = ride?.1
+    @early_for = early?.1
   }
 
   chosen = @hardware.depths[@plan.depth]
@@ -660,7 +660,7 @@ fn with_rations(edit rng: random.Rng, steps: [Step]) -> List<Step> {
   mixed
 }
 
-// Its costs are close enough to each other that depths and rides are real choices.
+// Its costs are close enough to each other that depths and early wake-ups are real choices.
 fn small_device(edit rng: random.Rng) -> Device {
   var depths = List<Depth>()
   for at in 0..1 + rng.below(4) {
