@@ -82,58 +82,6 @@ fn first_due_in_span(waiting: [Waiting], rationer: Rationer, start: Int, limit: 
   max((try due.min_by(timer => timer.latest())).latest(), start)
 }
 
-// A timer's window, with the tick when it would be due in place of its latest time.
-pub data Need { earliest: Int, due: Int, uses_radio: Bool } where 0 <= earliest <= due
-
-// Returns when the accepted timers and the standby chores among `timers` would be due after `now`,
-// if the rations stayed as they are beside `waiting`. It may leave out a standby chore that would
-// be due after another.
-pub fn needs_of(
-  timers: [Waiting],
-  waiting: [Waiting],
-  rationer: Rationer,
-  now: Time,
-) -> List<Need> {
-  proved require every timer in timers { timer.is_on_standby or timer.latest() > now }
-  claim every need in result { need.due > now }
-
-  var needs = timers.filter_map(timer => {
-    if timer.is_on_standby { none } else { some(need_at(timer, timer.latest())) }
-  })
-
-  hopeful = timers.filter(timer => {
-    timer.is_on_standby and timer.uses_radio and rationer.ration_of(timer.program) > 0
-  })
-
-  // Going through the programs is the slow part, and one that's soon due rules out most of them.
-  first = hopeful.min_by(chore => chore.latest()) else return needs
-  own = waiting.filter(timer => timer.is_accepted_for(first.program))
-  limit = due_tick(first, own, rationer, now) else max_time
-  asking = hopeful.filter(chore => chore.latest() <= limit).group_by(chore => chore.program)
-  accepted = waiting.filter(timer => not timer.is_on_standby and asking.has(timer.program))
-  by_program = accepted.group_by(timer => timer.program)
-  for program, chores in asking {
-    oldest = chores.min_by(chore => chore.latest()) else panic("a group has a chore")
-    due = due_tick(oldest, by_program.get(program) else [], rationer, now) else continue
-    for chore in chores {
-      if chore.latest() <= due { needs.push(need_at(chore, due)) }
-    }
-  }
-
-  needs
-}
-
-// Returns when a standby timer would be due after `now`, beside its program's `own` accepted ones.
-fn due_tick(timer: Waiting, own: [Waiting], rationer: Rationer, now: Time) -> Time? {
-  rationer.first_spare(timer.program, own, max(timer.latest(), now + 1))
-}
-
-fn need_at(timer: Waiting, due: Int) -> Need {
-  require due >= timer.earliest
-
-  Need { earliest: timer.earliest, due, uses_radio: timer.uses_radio }
-}
-
 // If nothing is counted or held in a span, no later one has more to spare.
 proof fn later_spans_have_no_more(waiting: [Waiting], rationer: Rationer, time: Int, tick: Int) {
   spec span = rationer.ration.span_at(time)
