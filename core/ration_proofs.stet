@@ -2,7 +2,20 @@
 
 part of ration
 
-spec fn Rationer.span_from(self, start: Int) -> Span { Span { start, end: start + @ration.span } }
+// No schedule serves the timers with fewer, so a program is never refused over a wasteful count.
+pub proof fn no_schedule_has_fewer(timers: [Waiting], schedule: [Int]) {
+  require every timer in timers {
+    any time in schedule { timer.earliest <= time <= timer.earliest + timer.width }
+  }
+
+  claim fewest_wake_ups(timers) <= schedule.size
+  decreases timers.size
+
+  if timers.size > 0 {
+    deadline = first_deadline(timers)
+    no_schedule_has_fewer(opening_after(timers, deadline), schedule.filter(time => time > deadline))
+  }
+}
 
 proof fn fewer_timers_need_no_more(part: [Waiting], whole: [Waiting]) {
   require every timer in part { whole.has(timer) }
