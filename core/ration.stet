@@ -179,18 +179,18 @@ pub fn Rationer.first_spare(self, program: Program, own: [Waiting], time: Int) -
   budget = @budget_of(program)
   var tick = try Time.of(time)
   by_span = own.group_by(timer => @span_of(timer.latest()))
-  earlier = own.filter(timer => timer.latest() < @span_of(tick))
-  var earlier_repeats = earlier.sum(timer => @repeats_in(timer, @ration.span))
-  var begun = Groups(@slots_in(earlier, @span_of(tick)))
-  while earlier_repeats < budget.wake_ups {
+
+  // The timers of all the earlier spans can be taken in at once.
+  var walk = SpanWalk {}
+  walk.enter(self, own.filter(timer => timer.latest() < @span_of(tick)), @span_of(tick))
+  while walk.repeats < budget.wake_ups {
     start = @span_of(tick)
     due = by_span.get(start) else []
-    begun.add(@slots_in(due, start))
-    if begun.fit_in(@room_for_groups(budget, due, start) - earlier_repeats - 1) { return tick }
+    walk.enter(self, due, start)
+    if walk.leaves(1, self, budget, due, start) { return tick }
 
     // If repeats alone fill a span, they fill every later one.
     if due.is_empty() and start != @counted_span { return none }
-    earlier_repeats += due.sum(timer => @repeats_in(timer, @ration.span))
     tick = try Time.of(start + @ration.span)
   }
 

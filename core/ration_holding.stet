@@ -2,6 +2,42 @@
 
 part of ration
 
+// Goes through one program's spans in order. Each then needs only the timers whose next deadlines
+// are in it, and running totals for those of the earlier spans.
+data SpanWalk {
+  // The slots of the timers so far that are in groups.
+  begun: Groups = Groups(),
+  // What the other repeating timers so far hold in each later span.
+  repeats: i128 = 0,
+  // The same, without those of the span that the walk is in.
+  earlier_repeats: u32 = 0,
+} where repeats >= 0
+
+// Moves on to the span that begins at `start`, and takes in the timers that are `due` there. A walk
+// has to stop once repeats alone are over any ration. It's inline since it runs for every span.
+inline fn SpanWalk.enter(edit self, rationer: Rationer, due: [Waiting], start: Int) {
+  proved require @repeats <= u32.max_value()
+  claim @begun.slots == old @begun.slots + slots_held(due, rationer.span_from(start))
+  claim @earlier_repeats == old @repeats
+  claim @repeats == old @repeats + most_repeats(due, rationer.ration.span)
+
+  @begun.add(rationer.slots_in(due, start))
+  @earlier_repeats = u32(@repeats)
+  @repeats += rationer.repeats_per_span(due)
+}
+
+// Returns whether the span that was just entered leaves `spare` wake-ups of a budget.
+fn SpanWalk.leaves(
+  edit self,
+  spare: u32,
+  rationer: Rationer,
+  budget: Budget,
+  due: [Waiting],
+  start: Int,
+) -> Bool {
+  @begun.fit_in(rationer.room_for_groups(budget, due, start) - @earlier_repeats - spare)
+}
+
 // Returns whether a program's own timers fit in a budget, in every span from the one that begins at
 // `first_span`. That has to have one of their deadlines.
 fn Rationer.fits_from(self, first_span: Int, budget: Budget, own: [Waiting]) -> Bool {
@@ -13,8 +49,7 @@ fn Rationer.fits_from(self, first_span: Int, budget: Budget, own: [Waiting]) -> 
 
   // They have to fit in each span that has a deadline now, and in all the others, which hold only
   // repeats.
-  repeats = own.sum(other => @repeats_in(other, @ration.span))
-  prove repeats == most_repeats(own, @ration.span)
+  repeats = @repeats_per_span(own)
   by_span = own.group_by(other => @span_of(other.latest()))
   starts = by_span.keys().sorted()
   prove every other in own { starts.has(@span_of(other.latest())) }
@@ -22,12 +57,11 @@ fn Rationer.fits_from(self, first_span: Int, budget: Budget, own: [Waiting]) -> 
   proof these_spans_decide(self, first_span, budget, own, starts)
   if repeats > budget.wake_ups { return false }
 
-  // The spans are taken in order, so that each needs only its own timers and running totals.
-  var earlier_repeats: i128 = 0, begun = Groups()
+  var walk = SpanWalk {}
   for at, start in starts {
-    invariant earlier_repeats == most_repeats(@due_in(own, starts[..at]), @ration.span)
-    invariant 0 <= earlier_repeats <= repeats
-    invariant @are_slots_due_in(begun.slots, own, starts[..at])
+    invariant walk.repeats == most_repeats(@due_in(own, starts[..at]), @ration.span)
+    invariant walk.repeats <= repeats
+    invariant @are_slots_due_in(walk.begun.slots, own, starts[..at])
     invariant every done in starts[..at] {
       done < first_span or @left_of(budget, own, @span_from(done)) >= 0
     }
@@ -35,23 +69,17 @@ fn Rationer.fits_from(self, first_span: Int, budget: Budget, own: [Waiting]) -> 
     due = by_span.get(start) else panic("each key has a group")
     prove due == own.filter(other => @span_of(other.latest()) == start)
     proof next_span_adds_its_own(self, own, starts, at)
-    proof next_span_adds_its_slots(self, own, starts, at, begun.slots)
-    begun.add(@slots_in(due, start))
-    if start >= first_span {
-      room = @room_for_groups(budget, due, start) - earlier_repeats
-      if not begun.fit_in(room) { return false }
-    }
-
-    prove due.sum(other => @repeats_in(other, @ration.span)) == most_repeats(due, @ration.span)
-    earlier_repeats += due.sum(other => @repeats_in(other, @ration.span))
+    proof next_span_adds_its_slots(self, own, starts, at, walk.begun.slots)
+    walk.enter(self, due, start)
+    if start >= first_span and not walk.leaves(0, self, budget, due, start) { return false }
   }
 
-  proof every_span_adds_every_slot(self, own, starts, begun.slots)
-  begun.fit_in(budget.wake_ups - repeats)
+  proof every_span_adds_every_slot(self, own, starts, walk.begun.slots)
+  walk.begun.fit_in(budget.wake_ups - repeats)
 }
 
 // Returns whether a program's own timers leave it `spare` wake-ups in the span that begins at
-// `start`.
+// `start`. For just one span, that's quicker than sorting them into spans for a SpanWalk.
 fn Rationer.leaves(self, spare: u32, program: Program, own: [Waiting], start: Int) -> Bool {
   spec span = @span_from(start)
   claim result == (@ration_of(program) - @counted(program, span) - held_by(own, span) >= spare)
@@ -97,6 +125,14 @@ fn Rationer.room_for_groups(self, budget: Budget, own: [Waiting], start: Int) ->
   )
   proof same_timers_need_the_same(due.filter(timer => timer.uses_radio), one_shots(own, span, true))
   i128(budget.wake_ups) - used - repeats - local - network
+}
+
+// Returns what the repeating timers that are in no group hold in each span after their own.
+fn Rationer.repeats_per_span(self, own: [Waiting]) -> i128 {
+  claim result == most_repeats(own, @ration.span)
+  claim 0 <= result < 1 << 126  // So a caller can add to it.
+
+  own.sum(timer => @repeats_in(timer, @ration.span))
 }
 
 // Returns the most deadlines that a repeating timer can have in `ticks`. It's 0 for a timer that's

@@ -75,10 +75,6 @@ proof fn fewer_ticks_hold_no_more(fewer: Int, more: Int, period: Int) {
   }
 }
 
-spec fn most_repeats(own: [Waiting], ticks: Int) -> Int {
-  own.sum(timer => lone_repeats(timer, ticks, ticks))
-}
-
 // A span that has no timer's next deadline holds only repeats, and all of them if it comes last.
 proof fn only_repeats_are_held(own: [Waiting], span: Span) {
   require every timer in own { not span.has(timer.latest()) }

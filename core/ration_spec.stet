@@ -85,6 +85,11 @@ spec fn repeats_held(timer: Waiting, span: Span) -> Int {
   lone_repeats(timer, span.end - max(timer.latest(), span.start), span.ticks())
 }
 
+// What the repeating timers that are in no group hold in a whole span of so many `ticks`.
+spec fn most_repeats(own: [Waiting], ticks: Int) -> Int {
+  own.sum(timer => lone_repeats(timer, ticks, ticks))
+}
+
 // What a repeating timer that's in no group holds in the last `ticks` of a span.
 spec fn lone_repeats(timer: Waiting, ticks: Int, span_ticks: Int) -> Int {
   claim result >= 0
