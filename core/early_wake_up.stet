@@ -28,7 +28,8 @@ pub fn find(waiting: [Waiting], meter: Meter, rationer: Rationer, deadline: Int)
   }
 
   // Without this, a program could keep the phone awake with a chain of early wake-ups.
-  if not rationer.has_spare(first_due.program, waiting, time) { return none }
+  own = waiting.filter(timer => timer.is_accepted_for(first_due.program))
+  if not rationer.has_spare(first_due.program, own, time) { return none }
   WakeUp { time, early_for: first_due.program }
 }
 

@@ -127,51 +127,19 @@ pub fn Rationer.allows_ration(self, program: Program, wake_ups: u32, waiting: [W
   @fits_from(@span_of(first.latest()), Budget { wake_ups, used }, own)
 }
 
-// Returns whether a program can cause a wake-up at `time`, and still afford its waiting timers.
-pub fn Rationer.has_spare(self, program: Program, waiting: [Waiting], time: Int) -> Bool {
+// Returns whether a program's `own` accepted timers leave it a wake-up to spare at `time`.
+pub fn Rationer.has_spare(self, program: Program, own: [Waiting], time: Int) -> Bool {
   require time >= 0
-  claim every span: Span {
-    if @ration.has_span(span) and span.has(time) {
-      result == (@left_for(program, waiting, span) > 0)
-    }
-  }
 
-  @leaves(1, program, waiting.filter(timer => timer.is_accepted_for(program)), @span_of(time))
+  spec span = @ration.span_at(time)
+  claim result == (@ration_of(program) - @counted(program, span) - held_by(own, span) > 0)
+
+  prove @span_from(@span_of(time)) == span
+  @leaves(1, program, own, @span_of(time))
 }
 
-// Returns those of the programs that have a wake-up to spare at `time`. Unlike asking `has_spare`
-// about each, it goes through the waiting timers just once.
-pub fn Rationer.with_spare(
-  self,
-  programs: Set<Program>,
-  waiting: [Waiting],
-  time: Int,
-) -> Set<Program> {
-  require time >= 0
-  claim every program: Program {
-    result.has(program) == (programs.has(program) and @can_spare(program, waiting, time))
-  }
-
-  accepted = waiting.filter(timer => not timer.is_on_standby and programs.has(timer.program))
-  by_program = accepted.group_by(timer => timer.program)
-  start = @span_of(time)
-  prove @span_from(start) == @ration.span_at(time)
-  var sparing = Set<Program>()
-  for program in programs {
-    invariant every other: Program {
-      sparing.has(other)
-        == (programs.has(other) and not _rest.has(other) and @can_spare(other, waiting, time))
-    }
-
-    proof grouping_keeps_own_timers(waiting, programs, program)
-    if @leaves(1, program, by_program.get(program) else [], start) { sparing.add(program) }
-  }
-
-  sparing
-}
-
-// Returns the first tick, from `time` on, at which a program's `own` accepted timers would leave it
-// a wake-up to spare. It's none if they never do before the clock ends.
+// Returns the first tick, from `time` on, at which `has_spare` is true, if there's one before the
+// clock ends. It walks the spans for speed, since asking about each would count every timer again.
 pub fn Rationer.first_spare(self, program: Program, own: [Waiting], time: Int) -> Time? {
   require time >= 0
   claim if result is some(tick) { tick >= time }

@@ -592,16 +592,3 @@ pub proof fn later_timers_hold_nothing(own: [Waiting], span: Span) {
 
   prove slots_held(own, span).is_empty()
 }
-
-proof fn grouping_keeps_own_timers(waiting: [Waiting], programs: Set<Program>, program: Program) {
-  require programs.has(program)
-  claim waiting
-      .filter(timer => not timer.is_on_standby and programs.has(timer.program))
-      .filter(timer => timer.program == program)
-    == timers_of(program, waiting)
-
-  if waiting.last() is some(last) {
-    rest = waiting[..waiting.size - 1]
-    grouping_keeps_own_timers(rest, programs, program)
-  }
-}

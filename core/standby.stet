@@ -1,7 +1,7 @@
 // When timers are due. One that's on standby has to wait until its program has a wake-up to spare.
 
 import ./ration { Rationer, timers_of }
-import ./timers { Time, Waiting, max_time }
+import ./timers { Program, Time, Waiting, max_time }
 
 pub spec fn is_due(timer: Waiting, waiting: [Waiting], rationer: Rationer, time: Int) -> Bool {
   timer.latest() <= time
@@ -24,8 +24,39 @@ pub fn due_at(waiting: [Waiting], rationer: Rationer, time: Int) -> List<Waiting
   reached = waiting.filter(timer => timer.latest() <= time)
   asking = Set.of(reached.filter(timer => timer.is_on_standby).map(timer => timer.program))
   if asking.is_empty() { return reached }
-  sparing = rationer.with_spare(asking, waiting, time)
+  sparing = programs_with_spare(asking, waiting, rationer, time)
   reached.filter(timer => not timer.is_on_standby or sparing.has(timer.program))
+}
+
+// Returns those of the programs that have a wake-up to spare at `time`. Their timers are grouped
+// first for speed, since there may be a program for each timer.
+fn programs_with_spare(
+  programs: Set<Program>,
+  waiting: [Waiting],
+  rationer: Rationer,
+  time: Int,
+) -> Set<Program> {
+  require time >= 0
+  claim every program: Program {
+    result.has(program) == (programs.has(program) and rationer.can_spare(program, waiting, time))
+  }
+
+  accepted = waiting.filter(timer => not timer.is_on_standby and programs.has(timer.program))
+  by_program = accepted.group_by(timer => timer.program)
+  var sparing = Set<Program>()
+  for program in programs {
+    invariant every other: Program {
+      sparing.has(other)
+        == (programs.has(other)
+          and not _rest.has(other)
+          and rationer.can_spare(other, waiting, time))
+    }
+
+    proof grouping_keeps_own_timers(waiting, programs, program)
+    if rationer.has_spare(program, by_program.get(program) else [], time) { sparing.add(program) }
+  }
+
+  sparing
 }
 
 // Returns the first tick after `now`, and up to `limit`, at which a standby timer is due. Every
@@ -107,5 +138,18 @@ pub proof fn is_due_in_the_end(waiting: [Waiting], rationer: Rationer, now: Time
   claim if waiting.first_where(timer => rationer.ration_of(timer.program) > 0) is some(first)
       and waiting.all(timer => timer.is_on_standby) {
     is_any_due(waiting, rationer, max(first.latest(), rationer.ration.span_at(now).end))
+  }
+}
+
+proof fn grouping_keeps_own_timers(waiting: [Waiting], programs: Set<Program>, program: Program) {
+  require programs.has(program)
+  claim waiting
+      .filter(timer => not timer.is_on_standby and programs.has(timer.program))
+      .filter(timer => timer.program == program)
+    == timers_of(program, waiting)
+
+  if waiting.last() is some(last) {
+    rest = waiting[..waiting.size - 1]
+    grouping_keeps_own_timers(rest, programs, program)
   }
 }
