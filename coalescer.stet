@@ -4,7 +4,7 @@
 // A panic would end the caller's process.
 must only panic explicitly
 
-part coalescer_proofs
+part coalescer_step, coalescer_spec, coalescer_proofs
 
 import ./core/delays { DelayLog, Delays }
 import ./core/device { Device }
@@ -64,27 +64,6 @@ pub table Problem   | message: Str {
 // Says in words why a call was refused.
 export fn explain(problem: Problem) -> Str { problem.message }
 
-// The program that an unplanned wake-up is for.
-data Cause { program: Program, uses_radio: Bool }
-
-// What a call reports.
-type Event = alarm | interrupt(Cause) | charging(Bool) | new_timer(Waiting)
-
-fn Event.program(self) -> Program? {
-  if self is :interrupt(cause) { cause.program } else { none }
-}
-
-fn Event.radio_user(self) -> Program? {
-  if self is :interrupt(Cause { program, uses_radio: true }) { program } else { none }
-}
-
-// Returns whether the phone is on the charger from this event on.
-fn Event.leaves_charging(self, was_charging: Bool) -> Bool {
-  if self is :charging(is_plugged_in) { is_plugged_in } else { was_charging }
-}
-
-spec fn Event.uses_radio(self) -> Bool { self is :interrupt(Cause { uses_radio: true, .. }) }
-
 // One phone's timers and energy.
 pub type Phone {
   meter: Meter,
@@ -142,161 +121,6 @@ pub type Phone {
         and @rationer.has_own_ration(program) == (old @rationer).has_own_ration(program)
     }
   }
-
-spec fn Phone.wake_ups_for(self, program: Program, span: Span) -> Int {
-  @past.count(wake_up => wake_up.is_for(program, span))
-}
-
-spec fn Phone.as_woken_at(self, time: Int) -> PastWakeUp {
-  PastWakeUp { time, waiting: @waiting, planned: @planned, rationer: @rationer }
-}
-
-// Says that the caller is told the planned time, and that some program answers for it.
-spec fn Phone.is_rationed(self, plan: Plan) -> Bool {
-  plan.wake_at == @planned?.time
-    and if @planned is some(next) {
-      planner.is_answered_for(next, @waiting, @meter, @rationer)
-    } else {
-      true
-    }
-}
-
-// Says that a plan fires nothing before its window opens, and plans no sleep past a deadline or a
-// due standby timer, nor one so deep that the phone couldn't be back in time.
-spec fn Phone.is_safe(self, plan: Plan) -> Bool {
-  (every firing in plan.fire { firing.earliest <= @meter.now })
-    and @misses_nothing_due(plan)
-    and @strands_no_timer(plan)
-    and @can_be_back_in_time(plan)
-}
-
-spec fn Phone.misses_nothing_due(self, plan: Plan) -> Bool {
-  (every timer in @waiting {
-    timer.is_on_standby
-      or (plan.wake_at is some(time) and @meter.now < time <= timer.earliest + timer.width)
-  })
-    and every tick: Int {
-      if tick > @meter.now and is_any_due(@waiting, @rationer, tick) {
-        plan.wake_at is some(time) and @meter.now < time <= tick
-      }
-    }
-}
-
-// The phone never goes to sleep for good on work that's waiting, unless its program's ration is 0.
-spec fn Phone.strands_no_timer(self, plan: Plan) -> Bool {
-  plan.wake_at is not none or every timer in @waiting { @rationer.ration_of(timer.program) == 0 }
-}
-
-// Says that a call fired just the open timers among `waiting`. On battery, chores are only among
-// them within one tail of the radio's last other use, which may be this call's.
-spec fn Phone.has_served(
-  self,
-  before: Phone,
-  waiting: [Waiting],
-  plan: Plan,
-  caller_used_radio: Bool,
-) -> Bool {
-  now = @meter.now
-  has_radio = @meter.is_charging or caller_used_radio or before.has_radio_for(waiting, now)
-  is_other_use = caller_used_radio or any timer in waiting {
-    timer.uses_radio
-      and timer.can_fire(now, has_radio)
-      and (@meter.is_charging
-        or not timer.is_on_standby
-        or is_due(timer, waiting, before.rationer, now))
-  }
-
-  is_served(waiting, @waiting, plan.fire, now, has_radio)
-    and @meter.other_use_at == if is_other_use { some(now) } else { before.meter.other_use_at }
-}
-
-spec fn Phone.has_radio_for(self, waiting: [Waiting], now: Int) -> Bool {
-  @meter.follows_other_use(now) or any timer in waiting {
-    timer.uses_radio
-      and (is_due(timer, waiting, @rationer, now)
-        or (not timer.is_on_standby and timer.earliest <= now and @meter.has_radio_at(now)))
-  }
-}
-
-spec fn Phone.can_be_back_in_time(self, plan: Plan) -> Bool {
-  depth = @meter.device.depths.get(plan.depth) else return false
-  if plan.wake_at is some(time) { @meter.now + depth.min_sleep <= time } else { true }
-}
-
-// Says that no depth that the phone could be back from costs less, with its wake-up. A sleep with
-// no planned end is priced as one that's as long as the clock.
-spec fn Phone.is_cheapest(self, plan: Plan) -> Bool {
-  chosen = @meter.device.depths.get(plan.depth) else return false
-  ticks = if plan.wake_at is some(time) { time - @meter.now } else { max_time }
-  every other in @meter.device.depths {
-    (plan.wake_at is not none and other.min_sleep > ticks)
-      or chosen.power * ticks + chosen.wake_energy <= other.power * ticks + other.wake_energy
-  }
-}
-
-// Says that the total has gone up by what the device spent since the last call, and that the next
-// sleep will be counted at the depth that the caller is given.
-spec fn Phone.has_counted_energy(self, before: Phone, plan: Plan, caller_used_radio: Bool) -> Bool {
-  uses_radio = caller_used_radio or plan.fire.any(firing => firing.uses_radio)
-  @meter.has_counted(before.meter, uses_radio) and @meter.depth == plan.depth
-}
-
-// Says that a wake-up on battery was counted once against each program that made the phone wake,
-// in its own span, and that nothing else was counted.
-spec fn Phone.has_counted_wake_up(self, before: Phone, cause: Program?) -> Bool {
-  now = @meter.now
-  is_counted = now > before.meter.now and not @meter.is_charging
-  @rationer.ration == before.rationer.ration
-    and @past == (if is_counted { before.past + [before.as_woken_at(now)] } else { before.past })
-    and every program: Program {
-      every span: Span {
-        if @rationer.ration.has_span(span) and now < span.end {
-          is_for_timers = before.is_due_for(program, now)
-          is_culprit = cause == program or is_for_timers
-          @rationer.counted(program, span)
-              == before.rationer.counted(program, span)
-                + Int(is_counted and span.has(now) and is_culprit)
-            and @rationer.counted_for_timers(program, span)
-              == before.rationer.counted_for_timers(program, span)
-                + Int(is_counted and span.has(now) and is_for_timers)
-        }
-      }
-    }
-}
-
-// Says that one of a program's timers is due, or an early wake-up that was planned for it.
-spec fn Phone.is_due_for(self, program: Program, now: Int) -> Bool {
-  (any timer in @waiting {
-    timer.program == program and is_due(timer, @waiting, @rationer, now)
-  }) or (@planned is some(next) and next.early_for == program and next.time <= now)
-}
-
-spec fn Phone.accepts_timer(self, timer: Timer) -> Bool {
-  @accepts_offer(timer) and @can_afford(Waiting.new(timer))
-}
-
-spec fn Phone.accepts_offer(self, timer: Timer) -> Bool {
-  0 <= timer.earliest <= timer.latest <= max_time
-    and timer.latest >= @meter.now
-    and (timer.period == 0 or timer.latest - timer.earliest < timer.period <= max_time)
-    and (every other in @waiting { other.program != timer.program or other.id != timer.id })
-    and @accepts_time(@meter.now)
-}
-
-// Only what's left of a timer after the call that sets it has to fit in the ration.
-spec fn Phone.can_afford(self, timer: Waiting) -> Bool {
-  now = @meter.now
-  has_radio = @meter.is_charging or @has_radio_for(@waiting + [timer], now)
-  if timer.remainder(now, has_radio) is some(rest) {
-    @rationer.can_afford(rest, @waiting)
-  } else {
-    true
-  }
-}
-
-spec fn Phone.accepts_time(self, now: Int) -> Bool {
-  @meter.now <= now <= max_time and @meter.can_count_to(now)
-}
 
 // Starts at time 0, with the phone awake. Until there's a plan, it sleeps at the first depth.
 export fn Phone.new(device: Device, ration: Ration) -> Phone fails Problem {
@@ -530,6 +354,8 @@ fn Phone.checked_wake_time(self, now: Int) -> Time fails Problem {
   time
 }
 
+fn is_time(ticks: Int) -> Bool { 0 <= ticks <= max_time }
+
 // A window that fires as it's set needs no wake-up, so only what's left after that is rationed.
 fn Phone.is_within_ration(self, timer: Waiting) -> Bool {
   require timer.latest() >= @meter.now, not timer.is_on_standby
@@ -560,97 +386,3 @@ fn Phone.has_radio_among(self, waiting: [Waiting]) -> Bool {
   due = standby.due_at(waiting, @rationer, @meter.now)
   RadioAccess(waiting, due, @meter, @meter.now, @meter.is_charging, false).has_radio
 }
-
-// Wakes up, fires what's open, and divides the cost among the programs that were served.
-fn Phone.step(edit self, now: Time, event: Event) -> Plan {
-  require @meter.now <= now, @meter.can_count_to(now)
-  proved require if event is :new_timer(timer) {
-    now == @meter.now and timer.latest() >= now and (timer.is_on_standby or @can_afford(timer))
-  }
-
-  claim @meter.now == now and @is_safe(result) and @is_cheapest(result)
-  claim @has_counted_wake_up(old self, event.program()) and @is_rationed(result)
-  claim @has_counted_energy(old self, result, event.uses_radio())
-  claim @meter.is_charging == if event is :charging(is_on) { is_on } else { old @meter.is_charging }
-  claim if event is :new_timer(timer) {
-    @has_served(old self, old @waiting + [timer], result, false)
-  } else {
-    @has_served(old self, old @waiting, result, event.uses_radio())
-  }
-
-  spec before = self
-  last_plan = @planned.take()
-  is_charging = event.leaves_charging(@meter.is_charging)
-  if event is :new_timer(timer) { @waiting.push(timer) }
-
-  due = standby.due_at(@waiting, @rationer, now)
-  radio = RadioAccess(@waiting, due, @meter, now, is_charging, event.radio_user() is not none)
-  @delays.count_late(@waiting, now, radio.has_radio)
-  fired = timers.fire_open(edit @waiting, now, radio.has_radio)
-  proof step_leaves_room(before, now, event, radio.has_radio, @waiting)
-
-  // Only a wake-up on battery uses a ration or has a cost to share.
-  var payers = Set<Program>()
-  if now > @meter.now and not is_charging {
-    @rationer.count(now, culprits(now, due, last_plan), event.program())
-    @past = proof_only(@past + [before.as_woken_at(now)])
-    payers = programs_served(event, fired)
-  }
-
-  @meter.wake(now, is_charging, payers)
-  users = radio_users(event, fired)
-  if not users.is_empty() { @meter.use_radio(users, radio.is_other_use) }
-  @plan(fired)
-}
-
-fn programs_served(event: Event, fired: [Firing]) -> Set<Program> {
-  var programs = Set<Program>()
-  if event.program() is some(program) { programs.add(program) }
-  for firing in fired { programs.add(firing.program) }
-  programs
-}
-
-fn radio_users(event: Event, fired: [Firing]) -> Set<Program> {
-  claim result.is_empty() == not (event.uses_radio() or fired.any(firing => firing.uses_radio))
-
-  var programs = Set<Program>()
-  if event.radio_user() is some(program) { programs.add(program) }
-  for at, firing in fired {
-    invariant programs.is_empty()
-      == not (event.uses_radio() or fired[..at].any(each => each.uses_radio))
-
-    if firing.uses_radio { programs.add(firing.program) }
-  }
-
-  programs
-}
-
-// Returns the programs whose timers made the phone wake up, and not those that only rode along.
-fn culprits(now: Time, due: [Waiting], planned: WakeUp?) -> Set<Program> {
-  claim every program: Program {
-    result.has(program)
-      == ((any timer in due { timer.program == program })
-        or (planned is some(next) and next.early_for == program and next.time <= now))
-  }
-
-  var programs = Set<Program>()
-  for timer in due { programs.add(timer.program) }
-  if planned is some(WakeUp { time, early_for: some(program) }) and time <= now {
-    programs.add(program)
-  }
-
-  programs
-}
-
-fn Phone.plan(edit self, take fire: List<Firing>) -> Plan {
-  claim result.fire == old fire and result.depth == @meter.depth and @is_rationed(result)
-  claim @can_be_back_in_time(result) and @is_cheapest(result)
-  claim @misses_nothing_due(result) and @strands_no_timer(result)
-
-  @planned = planner.next_wake_up(@waiting, @meter, @rationer)
-  wake_at = @planned?.time
-  @meter.sleep(wake_at)
-  Plan { fire, depth: @meter.depth, wake_at }
-}
-
-fn is_time(ticks: Int) -> Bool { 0 <= ticks <= max_time }
