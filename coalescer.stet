@@ -74,38 +74,27 @@ pub type Phone {
   // Every wake-up on battery so far.
   past: ProofOnly<List<PastWakeUp>> = proof_only([]),
 }
-  // No program's timers, accepted or on standby, wake the phone more often than its ration allows.
+  // On battery, no program's timers, accepted or on standby, wake the phone more often than its
+  // ration allows. Each wake-up is judged by the ration that `past` says the program had then.
   claim every program: Program {
     every span: Span {
       if @rationer.ration.has_span(span) { stays_within_ration(@past, program, span) }
     }
   }
+
+  // For a program that has no ration of its own, the limit is the one that the phone was made with.
+  // Unlike the claim above, this doesn't rely on the rations that `past` records.
   claim every program: Program {
     every span: Span {
       if @rationer.ration.has_span(span) and not @rationer.has_own_ration(program) {
-        @wake_ups_for(program, span) <= @rationer.ration.wake_ups
+        @past_wake_ups(program, span) <= @rationer.ration.wake_ups
       }
     }
   }
 
-  // That stays true, since there's room for all that's waiting or planned, and since the rationer
-  // has missed no wake-up in a span that timers can still be set in.
-  claim every program: Program {
-    every span: Span {
-      if @rationer.ration.has_span(span) {
-        @has_room(program, span, @waiting, Int(is_early_for(@planned, program, span)))
-      }
-    }
-  }
-  claim every program: Program {
-    every span: Span {
-      if @rationer.ration.has_span(span) and @meter.now < span.end {
-        @wake_ups_for(program, span)
-          <= @rationer.counted_for_timers(program, span)
-          <= @rationer.counted(program, span)
-      }
-    }
-  }
+  // Those limits go on holding, since each ration has room for all that's waiting or planned, and
+  // no wake-up has gone uncounted.
+  claim @has_room_for_all(), @has_counted_past()
 
   // Every accepted deadline is still ahead, so there's always some time to sleep.
   claim every timer in @waiting { timer.is_on_standby or timer.latest() > @meter.now }
@@ -114,7 +103,7 @@ pub type Phone {
   }
   claim @rationer.counted_span <= @meter.now
 
-  // No other call changes a program's ration.
+  // Only `set_ration` changes a program's ration.
   claim every method except [set_ration] {
     every program: Program {
       @rationer.ration_of(program) == (old @rationer).ration_of(program)

@@ -6,7 +6,30 @@ part of coalescer
 // the ration. They have left nothing if it has since been lowered below their number.
 spec fn Phone.has_room(self, program: Program, span: Span, waiting: [Waiting], extra: Int) -> Bool {
   held_by(timers_of(program, waiting), span) + extra
-    <= max(@rationer.ration_of(program) - @wake_ups_for(program, span), 0)
+    <= max(@rationer.ration_of(program) - @past_wake_ups(program, span), 0)
+}
+
+spec fn Phone.has_room_for_all(self) -> Bool {
+  every program: Program {
+    every span: Span {
+      if @rationer.ration.has_span(span) {
+        @has_room(program, span, @waiting, Int(is_early_for(@planned, program, span)))
+      }
+    }
+  }
+}
+
+// Says that the rationer has missed no wake-up in a span that timers can still be set in.
+spec fn Phone.has_counted_past(self) -> Bool {
+  every program: Program {
+    every span: Span {
+      if @rationer.ration.has_span(span) and @meter.now < span.end {
+        @past_wake_ups(program, span)
+          <= @rationer.counted_for_timers(program, span)
+          <= @rationer.counted(program, span)
+      }
+    }
+  }
 }
 
 // A ration that can be given has room for the program's accepted timers.
@@ -16,7 +39,7 @@ proof fn new_ration_has_room(phone: Phone, program: Program, wake_ups: u32) {
   spec own = timers_of(program, phone.waiting)
   claim every span: Span {
     if phone.rationer.ration.has_span(span) {
-      held_by(own, span) <= max(wake_ups - phone.wake_ups_for(program, span), 0)
+      held_by(own, span) <= max(wake_ups - phone.past_wake_ups(program, span), 0)
     }
   } by {
     if every timer in own { timer.latest() >= span.end } {

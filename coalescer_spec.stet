@@ -5,7 +5,8 @@ part of coalescer
 
 spec fn Event.uses_radio(self) -> Bool { self is :interrupt(Cause { uses_radio: true, .. }) }
 
-spec fn Phone.wake_ups_for(self, program: Program, span: Span) -> Int {
+// The wake-ups on battery that a program's timers have caused in a span.
+spec fn Phone.past_wake_ups(self, program: Program, span: Span) -> Int {
   @past.count(wake_up => wake_up.is_for(program, span))
 }
 
