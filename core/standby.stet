@@ -52,8 +52,10 @@ fn programs_with_spare(
           and rationer.can_spare(other, waiting, time))
     }
 
+    own = by_program.get(program) else []
     proof grouping_keeps_own_timers(waiting, programs, program)
-    if rationer.has_spare(program, by_program.get(program) else [], time) { sparing.add(program) }
+    prove own == timers_of(program, waiting)
+    if rationer.has_spare(program, own, time) { sparing.add(program) }
   }
 
   sparing
