@@ -160,8 +160,9 @@ export fn Phone.wake(edit self, now: Int) -> Plan fails Problem {
   @step(@checked_wake_time(now), :alarm)
 }
 
-// Reports a wake-up that wasn't planned, and the program that it's for. One that uses the radio,
-// such as an incoming message, lets network chores ride along.
+// Reports a wake-up that wasn't planned, and the program that it's for. If it wakes the phone on
+// battery, it counts against that program's ration. One that uses the radio, such as an incoming
+// message, lets network chores ride along.
 export fn Phone.interrupt(edit self, now: Int, program: Program, uses_radio: Bool) -> Plan
     fails Problem {
   claim if succeeds { @meter.now == now and @is_safe(result) }
@@ -192,7 +193,7 @@ export fn Phone.set_charging(edit self, now: Int, is_charging: Bool) -> Plan fai
 }
 
 // Accepts or refuses a timer. A program only runs while the phone is awake, so this happens at the
-// time of the last wake-up.
+// time of the last wake-up. A timer that's already open may be among those to fire.
 export fn Phone.set_timer(edit self, timer: Timer) -> Plan fails Problem {
   claim if succeeds { @meter.now == old @meter.now and @is_safe(result) }
   claim if succeeds {
@@ -211,9 +212,9 @@ export fn Phone.set_timer(edit self, timer: Timer) -> Plan fails Problem {
   @step(@checked_wake_time(@meter.now), :new_timer(accepted))
 }
 
-// Does what `set_timer` does, but puts a timer that doesn't fit the ration on standby. There it
-// rides along with other wake-ups, even after its latest time, and uses any that its program has to
-// spare.
+// Does what `set_timer` does, but puts a timer that doesn't fit the ration on standby. There it can
+// ride along with other wake-ups, even after its latest time. From that time on, it also gets a
+// wake-up of its own whenever its program has one to spare.
 export fn Phone.offer_timer(edit self, timer: Timer) -> Offer fails Problem {
   claim if succeeds { result.is_on_standby == not (old self).accepts_timer(timer) }
   claim if succeeds { @meter.now == old @meter.now and @is_safe(result.plan) }

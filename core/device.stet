@@ -3,6 +3,7 @@
 
 // One of the depths that the phone can sleep at.
 pub data Depth {
+  // The units of energy that it draws in each tick.
   power: u32,
   // What one wake-up from this depth costs, including the work that's done while awake.
   wake_energy: u32,
@@ -10,10 +11,11 @@ pub data Depth {
   min_sleep: u64,
 }
 
+// What the radio costs to use.
 pub data Radio {
   // What it costs to use the radio when it's off.
   start_energy: u32,
-  // What it draws while it's on, on top of the sleep.
+  // What it draws in each tick that it's on, on top of the sleep.
   power: u32,
   // How long it stays on after each use. It's still on at the last of those ticks.
   tail: u64,
@@ -25,6 +27,7 @@ pub fn Radio.energy_for(self, ticks: Int) -> i128 {
   if ticks <= @tail { i128(@power) * ticks } else { i128(@power) * @tail + @start_energy }
 }
 
+// What a phone costs to run, in units of energy that the caller chooses.
 pub data Device {
   // The first must have a `min_sleep` of 0, so that there's a depth for every sleep.
   depths: List<Depth>,

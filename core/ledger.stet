@@ -2,9 +2,10 @@
 
 import ./timers { Program }
 
-// The phone itself, which pays for whatever no other program used.
+// The phone itself, which pays for sleep and for wake-ups that serve no program.
 export const system: Program = 0
 
+// One program's share of the energy that has been spent.
 pub data Charge { program: Program, energy: Int }
 
 pub type Ledger {

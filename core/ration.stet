@@ -6,8 +6,8 @@ part ration_holding, ration_spec, ration_proofs
 import ./groups { Groups, Slot, held_by_groups }
 import ./timers { Program, Time, Waiting, has_due_chore, left_after, max_time }
 
-// Each program may cause `wake_ups` wake-ups in each span of `span` ticks, counting from time 0,
-// unless it's given a number of its own.
+// Each program may cause `wake_ups` wake-ups on battery in each span of `span` ticks, counting from
+// time 0, unless it's given a number of its own. Interrupts count, but are never stopped.
 pub data Ration { wake_ups: u32, span: Int }
 
 pub fn Ration.is_valid(self) -> Bool { 1 <= @span <= max_time }

@@ -9,7 +9,8 @@ pub type Time = Int where 0 <= it <= max_time
 // The number that the caller knows a program by.
 pub type Program = u32
 
-// A request to be fired at some time from `earliest` to `latest`, both included.
+// A request to be fired at some time from `earliest` to `latest`, both included. If it's put on
+// standby, it may be fired later than that, or never.
 pub data Timer {
   program: Program,
   // The program's own number for this timer.
@@ -18,7 +19,9 @@ pub data Timer {
   latest: Int,
   // The window repeats every `period` ticks until the timer is canceled. 0 means that it doesn't.
   period: Int,
-  // A network chore waits for the radio to be on, and only turns it on at its deadline.
+  // It's a network chore, which on battery waits for the radio to be on. An accepted one only
+  // starts the radio at its deadline. One on standby does so from its latest time on, once its
+  // program has a wake-up to spare.
   uses_radio: Bool,
 }
 
@@ -26,7 +29,7 @@ pub data Timer {
 pub data Firing {
   program: Program,
   id: u64,
-  // The window that it's fired for.
+  // The window that it's fired for, which may be over if the caller is late or it's on standby.
   earliest: Int,
   latest: Int,
   // How many more of a repeating timer's windows have opened, which this firing stands for too.
