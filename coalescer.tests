@@ -141,7 +141,7 @@ test "with no timers, the phone sleeps at the depth that draws the least" {
   expect phone.wake(1) == Plan { fire: [], depth: 2, wake_at: none }
 }
 
-test "of two depths that draw the least, it's the one that's cheaper to wake from" {
+test "with no timers, a tie for the least power goes to the depth that's cheaper to wake from" {
   depths = [
     Depth { power: 30, wake_energy: 50, min_sleep: 0 },
     Depth { power: 2, wake_energy: 9000, min_sleep: 30 },
@@ -375,14 +375,14 @@ test "the phone wakes early if the next chores can all catch the radio" {
   expect phone.wake(100).ids() == [1, 2]
 }
 
-test "it doesn't if the radio would have to be started anyway" {
+test "the phone doesn't wake early if the radio would have to be started anyway" {
   var phone = new_phone()
   _ = phone.interrupt(0, 9, true)
   _ = phone.set_timer(chore(1, 40, 500))
   expect phone.set_timer(chore(2, each(101, 500), 900)).wake_at == 500
 }
 
-test "it doesn't if it's due to wake up while the radio is on" {
+test "the phone doesn't wake early if a deadline comes while the radio is on" {
   var phone = new_phone()
   _ = phone.interrupt(0, 9, true)
   _ = phone.set_timer(chore(1, 40, 500))
@@ -390,7 +390,7 @@ test "it doesn't if it's due to wake up while the radio is on" {
   expect phone.wake(90).ids() == [1, 2]
 }
 
-test "it doesn't if the wake-up would cost as much as it saves" {
+test "the phone doesn't wake early if that would cost as much as it saves" {
   // Sleeps of 40 and 460 ticks cost 80 more than one of 500, and the tails overlap by 60 ticks.
   (start_energy, wake_at) = each((20, 500), (21, 40))
   radio = Radio { start_energy: u32(start_energy), power: 1, tail: 100 }
@@ -400,14 +400,14 @@ test "it doesn't if the wake-up would cost as much as it saves" {
   expect phone.set_timer(chore(1, 40, 500)).wake_at == wake_at
 }
 
-test "it does if that takes the place of a dearer wake-up, however little the radio saves" {
+test "the phone wakes early in place of a dearer wake-up, however little the radio saves" {
   radio = Radio { start_energy: 1, power: 0, tail: 100 }
   var phone = Phone.new(Device { ..test_device(), radio }, ample)
   _ = phone.interrupt(0, 9, true)
   expect phone.set_timer(chore(1, 40, 500)).wake_at == 40
 }
 
-test "it doesn't if the rest of the sleep would be too short to go deep" {
+test "the phone doesn't wake early if the rest of the sleep would be too short to go deep" {
   depths = [
     Depth { power: 30, wake_energy: 50, min_sleep: 0 },
     Depth { power: 2, wake_energy: 1500, min_sleep: 30_000 },
@@ -1014,7 +1014,7 @@ test "an early wake-up that pays is kept, though another chore follows" {
   expect phone.sleep_until(3600) == [earliest, next] and phone.report(3600).total == total
 }
 
-test "the phone waits if that's just as cheap, with the radio's next use" {
+test "the phone doesn't wake early if waiting is just as cheap, counting the radio's next use" {
   // The sleeps cost the same either way. Waiting starts the radio once, as waking early does, and
   // keeps it on for `next - 500` ticks in place of 40.
   (next, wake_at) = each((540, 500), (541, 40))
@@ -1034,7 +1034,7 @@ test "the phone doesn't wake early if a standby chore is about to start the radi
   expect phone.charges(3599).has((1, 3550)) and phone.report(3599).total == 43_838
 }
 
-test "it does if that chore is never due" {
+test "the phone wakes early in spite of a standby chore that's never due" {
   var phone = phone_with_radio_on()
   _ = phone.set_timer(chore(1, 12, 3000))
   _ = phone.set_ration(2, 0)
