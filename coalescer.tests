@@ -1,5 +1,10 @@
 import ./core/device { Depth, Radio }
 
+// ---- Helpers that make timers ----
+
+const day = 86_400
+const week = 7 * day
+
 fn once(id: u64, earliest: Int, latest: Int, program: Program = 1) -> Timer {
   Timer { program, id, earliest, latest, period: 0, uses_radio: false }
 }
@@ -9,6 +14,13 @@ fn chore(id: u64, earliest: Int, latest: Int, program: Program = 1) -> Timer {
 }
 
 fn Timer.repeating(self, period: Int) -> Timer { Timer { ..self, period } }
+
+// Its id is its time.
+fn alarm(time: Int, period: Int = 0) -> Timer { once(u64(time), time, time).repeating(period) }
+
+fn game(program: Program = 4) -> Timer { once(1, 60, 70, program).repeating(60) }
+
+// ---- Helpers that make phones ----
 
 // The second depth pays for itself after 10 ticks, and the third after 100, but needs 200.
 fn test_device() -> Device {
@@ -29,11 +41,82 @@ fn new_phone() -> Phone { Phone.new(test_device(), ample) }
 // Each program may cause two wake-ups in 1,000 ticks.
 fn rationed_phone() -> Phone { Phone.new(test_device(), Ration { wake_ups: 2, span: 1000 }) }
 
+// The phone of hosts/c/morning.txt, whose span is an hour in seconds.
+fn morning_phone(wake_ups: u32 = 4) -> Phone {
+  depths = [
+    Depth { power: 30, wake_energy: 50, min_sleep: 0 },
+    Depth { power: 8, wake_energy: 300, min_sleep: 2 },
+    Depth { power: 2, wake_energy: 1500, min_sleep: 30 },
+  ]
+  radio = Radio { start_energy: 2000, power: 400, tail: 12 }
+  Phone.new(Device { depths, radio }, Ration { wake_ups, span: 3600 })
+}
+
+// A message has just used the radio, at time 0.
+fn phone_with_radio_on() -> Phone {
+  var phone = morning_phone()
+  _ = phone.interrupt(0, 6, true)
+  phone
+}
+
+// Its standby chore is due, since a cancel at time 500 has just left it a wake-up to spare.
+fn phone_after_cancel() -> Phone {
+  var phone = morning_phone(1)
+  _ = phone.set_timer(alarm(3000))
+  _ = phone.stand_by(chore(1, 100, 200))
+  expect phone.interrupt(500, 2, false).fire == []
+  expect phone.cancel(1, 3000) == Plan { fire: [], depth: 0, wake_at: 501 }
+  phone
+}
+
+// Program 4 has no ration, and a chore on standby that's always open.
+fn phone_with_eager_chore() -> Phone {
+  var phone = morning_phone(0)
+  _ = phone.stand_by(chore(1, 1, 1, program: 4).repeating(1))
+  phone
+}
+
+// ---- Helpers that call a phone, or read its answers ----
+
+// Offers a timer that has to go on standby, and returns the plan.
+fn Phone.stand_by(edit self, timer: Timer) -> Plan {
+  offer = @offer_timer(timer)
+  expect offer.is_on_standby
+  offer.plan
+}
+
+// Follows the plans up to `end`, and returns the times at which the phone woke.
+fn Phone.sleep_until(edit self, end: Int) -> List<Int> {
+  var times = List<Int>()
+  while @planned is some(next) and next.time <= end {
+    times.push(next.time)
+    _ = @wake(next.time)
+  }
+
+  times
+}
+
+// Returns how many more wake-ups program 1 may book, one tick apart, from `time` on.
+fn Phone.room_from(self, time: Int) -> Int {
+  var trial = copy self, room = 0
+  loop {
+    _ = trial.set_timer(once(u64(100 + room), time + room, time + room)) catch :over_ration {
+      return room
+    }
+
+    room += 1
+  }
+}
+
 fn Phone.charges(self, now: Int) -> List<(Program, Int)> {
   @report(now).charges.map(charge => (charge.program, charge.energy))
 }
 
 fn Plan.ids(self) -> List<u64> { @fire.map(firing => firing.id) }
+
+fn Plan.names(self) -> List<(Program, u64)> { @fire.map(firing => (firing.program, firing.id)) }
+
+// ---- Tests ----
 
 test "timers whose windows overlap share one wake-up" {
   var phone = new_phone()
@@ -432,18 +515,6 @@ test "a chain of early wake-ups ends with the program's ration" {
   expect phone.set_timer(chore(1, 30, 5000)).wake_at == 5000
 }
 
-// Returns how many more wake-ups program 1 may book, one tick apart, from `time` on.
-fn Phone.room_from(self, time: Int) -> Int {
-  var trial = copy self, room = 0
-  loop {
-    _ = trial.set_timer(once(u64(100 + room), time + room, time + room)) catch :over_ration {
-      return room
-    }
-
-    room += 1
-  }
-}
-
 test "each span starts with a whole ration" {
   var phone = rationed_phone()
   for time in [998, 999] { _ = phone.interrupt(time, 1, false) }
@@ -510,23 +581,6 @@ test "a late wake-up doesn't cost the next span the deadlines that it has accept
   expect phone.wake(1600).ids() == [2]
 }
 
-const day = 86_400
-const week = 7 * day
-
-// The phone of hosts/c/morning.txt, whose span is an hour in seconds.
-fn morning_phone(wake_ups: u32 = 4) -> Phone {
-  depths = [
-    Depth { power: 30, wake_energy: 50, min_sleep: 0 },
-    Depth { power: 8, wake_energy: 300, min_sleep: 2 },
-    Depth { power: 2, wake_energy: 1500, min_sleep: 30 },
-  ]
-  radio = Radio { start_energy: 2000, power: 400, tail: 12 }
-  Phone.new(Device { depths, radio }, Ration { wake_ups, span: 3600 })
-}
-
-// Its id is its time.
-fn alarm(time: Int, period: Int = 0) -> Timer { once(u64(time), time, time).repeating(period) }
-
 test "an alarm for each day of the week is accepted, and rings" {
   var phone = morning_phone()
   times = List.filled_by(7, days => 25_200 + days * day)
@@ -573,15 +627,6 @@ test "timers whose period isn't a whole number of spans each hold their own" {
   _ = phone.set_timer(alarm(100, 9000))
   expect phone.set_timer(alarm(3700, 9000)) fails :over_ration
 }
-
-// Offers a timer that has to go on standby, and returns the plan.
-fn Phone.stand_by(edit self, timer: Timer) -> Plan {
-  offer = @offer_timer(timer)
-  expect offer.is_on_standby
-  offer.plan
-}
-
-fn Plan.names(self) -> List<(Program, u64)> { @fire.map(firing => (firing.program, firing.id)) }
 
 test "a standby timer rides along after its latest time, and pays its share" {
   var phone = morning_phone(1)
@@ -667,16 +712,6 @@ test "a standby chore starts the radio once its program has a wake-up to spare, 
   expect phone.charges(7212).has((1, 11_300))
 }
 
-// Its standby chore is due, since a cancel at time 500 has just left it a wake-up to spare.
-fn phone_after_cancel() -> Phone {
-  var phone = morning_phone(1)
-  _ = phone.set_timer(alarm(3000))
-  _ = phone.stand_by(chore(1, 100, 200))
-  expect phone.interrupt(500, 2, false).fire == []
-  expect phone.cancel(1, 3000) == Plan { fire: [], depth: 0, wake_at: 501 }
-  phone
-}
-
 test "a cancel that leaves a standby timer due fires nothing, and plans the next tick" {
   var phone = phone_after_cancel()
   expect phone.wake(501).ids() == [1]
@@ -754,8 +789,6 @@ test "an accepted timer that the caller is late for isn't counted among the dela
   expect phone.wake(300).ids() == [100, 1]
   expect phone.report(300).delays == [Delays { program: 1, standby: 1 }]
 }
-
-fn game(program: Program = 4) -> Timer { once(1, 60, 70, program).repeating(60) }
 
 test "a higher ration lets one program set a timer that others can't" {
   var phone = morning_phone()
@@ -922,24 +955,6 @@ test "an interrupt that meets a deadline is that timer's wake-up too" {
   expect phone.room_from(2000) == 2
 }
 
-// Follows the plans up to `end`, and returns the times at which the phone woke.
-fn Phone.sleep_until(edit self, end: Int) -> List<Int> {
-  var times = List<Int>()
-  while @planned is some(next) and next.time <= end {
-    times.push(next.time)
-    _ = @wake(next.time)
-  }
-
-  times
-}
-
-// Program 4 has no ration, and a chore on standby that's always open.
-fn phone_with_eager_chore() -> Phone {
-  var phone = morning_phone(0)
-  _ = phone.stand_by(chore(1, 1, 1, program: 4).repeating(1))
-  phone
-}
-
 test "a standby chore can't keep the radio on by riding along with a music player" {
   var phone = phone_with_eager_chore()
   _ = phone.set_ration(2, 360)
@@ -977,13 +992,6 @@ test "a standby chore's own firing lets it ride for one tail, if it was due or o
 
   expect phone.interrupt(17, 6, false).ids() == [1]
   expect phone.interrupt(18, 6, false).ids() == []
-}
-
-// A message has just used the radio, at time 0.
-fn phone_with_radio_on() -> Phone {
-  var phone = morning_phone()
-  _ = phone.interrupt(0, 6, true)
-  phone
 }
 
 test "the phone doesn't wake early for a chore whose deadline would start the radio for the next" {
