@@ -116,7 +116,7 @@ fn Plan.ids(self) -> List<u64> { @fire.map(firing => firing.id) }
 
 fn Plan.names(self) -> List<(Program, u64)> { @fire.map(firing => (firing.program, firing.id)) }
 
-// ---- Tests ----
+// ---- Windows ----
 
 test "timers whose windows overlap share one wake-up" {
   var phone = new_phone()
@@ -174,6 +174,8 @@ test "bad times and timers are refused" {
   expect phone.wake(300).ids() == [1]
 }
 
+// ---- Repeating timers ----
+
 test "a repeating timer keeps its rhythm wherever in its window it's fired" {
   var phone = new_phone()
   _ = phone.set_timer(once(1, 100, 130).repeating(100))
@@ -212,6 +214,8 @@ test "a timer can repeat past the end of the clock" {
   expect phone.wake(max_time).wake_at == 2 * max_time
 }
 
+// ---- Depths of sleep ----
+
 test "the phone sleeps at the cheapest depth that it can be back from in time" {
   (ticks, depth) = each((1, 0), (10, 0), (11, 1), (199, 1), (200, 2), (max_time - 1000, 2))
   var phone = new_phone()
@@ -239,6 +243,74 @@ test "a device needs a depth for the shortest sleep" {
   expect Phone.new(Device { ..test_device(), depths: [] }, ample) fails :no_shallow_depth
   expect Phone.new(Device { ..test_device(), depths: [slow] }, ample) fails :no_shallow_depth
 }
+
+// ---- Chores and the radio ----
+
+test "a network chore doesn't turn the radio on before its deadline" {
+  var phone = new_phone()
+  expect phone.set_timer(chore(1, 0, 500)).ids() == []
+  _ = phone.set_timer(once(2, 50, 50))
+  expect phone.wake(50).ids() == [2]
+  expect phone.interrupt(499, 9, false).wake_at == 500
+  expect phone.wake(500).ids() == [1]
+}
+
+test "one chore's deadline takes every open chore along" {
+  var phone = new_phone()
+  _ = phone.set_timer(chore(1, 10, 900))
+  _ = phone.set_timer(chore(2, 10, 50, program: 2))
+  _ = phone.set_timer(chore(3, 400, 900))
+  expect phone.wake(50).ids() == [1, 2]
+
+  // They share the wake-up, the radio's start and its tail: (40 + 600 + 1000) / 2.
+  expect phone.charges(350) == [(0, 400), (1, 820), (2, 820)]
+}
+
+test "chores ride along with an incoming message" {
+  var phone = new_phone()
+  _ = phone.set_timer(chore(1, 10, 900))
+  expect phone.interrupt(20, 9, true).ids() == [1]
+}
+
+test "chores ride along until the radio's last tick" {
+  time = each(10, 110, 111)
+  var phone = new_phone()
+  _ = phone.interrupt(10, 9, true)
+  _ = phone.interrupt(time, 8, false)
+  expect phone.set_timer(chore(1, 0, 900)).fire.size == Int(time <= 110)
+}
+
+// ---- The charger ----
+
+test "plugging in fires every open chore, and later timers fire as they open" {
+  var phone = new_phone()
+  _ = phone.set_timer(chore(1, 10, 900))
+  _ = phone.set_timer(chore(2, 300, 900))
+  plan = phone.set_charging(20, true)
+  expect plan.ids() == [1] and plan.wake_at == 300
+  expect phone.wake(300).ids() == [2]
+}
+
+test "unplugging goes back to waiting for deadlines" {
+  var phone = new_phone()
+  _ = phone.set_charging(0, true)
+  expect phone.set_timer(once(1, 300, 900)).wake_at == 300
+  expect phone.set_charging(20, false).wake_at == 900
+}
+
+test "only energy from the battery is counted" {
+  var phone = new_phone()
+  _ = phone.interrupt(0, 9, true)
+  _ = phone.set_charging(30, true)
+  _ = phone.interrupt(500, 8, true)
+  expect phone.charges(550) == [(0, 30), (9, 600 + 300)]
+
+  // Unplugging is a wake-up on battery, and 40 ticks of the radio's tail are left.
+  _ = phone.set_charging(560, false)
+  expect phone.charges(660) == [(0, 30 + 140 + 100), (8, 400), (9, 600 + 300)]
+}
+
+// ---- Charges ----
 
 test "the system pays for sleep, and the programs that are served share the wake-up" {
   var phone = new_phone()
@@ -275,6 +347,23 @@ test "a report includes the sleep so far, and doesn't end it" {
   expect phone.report(39) fails :clock_went_back
 }
 
+test "a chore that finds the radio on doesn't pay to start it, and takes over the tail" {
+  var phone = new_phone()
+  _ = phone.interrupt(0, 9, true)
+  _ = phone.set_timer(chore(1, 30, 30))
+  _ = phone.wake(30)
+  expect phone.charges(1000) == [(0, 60 + 970), (1, 40 + 1000), (9, 600 + 300)]
+}
+
+test "programs that use the radio at one time share its tail" {
+  var phone = new_phone()
+  _ = phone.interrupt(0, 9, true)
+  _ = phone.set_timer(chore(1, 0, 30))
+  expect phone.charges(100) == [(0, 100), (1, 500), (9, 600 + 500)]
+}
+
+// ---- A full meter ----
+
 test "energy that can't be counted is refused" {
   var phone = new_phone()
   expect phone.wake(max_time) fails :meter_full
@@ -305,81 +394,11 @@ test "the charges can still be read once the meter is full" {
   expect phone.report(max_time) fails :meter_full
 }
 
-test "a network chore doesn't turn the radio on before its deadline" {
-  var phone = new_phone()
-  expect phone.set_timer(chore(1, 0, 500)).ids() == []
-  _ = phone.set_timer(once(2, 50, 50))
-  expect phone.wake(50).ids() == [2]
-  expect phone.interrupt(499, 9, false).wake_at == 500
-  expect phone.wake(500).ids() == [1]
-}
+// ---- Rations ----
 
-test "one chore's deadline takes every open chore along" {
-  var phone = new_phone()
-  _ = phone.set_timer(chore(1, 10, 900))
-  _ = phone.set_timer(chore(2, 10, 50, program: 2))
-  _ = phone.set_timer(chore(3, 400, 900))
-  expect phone.wake(50).ids() == [1, 2]
-
-  // They share the wake-up, the radio's start and its tail: (40 + 600 + 1000) / 2.
-  expect phone.charges(350) == [(0, 400), (1, 820), (2, 820)]
-}
-
-test "chores ride along with an incoming message" {
-  var phone = new_phone()
-  _ = phone.set_timer(chore(1, 10, 900))
-  expect phone.interrupt(20, 9, true).ids() == [1]
-}
-
-test "chores ride along until the radio's last tick" {
-  time = each(10, 110, 111)
-  var phone = new_phone()
-  _ = phone.interrupt(10, 9, true)
-  _ = phone.interrupt(time, 8, false)
-  expect phone.set_timer(chore(1, 0, 900)).fire.size == Int(time <= 110)
-}
-
-test "a chore that finds the radio on doesn't pay to start it, and takes over the tail" {
-  var phone = new_phone()
-  _ = phone.interrupt(0, 9, true)
-  _ = phone.set_timer(chore(1, 30, 30))
-  _ = phone.wake(30)
-  expect phone.charges(1000) == [(0, 60 + 970), (1, 40 + 1000), (9, 600 + 300)]
-}
-
-test "programs that use the radio at one time share its tail" {
-  var phone = new_phone()
-  _ = phone.interrupt(0, 9, true)
-  _ = phone.set_timer(chore(1, 0, 30))
-  expect phone.charges(100) == [(0, 100), (1, 500), (9, 600 + 500)]
-}
-
-test "plugging in fires every open chore, and later timers fire as they open" {
-  var phone = new_phone()
-  _ = phone.set_timer(chore(1, 10, 900))
-  _ = phone.set_timer(chore(2, 300, 900))
-  plan = phone.set_charging(20, true)
-  expect plan.ids() == [1] and plan.wake_at == 300
-  expect phone.wake(300).ids() == [2]
-}
-
-test "unplugging goes back to waiting for deadlines" {
-  var phone = new_phone()
-  _ = phone.set_charging(0, true)
-  expect phone.set_timer(once(1, 300, 900)).wake_at == 300
-  expect phone.set_charging(20, false).wake_at == 900
-}
-
-test "only energy from the battery is counted" {
-  var phone = new_phone()
-  _ = phone.interrupt(0, 9, true)
-  _ = phone.set_charging(30, true)
-  _ = phone.interrupt(500, 8, true)
-  expect phone.charges(550) == [(0, 30), (9, 600 + 300)]
-
-  // Unplugging is a wake-up on battery, and 40 ticks of the radio's tail are left.
-  _ = phone.set_charging(560, false)
-  expect phone.charges(660) == [(0, 30 + 140 + 100), (8, 400), (9, 600 + 300)]
+test "a ration needs a span" {
+  ration = Ration { wake_ups: 1, span: each(-1, 0, max_time + 1) }
+  expect Phone.new(test_device(), ration) fails :bad_span
 }
 
 test "a program that has used its ration waits for the next span" {
@@ -410,6 +429,25 @@ test "wake-ups can't be booked ahead beyond the ration" {
   _ = phone.set_timer(chore(2, 5000, 5010))
 }
 
+test "a repeating timer has to fit in every span to come" {
+  var phone = rationed_phone()
+  expect phone.set_timer(once(1, 999, 999).repeating(499)) fails :over_ration
+  _ = phone.set_timer(once(1, 9000, 9000))
+  expect phone.set_timer(once(2, 100, 100).repeating(500)) fails :over_ration
+  _ = phone.set_timer(once(2, 100, 100).repeating(1000))
+  expect phone.set_timer(once(3, 9500, 9500)) fails :over_ration
+  _ = phone.set_timer(once(3, 8500, 8500))
+}
+
+test "each span starts with a whole ration" {
+  var phone = rationed_phone()
+  for time in [998, 999] { _ = phone.interrupt(time, 1, false) }
+  _ = phone.interrupt(1000, 9, false)
+  expect phone.room_from(1500) == 2
+  _ = phone.interrupt(1001, 1, false)
+  expect phone.room_from(1500) == 1
+}
+
 test "riding along, firing at once and waking on the charger use no ration" {
   var phone = rationed_phone()
   for time in 1..10 {
@@ -434,96 +472,6 @@ test "unplanned wake-ups use up their program's ration" {
   expect phone.wake(500).ids() == [1]
 }
 
-test "a repeating timer has to fit in every span to come" {
-  var phone = rationed_phone()
-  expect phone.set_timer(once(1, 999, 999).repeating(499)) fails :over_ration
-  _ = phone.set_timer(once(1, 9000, 9000))
-  expect phone.set_timer(once(2, 100, 100).repeating(500)) fails :over_ration
-  _ = phone.set_timer(once(2, 100, 100).repeating(1000))
-  expect phone.set_timer(once(3, 9500, 9500)) fails :over_ration
-  _ = phone.set_timer(once(3, 8500, 8500))
-}
-
-test "a ration needs a span" {
-  ration = Ration { wake_ups: 1, span: each(-1, 0, max_time + 1) }
-  expect Phone.new(test_device(), ration) fails :bad_span
-}
-
-test "the phone wakes early if the next chores can all catch the radio" {
-  var phone = new_phone()
-  _ = phone.interrupt(0, 9, true)
-  expect phone.set_timer(chore(1, 40, 500)).wake_at == 40
-  expect phone.set_timer(chore(2, 100, 900, program: 2)).wake_at == 100
-  expect phone.set_timer(chore(3, 501, 900)).wake_at == 100
-  expect phone.wake(100).ids() == [1, 2]
-}
-
-test "the phone doesn't wake early if the radio would have to be started anyway" {
-  var phone = new_phone()
-  _ = phone.interrupt(0, 9, true)
-  _ = phone.set_timer(chore(1, 40, 500))
-  expect phone.set_timer(chore(2, each(101, 500), 900)).wake_at == 500
-}
-
-test "the phone doesn't wake early if a deadline comes while the radio is on" {
-  var phone = new_phone()
-  _ = phone.interrupt(0, 9, true)
-  _ = phone.set_timer(chore(1, 40, 500))
-  expect phone.set_timer(once(2, 90, 90)).wake_at == 90
-  expect phone.wake(90).ids() == [1, 2]
-}
-
-test "the phone doesn't wake early if that would cost as much as it saves" {
-  // Sleeps of 40 and 460 ticks cost 80 more than one of 500, and the tails overlap by 60 ticks.
-  (start_energy, wake_at) = each((20, 500), (21, 40))
-  radio = Radio { start_energy: u32(start_energy), power: 1, tail: 100 }
-  var phone = Phone.new(Device { ..test_device(), radio }, ample)
-  _ = phone.interrupt(0, 9, true)
-  _ = phone.set_timer(once(2, 500, 500))
-  expect phone.set_timer(chore(1, 40, 500)).wake_at == wake_at
-}
-
-test "the phone wakes early in place of a dearer wake-up, however little the radio saves" {
-  radio = Radio { start_energy: 1, power: 0, tail: 100 }
-  var phone = Phone.new(Device { ..test_device(), radio }, ample)
-  _ = phone.interrupt(0, 9, true)
-  expect phone.set_timer(chore(1, 40, 500)).wake_at == 40
-}
-
-test "the phone doesn't wake early if the rest of the sleep would be too short to go deep" {
-  depths = [
-    Depth { power: 30, wake_energy: 50, min_sleep: 0 },
-    Depth { power: 2, wake_energy: 1500, min_sleep: 30_000 },
-  ]
-  radio = Radio { start_energy: 2000, power: 400, tail: 12_000 }
-  var phone = Phone.new(Device { depths, radio }, ample)
-  _ = phone.interrupt(0, 9, true)
-  _ = phone.set_timer(once(1, 40_000, 40_000))
-
-  // Waking at 11,000 would spare the radio 402,000, and add 1,118,600 to the sleep.
-  expect phone.set_timer(chore(2, 11_000, 40_000)).wake_at == 40_000
-}
-
-test "a chain of early wake-ups ends with the program's ration" {
-  var phone = rationed_phone()
-  _ = phone.interrupt(0, 9, true)
-  for time in [10, 20] {
-    expect phone.set_timer(chore(1, time, 5000)).wake_at == time
-    expect phone.wake(time).ids() == [1]
-  }
-
-  expect phone.set_timer(chore(1, 30, 5000)).wake_at == 5000
-}
-
-test "each span starts with a whole ration" {
-  var phone = rationed_phone()
-  for time in [998, 999] { _ = phone.interrupt(time, 1, false) }
-  _ = phone.interrupt(1000, 9, false)
-  expect phone.room_from(1500) == 2
-  _ = phone.interrupt(1001, 1, false)
-  expect phone.room_from(1500) == 1
-}
-
 test "a deadline uses the ration as the charger is pulled out, but not as it's plugged in" {
   (is_charging, room) = each((false, 1), (true, 2))
   var phone = rationed_phone()
@@ -541,31 +489,6 @@ test "an interrupt uses no ration if the phone is already awake" {
   expect phone.room_from(600) == room
 }
 
-test "an early wake-up only uses the ration once its time has come" {
-  (time, room) = each((39, 2), (40, 1), (41, 1))
-  var phone = rationed_phone()
-  _ = phone.interrupt(0, 9, true)
-  expect phone.set_timer(chore(1, 40, 5000)).wake_at == 40
-  _ = phone.interrupt(time, 9, false)
-  expect phone.room_from(600) == room
-}
-
-test "an early wake-up in the next span doesn't need one to spare in this span" {
-  (earliest, wake_at) = each((999, 5000), (1000, 1000))
-  var phone = rationed_phone()
-  for time in [980, 990] { _ = phone.interrupt(time, 1, true) }
-  expect phone.set_timer(chore(1, earliest, 5000)).wake_at == wake_at
-}
-
-test "an early wake-up in the next span needs one to spare in that span" {
-  (earliest, wake_at) = each((999, 999), (1000, 1500))
-  var phone = rationed_phone()
-  _ = phone.set_timer(once(2, 1500, 1500))
-  _ = phone.set_timer(once(3, 1600, 1600))
-  _ = phone.interrupt(990, 9, true)
-  expect phone.set_timer(chore(1, earliest, 5000)).wake_at == wake_at
-}
-
 test "a late wake-up uses the ration of the span that it comes in" {
   var phone = rationed_phone()
   _ = phone.set_timer(once(1, 999, 999))
@@ -580,6 +503,8 @@ test "a late wake-up doesn't cost the next span the deadlines that it has accept
   expect phone.wake(1500).wake_at == 1600
   expect phone.wake(1600).ids() == [2]
 }
+
+// ---- Groups of repeating timers ----
 
 test "an alarm for each day of the week is accepted, and rings" {
   var phone = morning_phone()
@@ -627,6 +552,8 @@ test "timers whose period isn't a whole number of spans each hold their own" {
   _ = phone.set_timer(alarm(100, 9000))
   expect phone.set_timer(alarm(3700, 9000)) fails :over_ration
 }
+
+// ---- Standby ----
 
 test "a standby timer rides along after its latest time, and pays its share" {
   var phone = morning_phone(1)
@@ -712,6 +639,32 @@ test "a standby chore starts the radio once its program has a wake-up to spare, 
   expect phone.charges(7212).has((1, 11_300))
 }
 
+test "a wake-up counts against each program whose standby timer is due" {
+  var phone = morning_phone(1)
+  for program in [Program(1), 2] {
+    _ = phone.stand_by(once(1, 100, 100, program).repeating(1000))
+  }
+
+  plan = phone.wake(100)
+  expect plan.names() == [(1, 1), (2, 1)] and plan.wake_at == 3600
+  expect phone.wake(3600).fire.map(firing => (firing.program, firing.latest, firing.merged))
+    == [(1, 1100, 2), (2, 1100, 2)]
+}
+
+test "a late caller finds a standby timer due only if the span that it wakes in has room" {
+  var phone = morning_phone(1)
+  _ = phone.set_timer(alarm(5000))
+  expect phone.stand_by(chore(1, 100, 200).repeating(1000)).wake_at == 200
+  expect phone.wake(3600) == Plan { fire: [], depth: 2, wake_at: 5000 }
+}
+
+test "a standby timer can be due past the end of the clock" {
+  var phone = Phone.new(test_device(), Ration { wake_ups: 1, span: max_time })
+  _ = phone.set_timer(once(1, max_time, max_time))
+  expect phone.stand_by(once(2, 1, max_time).repeating(max_time)).wake_at == max_time
+  expect phone.wake(max_time).wake_at == 2 * max_time
+}
+
 test "a cancel that leaves a standby timer due fires nothing, and plans the next tick" {
   var phone = phone_after_cancel()
   expect phone.wake(501).ids() == [1]
@@ -728,48 +681,48 @@ test "a chore needs no ration if it fires at once, with the radio that a standby
   expect phone.set_timer(chore(7, 500, 600, program: 2)).names() == [(1, 1), (2, 7)]
 }
 
-test "a wake-up counts against each program whose standby timer is due" {
-  var phone = morning_phone(1)
-  for program in [Program(1), 2] {
-    _ = phone.stand_by(once(1, 100, 100, program).repeating(1000))
+// ---- Standby chores that ride along ----
+
+test "a standby chore can't keep the radio on by riding along with a music player" {
+  var phone = phone_with_eager_chore()
+  _ = phone.set_ration(2, 360)
+  _ = phone.set_timer(once(1, 10, 10, program: 2).repeating(10))
+  expect phone.interrupt(5, 6, true).names() == [(4, 1)]
+  expect phone.wake(10).names() == [(4, 1), (2, 1)]
+  expect phone.sleep_until(3600).size == 359
+  expect phone.report(3600).delays
+    == [Delays { program: 4, standby: 1, late: 2, overdue: 1, longest_delay: 3589 }]
+  expect phone.charges(3600) == [(0, 108_000), (2, 17_975), (4, 6850), (6, 2025)]
+}
+
+test "an accepted chore can use the tail of a standby chore's ride, and lets it ride again" {
+  var phone = phone_with_eager_chore()
+  _ = phone.set_ration(2, 1)
+  _ = phone.set_timer(chore(1, 20, 3000, program: 2))
+  expect phone.interrupt(5, 6, true).names() == [(4, 1)]
+  expect phone.interrupt(17, 6, false).names() == [(4, 1)]
+  expect phone.interrupt(18, 6, false).names() == []
+  expect phone.interrupt(25, 6, false).names() == [(4, 1), (2, 1)]
+  expect phone.interrupt(37, 6, false).names() == [(4, 1)]
+  expect phone.interrupt(38, 6, false).names() == []
+  expect phone.charges(100) == [(0, 200), (2, 2900), (4, 16_550), (6, 9150)]
+}
+
+test "a standby chore's own firing lets it ride for one tail, if it was due or on the charger" {
+  var phone = phone_with_eager_chore()
+  if each(false, true) {
+    _ = phone.set_ration(4, 1)
+    expect phone.wake(5).ids() == [1]
+  } else {
+    expect phone.set_charging(5, true).ids() == [1]
+    _ = phone.set_charging(5, false)
   }
 
-  plan = phone.wake(100)
-  expect plan.names() == [(1, 1), (2, 1)] and plan.wake_at == 3600
-  expect phone.wake(3600).fire.map(firing => (firing.program, firing.latest, firing.merged))
-    == [(1, 1100, 2), (2, 1100, 2)]
+  expect phone.interrupt(17, 6, false).ids() == [1]
+  expect phone.interrupt(18, 6, false).ids() == []
 }
 
-test "a standby chore gets no early wake-up for the radio" {
-  (wake_ups, is_on_standby, wake_at) = each((4, true, 50), (100, false, 10))
-  var phone = morning_phone(u32(wake_ups))
-  expect phone.offer_timer(chore(1, 10, 50).repeating(60)).is_on_standby == is_on_standby
-  expect phone.interrupt(5, 2, true).wake_at == wake_at
-}
-
-test "a standby timer that's due sooner takes the place of an early wake-up, which isn't counted" {
-  (due_at, room) = each((39, 2), (40, 1))
-  var phone = rationed_phone()
-  _ = phone.interrupt(0, 9, true)
-  expect phone.set_timer(chore(1, 40, 5000)).wake_at == 40
-  expect phone.stand_by(once(1, due_at, due_at, program: 2).repeating(100)).wake_at == due_at
-  expect phone.wake(40).names() == [(1, 1), (2, 1)]
-  expect phone.room_from(600) == room
-}
-
-test "a late caller finds a standby timer due only if the span that it wakes in has room" {
-  var phone = morning_phone(1)
-  _ = phone.set_timer(alarm(5000))
-  expect phone.stand_by(chore(1, 100, 200).repeating(1000)).wake_at == 200
-  expect phone.wake(3600) == Plan { fire: [], depth: 2, wake_at: 5000 }
-}
-
-test "a standby timer can be due past the end of the clock" {
-  var phone = Phone.new(test_device(), Ration { wake_ups: 1, span: max_time })
-  _ = phone.set_timer(once(1, max_time, max_time))
-  expect phone.stand_by(once(2, 1, max_time).repeating(max_time)).wake_at == max_time
-  expect phone.wake(max_time).wake_at == 2 * max_time
-}
+// ---- Delays ----
 
 test "a standby timer is overdue from the tick after its latest time, until it's canceled" {
   var phone = morning_phone(0)
@@ -789,6 +742,18 @@ test "an accepted timer that the caller is late for isn't counted among the dela
   expect phone.wake(300).ids() == [100, 1]
   expect phone.report(300).delays == [Delays { program: 1, standby: 1 }]
 }
+
+test "canceling an overdue standby timer keeps its delay in the report" {
+  (time, longest_delay) = each((80_000, 79_800), (201, 1), (200, 0), (150, 0))
+  var phone = morning_phone(0)
+  _ = phone.stand_by(chore(1, 100, 200))
+  _ = phone.interrupt(time, 1, false)
+  _ = phone.cancel(1, 1)
+  expect phone.report(day).delays
+    == [Delays { program: 1, standby: 1, late: 0, overdue: 0, longest_delay }]
+}
+
+// ---- A program's own ration ----
 
 test "a higher ration lets one program set a timer that others can't" {
   var phone = morning_phone()
@@ -811,18 +776,6 @@ test "a program can have a ration when the phone's is 0" {
   expect phone.wake(3600).ids() == [3]
 }
 
-test "a lower ration slows a standby timer down" {
-  var phone = morning_phone()
-  _ = phone.set_ration(4, 1)
-  expect phone.stand_by(game()).wake_at == 70
-  first = phone.wake(70)
-  expect first.ids() == [1] and first.wake_at == 3600
-  second = phone.wake(3600)
-  expect second.fire
-    == [Firing { program: 4, id: 1, earliest: 120, latest: 130, merged: 58, uses_radio: false }]
-  expect second.wake_at == 7200
-}
-
 test "a higher ration applies in the present span, where what's been counted still counts" {
   var phone = morning_phone(1)
   _ = phone.stand_by(game())
@@ -836,26 +789,6 @@ test "a higher ration applies in the present span, where what's been counted sti
   expect phone.wake(3600).fire.map(firing => firing.merged) == [56]
   expect phone.report(3600).delays
     == [Delays { program: 4, standby: 1, late: 1, overdue: 0, longest_delay: 3350 }]
-}
-
-test "a ration can be lowered and raised again around an accepted timer" {
-  var phone = morning_phone()
-  _ = phone.set_timer(alarm(1000))
-  expect phone.set_ration(1, 2) == Plan { fire: [], depth: 2, wake_at: 1000 }
-  _ = phone.set_timer(alarm(2000))
-  expect phone.set_timer(alarm(3000)) fails :over_ration
-  _ = phone.set_ration(1, 4)
-  _ = phone.set_timer(alarm(3000))
-}
-
-test "an early wake-up for the radio comes and goes with the ration" {
-  var phone = morning_phone(1)
-  _ = phone.set_timer(chore(1, 10, 50))
-  expect phone.interrupt(5, 2, true).wake_at == 50
-  expect phone.set_ration(1, 2) == Plan { fire: [], depth: 0, wake_at: 10 }
-  expect phone.set_ration(1, 1).wake_at == 50
-  _ = phone.set_ration(1, 2)
-  expect phone.wake(10).ids() == [1]
 }
 
 test "a ration that leaves a standby timer due fires nothing, costs nothing and plans the next tick" {
@@ -881,6 +814,30 @@ test "a standby timer whose ration is 0 doesn't hide another program's, many spa
   _ = phone.stand_by(once(1, 100, 200))
   _ = phone.stand_by(once(1, week, week, program: 2))
   expect phone.set_ration(2, 1).wake_at == week
+}
+
+// ---- Lowering a ration ----
+
+test "a lower ration slows a standby timer down" {
+  var phone = morning_phone()
+  _ = phone.set_ration(4, 1)
+  expect phone.stand_by(game()).wake_at == 70
+  first = phone.wake(70)
+  expect first.ids() == [1] and first.wake_at == 3600
+  second = phone.wake(3600)
+  expect second.fire
+    == [Firing { program: 4, id: 1, earliest: 120, latest: 130, merged: 58, uses_radio: false }]
+  expect second.wake_at == 7200
+}
+
+test "a ration can be lowered and raised again around an accepted timer" {
+  var phone = morning_phone()
+  _ = phone.set_timer(alarm(1000))
+  expect phone.set_ration(1, 2) == Plan { fire: [], depth: 2, wake_at: 1000 }
+  _ = phone.set_timer(alarm(2000))
+  expect phone.set_timer(alarm(3000)) fails :over_ration
+  _ = phone.set_ration(1, 4)
+  _ = phone.set_timer(alarm(3000))
 }
 
 test "a ration can't go below what accepted timers hold in any span, until they're canceled" {
@@ -955,43 +912,61 @@ test "an interrupt that meets a deadline is that timer's wake-up too" {
   expect phone.room_from(2000) == 2
 }
 
-test "a standby chore can't keep the radio on by riding along with a music player" {
-  var phone = phone_with_eager_chore()
-  _ = phone.set_ration(2, 360)
-  _ = phone.set_timer(once(1, 10, 10, program: 2).repeating(10))
-  expect phone.interrupt(5, 6, true).names() == [(4, 1)]
-  expect phone.wake(10).names() == [(4, 1), (2, 1)]
-  expect phone.sleep_until(3600).size == 359
-  expect phone.report(3600).delays
-    == [Delays { program: 4, standby: 1, late: 2, overdue: 1, longest_delay: 3589 }]
-  expect phone.charges(3600) == [(0, 108_000), (2, 17_975), (4, 6850), (6, 2025)]
+// ---- Early wake-ups ----
+
+test "the phone wakes early if the next chores can all catch the radio" {
+  var phone = new_phone()
+  _ = phone.interrupt(0, 9, true)
+  expect phone.set_timer(chore(1, 40, 500)).wake_at == 40
+  expect phone.set_timer(chore(2, 100, 900, program: 2)).wake_at == 100
+  expect phone.set_timer(chore(3, 501, 900)).wake_at == 100
+  expect phone.wake(100).ids() == [1, 2]
 }
 
-test "an accepted chore can use the tail of a standby chore's ride, and lets it ride again" {
-  var phone = phone_with_eager_chore()
-  _ = phone.set_ration(2, 1)
-  _ = phone.set_timer(chore(1, 20, 3000, program: 2))
-  expect phone.interrupt(5, 6, true).names() == [(4, 1)]
-  expect phone.interrupt(17, 6, false).names() == [(4, 1)]
-  expect phone.interrupt(18, 6, false).names() == []
-  expect phone.interrupt(25, 6, false).names() == [(4, 1), (2, 1)]
-  expect phone.interrupt(37, 6, false).names() == [(4, 1)]
-  expect phone.interrupt(38, 6, false).names() == []
-  expect phone.charges(100) == [(0, 200), (2, 2900), (4, 16_550), (6, 9150)]
+test "the phone doesn't wake early if the radio would have to be started anyway" {
+  var phone = new_phone()
+  _ = phone.interrupt(0, 9, true)
+  _ = phone.set_timer(chore(1, 40, 500))
+  expect phone.set_timer(chore(2, each(101, 500), 900)).wake_at == 500
 }
 
-test "a standby chore's own firing lets it ride for one tail, if it was due or on the charger" {
-  var phone = phone_with_eager_chore()
-  if each(false, true) {
-    _ = phone.set_ration(4, 1)
-    expect phone.wake(5).ids() == [1]
-  } else {
-    expect phone.set_charging(5, true).ids() == [1]
-    _ = phone.set_charging(5, false)
-  }
+test "the phone doesn't wake early if a deadline comes while the radio is on" {
+  var phone = new_phone()
+  _ = phone.interrupt(0, 9, true)
+  _ = phone.set_timer(chore(1, 40, 500))
+  expect phone.set_timer(once(2, 90, 90)).wake_at == 90
+  expect phone.wake(90).ids() == [1, 2]
+}
 
-  expect phone.interrupt(17, 6, false).ids() == [1]
-  expect phone.interrupt(18, 6, false).ids() == []
+test "the phone doesn't wake early if that would cost as much as it saves" {
+  // Sleeps of 40 and 460 ticks cost 80 more than one of 500, and the tails overlap by 60 ticks.
+  (start_energy, wake_at) = each((20, 500), (21, 40))
+  radio = Radio { start_energy: u32(start_energy), power: 1, tail: 100 }
+  var phone = Phone.new(Device { ..test_device(), radio }, ample)
+  _ = phone.interrupt(0, 9, true)
+  _ = phone.set_timer(once(2, 500, 500))
+  expect phone.set_timer(chore(1, 40, 500)).wake_at == wake_at
+}
+
+test "the phone wakes early in place of a dearer wake-up, however little the radio saves" {
+  radio = Radio { start_energy: 1, power: 0, tail: 100 }
+  var phone = Phone.new(Device { ..test_device(), radio }, ample)
+  _ = phone.interrupt(0, 9, true)
+  expect phone.set_timer(chore(1, 40, 500)).wake_at == 40
+}
+
+test "the phone doesn't wake early if the rest of the sleep would be too short to go deep" {
+  depths = [
+    Depth { power: 30, wake_energy: 50, min_sleep: 0 },
+    Depth { power: 2, wake_energy: 1500, min_sleep: 30_000 },
+  ]
+  radio = Radio { start_energy: 2000, power: 400, tail: 12_000 }
+  var phone = Phone.new(Device { depths, radio }, ample)
+  _ = phone.interrupt(0, 9, true)
+  _ = phone.set_timer(once(1, 40_000, 40_000))
+
+  // Waking at 11,000 would spare the radio 402,000, and add 1,118,600 to the sleep.
+  expect phone.set_timer(chore(2, 11_000, 40_000)).wake_at == 40_000
 }
 
 test "the phone doesn't wake early for a chore whose deadline would start the radio for the next" {
@@ -1005,13 +980,6 @@ test "the phone doesn't wake early for a chore whose deadline would start the ra
     expect phone.sleep_until(3600) == [73, 75] and phone.report(3600).total == 22_444
     expect phone.charges(3600).has((1, 3100))
   }
-}
-
-test "a day of repeating chores costs no more if one of them is flexible" {
-  var phone = morning_phone()
-  _ = phone.set_timer(chore(1, 0, 0, program: 2).repeating(1800))
-  _ = phone.set_timer(chore(1, each(12, 1799), 1799).repeating(1800))
-  expect phone.sleep_until(day - 1).size == 95 and phone.report(day - 1).total == 595_664
 }
 
 test "an early wake-up that pays is kept, though another chore follows" {
@@ -1031,6 +999,100 @@ test "the phone doesn't wake early if waiting is just as cheap, counting the rad
   _ = phone.interrupt(0, 9, true)
   _ = phone.set_timer(chore(1, 40, 500))
   expect phone.set_timer(chore(2, next, next)).wake_at == wake_at
+}
+
+test "a day of repeating chores costs no more if one of them is flexible" {
+  var phone = morning_phone()
+  _ = phone.set_timer(chore(1, 0, 0, program: 2).repeating(1800))
+  _ = phone.set_timer(chore(1, each(12, 1799), 1799).repeating(1800))
+  expect phone.sleep_until(day - 1).size == 95 and phone.report(day - 1).total == 595_664
+}
+
+test "a repeating chore waits if a local wake-up would then serve its next window too" {
+  // Waiting leaves the radio on until 70, and the next window opens at 64.
+  (time, wake_at) = each((63, 4), (64, 58), (70, 58), (71, 4))
+  var phone = phone_with_radio_on()
+  _ = phone.set_ration(1, 100)
+  _ = phone.set_timer(once(1, time, time, program: 2))
+  expect phone.set_timer(chore(1, 4, 58).repeating(60)).wake_at == wake_at
+}
+
+test "a repeating chore among exact timers costs no more than if it never went early" {
+  var phone = morning_phone(1000)
+  _ = phone.interrupt(0, 6, true)
+  _ = phone.set_timer(chore(1, 4, 58).repeating(60))
+  _ = phone.set_timer(once(1, 42, 42, program: 2).repeating(120))
+  _ = phone.set_timer(chore(2, 52, 52, program: 2).repeating(180))
+  _ = phone.set_timer(once(3, 70, 70, program: 2).repeating(60))
+  _ = phone.sleep_until(36_000)
+  expect phone.report(36_000).total <= 4_361_500
+}
+
+// ---- Early wake-ups and the ration ----
+
+test "a chain of early wake-ups ends with the program's ration" {
+  var phone = rationed_phone()
+  _ = phone.interrupt(0, 9, true)
+  for time in [10, 20] {
+    expect phone.set_timer(chore(1, time, 5000)).wake_at == time
+    expect phone.wake(time).ids() == [1]
+  }
+
+  expect phone.set_timer(chore(1, 30, 5000)).wake_at == 5000
+}
+
+test "an early wake-up only uses the ration once its time has come" {
+  (time, room) = each((39, 2), (40, 1), (41, 1))
+  var phone = rationed_phone()
+  _ = phone.interrupt(0, 9, true)
+  expect phone.set_timer(chore(1, 40, 5000)).wake_at == 40
+  _ = phone.interrupt(time, 9, false)
+  expect phone.room_from(600) == room
+}
+
+test "an early wake-up in the next span doesn't need one to spare in this span" {
+  (earliest, wake_at) = each((999, 5000), (1000, 1000))
+  var phone = rationed_phone()
+  for time in [980, 990] { _ = phone.interrupt(time, 1, true) }
+  expect phone.set_timer(chore(1, earliest, 5000)).wake_at == wake_at
+}
+
+test "an early wake-up in the next span needs one to spare in that span" {
+  (earliest, wake_at) = each((999, 999), (1000, 1500))
+  var phone = rationed_phone()
+  _ = phone.set_timer(once(2, 1500, 1500))
+  _ = phone.set_timer(once(3, 1600, 1600))
+  _ = phone.interrupt(990, 9, true)
+  expect phone.set_timer(chore(1, earliest, 5000)).wake_at == wake_at
+}
+
+test "an early wake-up for the radio comes and goes with the ration" {
+  var phone = morning_phone(1)
+  _ = phone.set_timer(chore(1, 10, 50))
+  expect phone.interrupt(5, 2, true).wake_at == 50
+  expect phone.set_ration(1, 2) == Plan { fire: [], depth: 0, wake_at: 10 }
+  expect phone.set_ration(1, 1).wake_at == 50
+  _ = phone.set_ration(1, 2)
+  expect phone.wake(10).ids() == [1]
+}
+
+// ---- Early wake-ups and standby ----
+
+test "a standby chore gets no early wake-up for the radio" {
+  (wake_ups, is_on_standby, wake_at) = each((4, true, 50), (100, false, 10))
+  var phone = morning_phone(u32(wake_ups))
+  expect phone.offer_timer(chore(1, 10, 50).repeating(60)).is_on_standby == is_on_standby
+  expect phone.interrupt(5, 2, true).wake_at == wake_at
+}
+
+test "a standby timer that's due sooner takes the place of an early wake-up, which isn't counted" {
+  (due_at, room) = each((39, 2), (40, 1))
+  var phone = rationed_phone()
+  _ = phone.interrupt(0, 9, true)
+  expect phone.set_timer(chore(1, 40, 5000)).wake_at == 40
+  expect phone.stand_by(once(1, due_at, due_at, program: 2).repeating(100)).wake_at == due_at
+  expect phone.wake(40).names() == [(1, 1), (2, 1)]
+  expect phone.room_from(600) == room
 }
 
 test "the phone doesn't wake early if a standby chore is about to start the radio anyway" {
@@ -1092,34 +1154,4 @@ test "a standby chore that the clock ends too soon for doesn't need the radio" {
   _ = phone.set_timer(once(2, span - 1, span - 1, program: 2))
   _ = phone.stand_by(chore(3, 500, 500, program: 2))
   expect phone.set_timer(chore(1, 12, max_time)).wake_at == wake_at
-}
-
-test "canceling an overdue standby timer keeps its delay in the report" {
-  (time, longest_delay) = each((80_000, 79_800), (201, 1), (200, 0), (150, 0))
-  var phone = morning_phone(0)
-  _ = phone.stand_by(chore(1, 100, 200))
-  _ = phone.interrupt(time, 1, false)
-  _ = phone.cancel(1, 1)
-  expect phone.report(day).delays
-    == [Delays { program: 1, standby: 1, late: 0, overdue: 0, longest_delay }]
-}
-
-test "a repeating chore waits if a local wake-up would then serve its next window too" {
-  // Waiting leaves the radio on until 70, and the next window opens at 64.
-  (time, wake_at) = each((63, 4), (64, 58), (70, 58), (71, 4))
-  var phone = phone_with_radio_on()
-  _ = phone.set_ration(1, 100)
-  _ = phone.set_timer(once(1, time, time, program: 2))
-  expect phone.set_timer(chore(1, 4, 58).repeating(60)).wake_at == wake_at
-}
-
-test "a repeating chore among exact timers costs no more than if it never went early" {
-  var phone = morning_phone(1000)
-  _ = phone.interrupt(0, 6, true)
-  _ = phone.set_timer(chore(1, 4, 58).repeating(60))
-  _ = phone.set_timer(once(1, 42, 42, program: 2).repeating(120))
-  _ = phone.set_timer(chore(2, 52, 52, program: 2).repeating(180))
-  _ = phone.set_timer(once(3, 70, 70, program: 2).repeating(60))
-  _ = phone.sleep_until(36_000)
-  expect phone.report(36_000).total <= 4_361_500
 }
