@@ -31,14 +31,19 @@ fn fewest_ticks(windows: [Window]) -> Int {
   best
 }
 
+// Its sleeps and wake-ups cost nothing, and by default nor does its radio.
+fn free_phone(limit: Ration, radio: Radio = Radio { start_energy: 0, power: 0, tail: 0 }) -> Phone {
+  depth = Depth { power: 0, wake_energy: 0, min_sleep: 0 }
+  Phone.new(Device { depths: [depth], radio }, limit)
+}
+
 data Outcome { refused: Int = 0, wake_ups: Int = 0, radio_starts: Int = 0 }
 
 // Sets one program's timers, and follows the plans until they've all fired.
 fn run(windows: [Window], uses_radio: Bool, allowed: Int) -> Outcome {
   // Only starting the radio costs anything, so the total counts its starts.
-  depth = Depth { power: 0, wake_energy: 0, min_sleep: 0 }
-  hardware = Device { depths: [depth], radio: Radio { start_energy: 1, power: 0, tail: 2 } }
-  var phone = Phone.new(hardware, Ration { wake_ups: u32(allowed), span: 100 })
+  radio = Radio { start_energy: 1, power: 0, tail: 2 }
+  var phone = free_phone(Ration { wake_ups: u32(allowed), span: 100 }, radio)
 
   var outcome = Outcome {}, wake_at: Int? = none
   for id, window in windows {
@@ -93,11 +98,6 @@ fn busiest_span(timers: [Timer], span: Int, end: Int) -> Int {
   wake_ups.values().max() else 0
 }
 
-fn free_phone(limit: Ration) -> Phone {
-  depth = Depth { power: 0, wake_energy: 0, min_sleep: 0 }
-  Phone.new(Device { depths: [depth], radio: Radio { start_energy: 0, power: 0, tail: 0 } }, limit)
-}
-
 test "alarms with one period of whole spans are refused only if they'd exceed the ration" (
   seed: u64,
 ) {
@@ -120,13 +120,17 @@ test "alarms with one period of whole spans are refused only if they'd exceed th
   }
 }
 
-// Uses the radio at time 0, sets the timers and follows the plans. Returns the energy that's spent
-// by `end`.
-fn energy_spent(hardware: Device, timers: [Timer], end: Int) -> Int {
-  var phone = Phone.new(hardware, Ration { wake_ups: 99, span: 1000 })
-  var plan = phone.interrupt(0, 2, true)
-  for timer in timers { plan = phone.set_timer(timer) }
-  while plan.wake_at is some(time) { plan = phone.wake(time) }
+// It has just used the radio, at time 0.
+fn phone_with_radio_on(hardware: Device) -> Phone {
+  var phone = Phone.new(hardware, Ration { wake_ups: 99, span: 150 })
+  _ = phone.interrupt(0, 2, true)
+  phone
+}
+
+// Sets one more chore and follows the plans. Returns all that the phone has spent by `end`.
+fn energy_with(take phone: Phone, chore: Timer, end: Int) -> Int {
+  var plan = phone.set_timer(chore)
+  while plan.wake_at is some(time) and time <= end { plan = phone.wake(time) }
   phone.report(end).total
 }
 
@@ -149,22 +153,16 @@ fn any_device(edit rng: random.Rng) -> Device {
 test "a chore that may go early never costs more than one that has to wait" (seed: u64) {
   var rng = random.new(seed)
   for _ in 0..50 {
-    hardware = any_device(edit rng)
+    var phone = phone_with_radio_on(any_device(edit rng))
+    for id in 0..rng.below(4) {
+      _ = phone.set_timer(exactly_at(1 + rng.below(100), id, false))
+    }
 
     // The chore opens while the radio is on, and is due after it's off.
-    alarms = List.filled_by(rng.below(4), id => exactly_at(1 + rng.below(100), id, false))
     waits = exactly_at(31 + rng.below(70), 9, true)
     may_go_early = Timer { ..waits, earliest: 1 + rng.below(30) }
-    expect energy_spent(hardware, alarms + [may_go_early], 200)
-      <= energy_spent(hardware, alarms + [waits], 200)
+    expect energy_with(phone, may_go_early, 200) <= energy_with(phone, waits, 200)
   }
-}
-
-// It has just used the radio, at time 0.
-fn phone_with_radio_on(hardware: Device) -> Phone {
-  var phone = Phone.new(hardware, Ration { wake_ups: 99, span: 150 })
-  _ = phone.interrupt(0, 2, true)
-  phone
 }
 
 // Sets a few local or network timers with exact times, some of which repeat.
@@ -175,23 +173,22 @@ fn set_exact_timers(edit phone: Phone, edit rng: random.Rng) {
   }
 }
 
-// Returns what the phone spends in all if it's given one more chore, whose program has this ration.
-fn energy_with(take phone: Phone, chore: Timer, wake_ups: u32) -> Int {
+fn any_chore(edit rng: random.Rng) -> Timer {
+  earliest = 1 + rng.below(45)
+  (latest, period) = (earliest + rng.below(100), 150 * rng.below(3))
+  Timer { program: 3, id: 0, earliest, latest, period, uses_radio: true }
+}
+
+fn expect_no_loss_by_waking_early(take phone: Phone, chore: Timer) {
   // Runs are compared just after a use of the radio, so that none has a tail still to pay for.
   end = 1199
   _ = phone.set_timer(exactly_at(end, 9, true))
-  _ = phone.set_ration(chore.program, wake_ups)
-  var plan = phone.set_timer(chore)
-  while plan.wake_at is some(time) and time <= end { plan = phone.wake(time) }
-  phone.report(end).total
-}
+  _ = phone.set_ration(chore.program, 2)
+  if_it_may_go_early = energy_with(phone, chore, end)
 
-// A chore has to wait if its deadline holds all of its program's ration.
-fn expect_no_loss_by_waking_early(phone: Phone, edit rng: random.Rng) {
-  earliest = 1 + rng.below(45)
-  (latest, period) = (earliest + rng.below(100), 150 * rng.below(3))
-  chore = Timer { program: 3, id: 0, earliest, latest, period, uses_radio: true }
-  expect energy_with(phone, chore, 2) <= energy_with(phone, chore, 1)
+  // A chore has to wait if its deadline holds all of its program's ration.
+  _ = phone.set_ration(chore.program, 1)
+  expect if_it_may_go_early <= energy_with(phone, chore, end)
 }
 
 test "waking early for one chore, among exact timers of both kinds, never costs more" (seed: u64) {
@@ -199,7 +196,7 @@ test "waking early for one chore, among exact timers of both kinds, never costs 
   for _ in 0..50 {
     var phone = phone_with_radio_on(any_device(edit rng))
     set_exact_timers(edit phone, edit rng)
-    expect_no_loss_by_waking_early(phone, edit rng)
+    expect_no_loss_by_waking_early(phone, any_chore(edit rng))
   }
 }
 
@@ -216,7 +213,7 @@ test "waking early never costs more among standby chores that are due at exact t
     }
 
     _ = phone.set_ration(4, 99)
-    expect_no_loss_by_waking_early(phone, edit rng)
+    expect_no_loss_by_waking_early(phone, any_chore(edit rng))
   }
 }
 
@@ -233,6 +230,6 @@ test "waking early never costs more for a chore whose windows are less than a ta
 
     (earliest, latest) = (1 + rng.below(15), 149 - rng.below(15))
     chore = Timer { program: 3, id: 0, earliest, latest, period: 150, uses_radio: true }
-    expect energy_with(phone, chore, 2) <= energy_with(phone, chore, 1)
+    expect_no_loss_by_waking_early(phone, chore)
   }
 }
