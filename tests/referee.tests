@@ -672,13 +672,44 @@ fn small_device(edit rng: random.Rng) -> Device {
   Device { depths, radio: Radio { start_energy, power, tail: u64(rng.below(40)) } }
 }
 
-test "any workload keeps every rule" (steps: List<Step>) {
-  play_all(even_device, tight_ration, steps)
+type Offering = no_workloads | half_of_workloads | all_workloads
+
+// What to draw for a long, busy workload on a small device.
+data Mix {
+  // The range of the phone's ration.
+  fewest_wake_ups: Int = 0,
+  most_wake_ups: Int,
+  has_groups: Bool = false,
+  offers_in: Offering = :no_workloads,
+  has_own_rations: Bool = false,
 }
 
-test "a long, busy workload keeps every rule" (seed: u64) {
+fn play_drawn(seed: u64, mix: Mix) {
   var rng = random.new(seed)
-  play_all(even_device, tight_ration, busy_workload(edit rng))
+  hardware = small_device(edit rng)
+  wake_ups = u32(mix.fewest_wake_ups + rng.below(mix.most_wake_ups - mix.fewest_wake_ups + 1))
+
+  // A group's period is up to three spans, and has to fit in Ticks.
+  span = 1 + rng.below(if mix.has_groups { 20 } else { 100 })
+  var steps = if mix.has_groups {
+    grouped_workload(edit rng, span)
+  } else {
+    busy_workload(edit rng)
+  }
+
+  has_offers = match mix.offers_in {
+    :no_workloads => false
+    :half_of_workloads => rng.below(2) == 0
+    :all_workloads => true
+  }
+
+  if has_offers { steps = with_offers(edit rng, steps) }
+  if mix.has_own_rations { steps = with_rations(edit rng, steps) }
+  play_all(hardware, Ration { wake_ups, span }, steps)
+}
+
+test "any workload keeps every rule" (steps: List<Step>) {
+  play_all(even_device, tight_ration, steps)
 }
 
 test "any device and ration keep every rule" (
@@ -693,52 +724,41 @@ test "any device and ration keep every rule" (
   play_all(Device { depths, radio }, Ration { wake_ups, span }, steps)
 }
 
-test "a long, busy workload keeps every rule on other devices and rations" (seed: u64) {
+test "a long, busy workload keeps every rule" (seed: u64) {
   var rng = random.new(seed)
-  hardware = small_device(edit rng)
-  limit = Ration { wake_ups: u32(rng.below(7)), span: 1 + rng.below(100) }
-  play_all(hardware, limit, busy_workload(edit rng))
+  play_all(even_device, tight_ration, busy_workload(edit rng))
+}
+
+test "a long, busy workload keeps every rule on other devices and rations" (seed: u64) {
+  play_drawn(seed, Mix { most_wake_ups: 6 })
 }
 
 test "a long, busy workload keeps every rule when its timers form groups" (seed: u64) {
-  var rng = random.new(seed)
-  hardware = small_device(edit rng)
-  limit = Ration { wake_ups: u32(1 + rng.below(4)), span: 1 + rng.below(20) }
-  play_all(hardware, limit, grouped_workload(edit rng, limit.span))
+  play_drawn(seed, Mix { fewest_wake_ups: 1, most_wake_ups: 4, has_groups: true })
 }
 
 test "a long, busy workload keeps every rule when its timers are offered" (seed: u64) {
-  var rng = random.new(seed)
-  hardware = small_device(edit rng)
-  limit = Ration { wake_ups: u32(rng.below(5)), span: 1 + rng.below(100) }
-  steps = busy_workload(edit rng)
-  play_all(hardware, limit, with_offers(edit rng, steps))
+  play_drawn(seed, Mix { most_wake_ups: 4, offers_in: :all_workloads })
 }
 
 test "a long, busy workload keeps every rule when its timers are offered in groups" (seed: u64) {
-  var rng = random.new(seed)
-  hardware = small_device(edit rng)
-  limit = Ration { wake_ups: u32(1 + rng.below(3)), span: 1 + rng.below(20) }
-  steps = grouped_workload(edit rng, limit.span)
-  play_all(hardware, limit, with_offers(edit rng, steps))
+  mix = Mix { fewest_wake_ups: 1, most_wake_ups: 3, has_groups: true, offers_in: :all_workloads }
+  play_drawn(seed, mix)
 }
 
 test "a long, busy workload keeps every rule when programs have their own rations" (seed: u64) {
-  var rng = random.new(seed)
-  hardware = small_device(edit rng)
-  limit = Ration { wake_ups: u32(rng.below(5)), span: 1 + rng.below(100) }
-  var steps = busy_workload(edit rng)
-  if rng.below(2) == 0 { steps = with_offers(edit rng, steps) }
-  play_all(hardware, limit, with_rations(edit rng, steps))
+  play_drawn(seed, Mix { most_wake_ups: 4, offers_in: :half_of_workloads, has_own_rations: true })
 }
 
 test "a long, busy workload keeps every rule when groups of timers have their own rations" (
   seed: u64,
 ) {
-  var rng = random.new(seed)
-  hardware = small_device(edit rng)
-  limit = Ration { wake_ups: u32(rng.below(4)), span: 1 + rng.below(20) }
-  var steps = grouped_workload(edit rng, limit.span)
-  if rng.below(2) == 0 { steps = with_offers(edit rng, steps) }
-  play_all(hardware, limit, with_rations(edit rng, steps))
+  mix = Mix {
+    most_wake_ups: 3,
+    has_groups: true,
+    offers_in: :half_of_workloads,
+    has_own_rations: true,
+  }
+
+  play_drawn(seed, mix)
 }
