@@ -22,8 +22,8 @@ pub fn due_at(waiting: [Waiting], rationer: Rationer, time: Int) -> List<Waiting
   claim every timer in waiting { result.has(timer) == is_due(timer, waiting, rationer, time) }
 
   reached = waiting.filter(timer => timer.latest() <= time)
+  if not reached.any(timer => timer.is_on_standby) { return reached }
   asking = Set.of(reached.filter(timer => timer.is_on_standby).map(timer => timer.program))
-  if asking.is_empty() { return reached }
   sparing = programs_with_spare(asking, waiting, rationer, time)
   reached.filter(timer => not timer.is_on_standby or sparing.has(timer.program))
 }
