@@ -136,7 +136,7 @@ fn Forecast.needs_of(self, timers: [Waiting], now: Time) -> List<Need> {
     if timer.is_on_standby { none } else { some(need_at(timer, timer.latest())) }
   })
 
-  hopeful = timers.filter(timer => {
+  var hopeful = timers.filter(timer => {
     timer.is_on_standby and timer.uses_radio and @rationer.ration_of(timer.program) > 0
   })
 
@@ -144,7 +144,8 @@ fn Forecast.needs_of(self, timers: [Waiting], now: Time) -> List<Need> {
   first = hopeful.min_by(chore => chore.latest()) else return needs
   own = @holders.filter(timer => timer.is_accepted_for(first.program))
   limit = @due_tick(first, own, now) else max_time
-  asking = hopeful.filter(chore => chore.latest() <= limit).group_by(chore => chore.program)
+  hopeful.retain(chore => chore.latest() <= limit)
+  asking = hopeful.group_by(chore => chore.program)
   accepted = @holders.filter(timer => not timer.is_on_standby and asking.has(timer.program))
   by_program = accepted.group_by(timer => timer.program)
   for program, chores in asking {

@@ -147,10 +147,9 @@ pub fn Rationer.first_spare(self, program: Program, own: [Waiting], time: Int) -
   budget = @budget_of(program)
   var tick = try Time.of(time)
   by_span = own.group_by(timer => @span_of(timer.latest()))
-
-  // The timers of all the earlier spans can be taken in at once.
-  var walk = SpanWalk {}
-  walk.enter(self, own.filter(timer => timer.latest() < @span_of(tick)), @span_of(tick))
+  earlier = own.filter(timer => timer.latest() < @span_of(tick))
+  begun = Groups(@slots_in(earlier, @span_of(tick)))
+  var walk = SpanWalk { begun, repeats: @repeats_per_span(earlier) }
   while walk.repeats < budget.wake_ups {
     start = @span_of(tick)
     due = by_span.get(start) else []
