@@ -16,6 +16,11 @@ expect_summary() {
 
 # ---- The samples ----
 
+# README.md's workload gives the output that it shows, which is its first block of text.
+sed -n '/^dist.replay <<END$/,/^END$/p' README.md | sed '1d;$d' | replay > "$scratch/output"
+awk '/^```/ { is_in = $0 == "```text" && !blocks++; next } is_in' README.md |
+  diff - "$scratch/output"
+
 compile example
 "$scratch/example" > "$scratch/output"
 diff - "$scratch/output" <<'END'
