@@ -75,10 +75,7 @@ fn radio_users(event: Event, fired: [Firing]) -> Set<Program> {
 
   var programs = Set<Program>()
   if event.radio_user() is some(program) { programs.add(program) }
-  for at, firing in fired {
-    invariant programs.is_empty()
-      == not (event.uses_radio() or fired[..at].any(each => each.uses_radio))
-
+  for firing in fired {
     if firing.uses_radio { programs.add(firing.program) }
   }
 

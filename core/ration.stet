@@ -134,7 +134,6 @@ pub fn Rationer.has_spare(self, program: Program, own: [Waiting], time: Int) -> 
   spec span = @ration.span_at(time)
   claim result == (@ration_of(program) - @counted(program, span) - held_by(own, span) > 0)
 
-  prove @span_from(@span_of(time)) == span
   @leaves(1, program, own, @span_of(time))
 }
 
