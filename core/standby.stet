@@ -23,10 +23,8 @@ pub fn due_at(waiting: [Waiting], rationer: Rationer, time: Int) -> List<Waiting
 
   reached = waiting.filter(timer => timer.latest() <= time)
   if not reached.any(timer => timer.is_on_standby) { return reached }
-  asking = Set.of(reached.filter_map(timer => if timer.is_on_standby {
-    some(timer.program)
-  } else {
-    none
+  asking = Set.of(reached.filter_map(timer => {
+    if timer.is_on_standby { some(timer.program) } else { none }
   }))
 
   sparing = programs_with_spare(asking, waiting, rationer, time)
